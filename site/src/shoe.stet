@@ -1,0 +1,32 @@
+// A pair of shoes is six traits, and nothing else. Its picture and its name follow from those, so
+// two pairs never differ in a way that a customer has no words for.
+
+pub const top_level = 9
+
+// Every trait has the same ten steps, which is what lets a heel be compared with a color.
+pub type Level = Int where 0 <= it <= top_level
+
+pub table Trait | label: Str | lowest: Str | highest: Str {
+  height        | "Height"   | "low"       | "tall"
+  openness      | "Cut"      | "closed"    | "open"
+  heel          | "Heel"     | "flat"      | "high"
+  color         | "Color"    | "pale"      | "dark"
+  sole          | "Sole"     | "thin"      | "thick"
+  toe           | "Toe"      | "round"     | "pointed"
+}
+
+pub data Shoe { height: Level, openness: Level, heel: Level, color: Level, sole: Level, toe: Level }
+
+pub fn Shoe.level(self, which: Trait) -> Level {
+  match which {
+    :height => @height
+    :openness => @openness
+    :heel => @heel
+    :color => @color
+    :sole => @sole
+    :toe => @toe
+  }
+}
+
+// How many steps apart two pairs are in one trait.
+pub fn gap(a: Shoe, b: Shoe, which: Trait) -> Int { (a.level(which) - b.level(which)).abs() }
