@@ -1,0 +1,25 @@
+// The places on the wall, which are numbered along each shelf from the top left.
+
+// There are this many shelves, and each has this many places.
+pub const side = 100
+pub const slot_count = side * side
+
+pub type Slot = Int where 0 <= it < slot_count
+
+pub fn shelf_of(place: Slot) -> Int { place / side }
+pub fn column_of(place: Slot) -> Int { place % side }
+
+// A column or a shelf that's off the wall stands for the nearest one that's on it.
+pub fn nearest(column: Int, shelf: Int) -> Slot {
+  claim if 0 <= column < side and 0 <= shelf < side {
+    column_of(result) == column and shelf_of(result) == shelf
+  }
+
+  shelf.clamp(0, side - 1) * side + column.clamp(0, side - 1)
+}
+
+pub fn distance_squared(a: Slot, b: Slot) -> Int {
+  across = column_of(a) - column_of(b)
+  down = shelf_of(a) - shelf_of(b)
+  across * across + down * down
+}

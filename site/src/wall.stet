@@ -1,0 +1,20 @@
+// The wall of shoes.
+import random
+import ./shelving
+import ./shoe { Shoe }
+import ./slot { Slot, slot_count }
+import ./stock
+
+pub type Wall { pub readonly pairs: List<Shoe> }
+  // Every place holds a pair, and no pair is in two places.
+  claim @pairs.size == slot_count
+  claim @pairs.all_distinct(pair => pair)
+
+// The same seed gives the same wall.
+pub fn Wall.new(seed: Int) -> Wall {
+  var rng = random.new(seed)
+  delivery = stock.generate(slot_count, edit rng)
+  Wall { pairs: shelving.arrange(delivery, edit rng) }
+}
+
+pub fn Wall.at(self, place: Slot) -> Shoe { @pairs[place] }
