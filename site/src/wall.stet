@@ -14,7 +14,14 @@ pub type Wall { pub readonly pairs: List<Shoe> }
 pub fn Wall.new(seed: Int) -> Wall {
   var rng = random.new(seed)
   delivery = stock.generate(slot_count, edit rng)
-  Wall { pairs: shelving.arrange(delivery, edit rng) }
+  Wall.holding(shelving.arrange(delivery, edit rng))
+}
+
+// A wall with these pairs, in this order.
+pub fn Wall.holding(take pairs: List<Shoe>) -> Wall {
+  proved require pairs.size == slot_count and pairs.all_distinct(pair => pair)
+
+  Wall { pairs }
 }
 
 pub fn Wall.at(self, place: Slot) -> Shoe { @pairs[place] }

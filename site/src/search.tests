@@ -1,0 +1,71 @@
+import ./shoe { Shoe }
+
+// A wall on which the pair at place 4821 has height 4, openness 8, heel 2 and color 1.
+fn numbered_wall() -> Frozen<Wall> {
+  pairs = List.filled_by(10_000, n => {
+    Shoe {
+      height: n / 1000,
+      openness: n / 100 % 10,
+      heel: n / 10 % 10,
+      color: n % 10,
+      sole: 0,
+      toe: 0,
+    }
+  })
+
+  Frozen.of(Wall.holding(pairs))
+}
+
+fn words_of(answer: Answer) -> Text {
+  match answer {
+    :refused(said) => said.words()
+    :seen_before(said) => "again: {said.words()}"
+    :bought => "bought"
+    :already_served => "already served"
+  }
+}
+
+test "each remark narrows the search, and the wanted pair ends it" {
+  var search = Search(numbered_wall(), 4821)
+  expect search.candidates().count(fits => fits) == 10_000
+
+  expect words_of(search.offer(4871)) == "a much lower heel"
+  expect search.candidates().count(fits => fits) == 4000
+
+  expect words_of(search.offer(4823)) == "a paler color"
+  expect search.candidates().count(fits => fits) == 800
+  expect search.allows(:color, 0) and search.allows(:color, 1) and not search.allows(:color, 2)
+  expect search.allows(:height, 9)
+
+  expect words_of(search.offer(4821)) == "bought"
+  expect search.sold == 4821 and search.offer_count() == 3
+}
+
+test "a pair that's shown twice counts once, and nothing counts after the sale" {
+  var search = Search(numbered_wall(), 4821)
+  _ = search.offer(3821)
+  expect words_of(search.offer(3821)) == "again: slightly taller on the leg"
+  expect search.offer_count() == 1
+
+  _ = search.offer(4821)
+  expect words_of(search.offer(0)) == "already served"
+  expect search.offer_count() == 2
+}
+
+test "the nearest candidate is measured across the wall, and not along the shelf" {
+  var search = Search(numbered_wall(), 4821)
+  expect search.nearest_candidate(3855) == 3855
+  _ = search.offer(3821)
+  expect search.nearest_candidate(3855) == 4055
+}
+
+test "a clerk who always takes the nearest pair that fits finds any pair within 25 offers" {
+  shelves = Frozen.of(Wall(1))
+  for wanted in 0..10_000 by 101 {
+    var search = Search(shelves, wanted), place = 5050
+    while search.offer(place) != :bought {
+      expect search.offer_count() < 25
+      place = search.nearest_candidate(place)
+    }
+  }
+}
