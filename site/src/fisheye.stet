@@ -1,0 +1,83 @@
+// Where every place on the wall appears through a lens.
+//
+// The wall is a mesh of 101 shelf lines and 101 upright lines. Each has a Ruler, which says where
+// the lines of the other kind cross it.
+import ./lens { Lens }
+import ./point { Point }
+import ./ruler { Ruler, span }
+import ./slot { Slot, side, slot_count }
+
+pub type Line = Int where 0 <= it <= side
+
+pub type Mesh { shelves: List<Ruler>, uprights: List<Ruler> }
+  claim @shelves.size == side + 1 and @uprights.size == side + 1
+
+pub fn Mesh.new(glass: Lens) -> Mesh {
+  focus = glass.focus
+  Mesh {
+    shelves: List.filled_by(side + 1, shelf => divide(glass, focus.x, F64(shelf) - focus.y)),
+    uprights: List.filled_by(side + 1, upright => divide(glass, focus.y, F64(upright) - focus.x)),
+  }
+}
+
+// Divides a line that comes closest to the focus at `closest`, where it's `aside` places from it.
+fn divide(glass: Lens, closest: F64, aside: F64) -> Ruler {
+  ends = List.filled_by(side + 1, i => glass.bulge(F64(i) - closest, aside))
+  Ruler(List.filled_by(side, i => weight_of(ends[i + 1] - ends[i])))
+}
+
+fn weight_of(room: F64) -> ruler.Weight { (room * 10_000.0).to_int_clamped(1, ruler.heaviest) }
+
+fn Mesh.across(self, upright: Line, shelf: Line) -> Int { @shelves[shelf].marks[upright] }
+fn Mesh.down(self, upright: Line, shelf: Line) -> Int { @uprights[upright].marks[shelf] }
+
+// Through any lens, what's further along a shelf appears further right, and a lower shelf crosses
+// each upright lower down.
+pub proof fn keeps_order(mesh: Mesh, line: Line, earlier: Line, later: Line) {
+  require earlier < later
+  claim mesh.across(earlier, line) < mesh.across(later, line)
+  claim mesh.down(line, earlier) < mesh.down(line, later)
+}
+
+// Through any lens, no part of the wall is pushed out of the picture.
+pub proof fn keeps_wall_in_view(mesh: Mesh, upright: Line, shelf: Line) {
+  claim 0 <= mesh.across(upright, shelf) <= span and 0 <= mesh.down(upright, shelf) <= span
+}
+
+// Where two lines cross, from 0 to 1 across and down the picture.
+pub fn Mesh.crossing(self, upright: Line, shelf: Line) -> Point {
+  point.at(F64(@across(upright, shelf)) / F64(span), F64(@down(upright, shelf)) / F64(span))
+}
+
+pub data Quad { top_left: Point, top_right: Point, bottom_right: Point, bottom_left: Point }
+
+// The outline of the square of places that has this one at its top left.
+pub fn Mesh.quad(self, place: Slot, size: Int = 1) -> Quad {
+  (left, top) = (slot.column_of(place), slot.shelf_of(place))
+  Quad {
+    top_left: @crossing(left, top),
+    top_right: @crossing(left + size, top),
+    bottom_right: @crossing(left + size, top + size),
+    bottom_left: @crossing(left, top + size),
+  }
+}
+
+pub fn Quad.middle(self) -> Point {
+  (@top_left + @top_right + @bottom_right + @bottom_left) / 4.0
+}
+
+fn Quad.holds(self, spot: Point) -> Bool {
+  spot.side_of(@top_left, @top_right) >= 0.0
+    and spot.side_of(@top_right, @bottom_right) >= 0.0
+    and spot.side_of(@bottom_right, @bottom_left) >= 0.0
+    and spot.side_of(@bottom_left, @top_left) >= 0.0
+}
+
+// The place that's drawn at this point of the picture, or none if that's outside it.
+pub fn Mesh.place_under(self, spot: Point) -> Slot? {
+  for place in 0..slot_count {
+    if @quad(place).holds(spot) { return place }
+  }
+
+  none
+}
