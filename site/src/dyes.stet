@@ -1,0 +1,52 @@
+// The colors that shoes come in.
+import ./shoe { Level }
+
+data Rgb { red: Int, green: Int, blue: Int }
+
+fn rgb(hex: Int) -> Rgb {
+  Rgb { red: hex >> 16, green: (hex >> 8) & 255, blue: hex & 255 }
+}
+
+fn Rgb.mixed(self, other: Rgb, percent: Int) -> Rgb {
+  Rgb {
+    red: @red + (other.red - @red) * percent / 100,
+    green: @green + (other.green - @green) * percent / 100,
+    blue: @blue + (other.blue - @blue) * percent / 100,
+  }
+}
+
+fn Rgb.css(self) -> Text { "#{@red.hex(2)}{@green.hex(2)}{@blue.hex(2)}" }
+
+// `niche` is the color of the wall behind the shoe, which lets its color be seen from far off.
+pub data Dye { name: Text, leather: Text, trim: Text, lining: Text, shadow: Text, niche: Text }
+
+fn dye(name: Str, leather: Int, niche: Int) -> Dye {
+  (color, ink, tan) = (rgb(leather), rgb(0x24121a), rgb(0xd9a070))
+
+  // A dark lining wouldn't show against the darkest leathers.
+  lining = if color.red < 0x60 { color.mixed(tan, 62) } else { color.mixed(ink, 58) }
+  Dye {
+    name,
+    leather: color.css(),
+    trim: color.mixed(ink, 22).css(),
+    lining: lining.css(),
+    shadow: color.mixed(ink, 40).css(),
+    niche: rgb(niche).css(),
+  }
+}
+
+// Each is darker than the one before, so that "paler" and "darker" mean what they say.
+const dyes: List<Dye> = [
+  dye("ivory", 0xfff6e0, 0xe4dcc6),
+  dye("butter", 0xf8da7c, 0xefe3b8),
+  dye("marigold", 0xf2ae42, 0xf6dcae),
+  dye("tangerine", 0xec8040, 0xf7d0ac),
+  dye("scarlet", 0xda4c38, 0xf5bfa8),
+  dye("cherry", 0xb52a4c, 0xecb0ae),
+  dye("plum", 0x842a68, 0xd9a9be),
+  dye("violet", 0x553080, 0xbfa9d0),
+  dye("navy", 0x233268, 0xa5b0d4),
+  dye("black", 0x1b1a22, 0x9fabb8),
+]
+
+pub fn of(color: Level) -> read Dye { dyes[color] }

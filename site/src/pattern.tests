@@ -1,0 +1,56 @@
+// A remark is only fair if the pictures show it, so these check that each step of a trait moves the
+// drawing in the direction that its words say.
+
+const plain = Shoe { height: 3, openness: 0, heel: 3, color: 0, sole: 3, toe: 3 }
+
+fn points_of(pair: Shoe, materials: [Material]) -> List<Point> {
+  pieces(pair, 10).filter(part => materials.has(part.material)).flat_map(part => part.outline)
+}
+
+fn area_of(outline: [Point]) -> F64 {
+  var twice = 0.0
+  for i in 2..outline.size { twice += outline[i].side_of(outline[0], outline[i - 1]) }
+  twice.abs() / 2.0
+}
+
+fn area_in(pair: Shoe, material: Material) -> F64 {
+  math.sum_of(
+    pieces(pair, 10).filter(part => part.material == material),
+    part => area_of(part.outline),
+  )
+}
+
+fn rises(measure: fn(Level) -> F64) -> Bool {
+  List.filled_by(9, level => measure(level + 1) > measure(level)).all(is_up => is_up)
+}
+
+test "each step of height is taller, for a boot and for a sandal" {
+  openness = each(0, 9)
+  expect rises(height => height_of(pieces(Shoe { ..plain, height, openness }, 10)))
+}
+
+test "each step of heel lifts the back of the foot, and each step of sole lifts the ball" {
+  expect rises(heel => Last(Shoe { ..plain, heel }).seat.y)
+  expect rises(sole => Last(Shoe { ..plain, sole }).ball.y)
+}
+
+test "each step of toe is longer, and lower behind its tip" {
+  expect rises(
+    toe => points_of(Shoe { ..plain, toe }, [:leather]).map(spot => spot.x).max() else 0.0
+  )
+  expect rises(toe => -Last(Shoe { ..plain, toe }).front(0.3).y)
+}
+
+test "each step of openness leaves less leather" {
+  height = each(0, 3, 9)
+  expect rises(openness => {
+    pair = Shoe { ..plain, height, openness }
+    area_in(pair, :lining) - area_in(pair, :leather)
+  })
+}
+
+test "every shoe stands on the shelf, and is no longer than its place" (pair: Shoe) {
+  points = pieces(pair, 10).flat_map(part => part.outline)
+  expect points.all(spot => spot.x.abs() <= last.longest / 2.0 + 2.0 and spot.y > -0.5)
+  expect points.any(spot => spot.y == 0.0)
+}

@@ -1,0 +1,89 @@
+// Paints a pair of shoes.
+import browser
+import ./dyes { Dye }
+import ./last
+import ./pattern { Material, Piece }
+import ./point { Point }
+import ./shoe { Shoe }
+
+pub type Pen = CanvasRenderingContext2D
+
+// A pair that's only a few pixels wide needs no fine curves or outlines.
+pub table Detail | fineness: Int {
+  rough          | 3
+  fine           | 10
+}
+
+const ink = "#24121a"
+
+// How far the second shoe shows past the first.
+const stagger = 7.0
+
+// Paints the pair in a space of this size, standing on the middle of its bottom edge. Every pair
+// has the same scale, except for a boot that's too tall for the space.
+pub fn paint_pair(pen: Pen, pair: Shoe, foot: Point, room: Point, detail: Detail) {
+  pieces = pattern.pieces(pair, detail.fineness)
+  dye = dyes.of(pair.color)
+  scale = min(room.x / (last.longest + stagger), room.y / pattern.height_of(pieces))
+  pen.save()
+  pen.transform(scale, 0, 0, -scale, foot.x, foot.y)
+  pen.line_join = :round
+  pen.line_cap = :round
+  pen.translate(stagger / 2.0, 0)
+  paint_far_shoe(pen, pieces, dye)
+  pen.translate(-stagger, 0)
+  for piece in pieces { paint_piece(pen, piece, dye, detail) }
+  pen.restore()
+}
+
+// The other shoe of the pair stands behind, in the first one's shadow.
+fn paint_far_shoe(pen: Pen, pieces: [Piece], dye: Dye) {
+  pen.fill_style = dye.shadow
+  for piece in pieces {
+    if piece.material is :lining | :shine | :lace { continue }
+    follow(pen, piece.outline)
+    pen.fill()
+  }
+}
+
+fn paint_piece(pen: Pen, piece: Piece, dye: Dye, detail: Detail) {
+  if piece.material is :shine | :lace {
+    if detail == :rough { return }
+    follow(pen, piece.outline)
+    stroke(pen, color_of(piece.material, dye), 1.8)
+    return
+  }
+
+  follow(pen, piece.outline)
+  pen.fill_style = color_of(piece.material, dye)
+  pen.fill()
+  if detail == :fine and piece.material != :lining {
+    pen.close_path()
+    stroke(pen, ink, 0.8)
+  }
+}
+
+fn color_of(material: Material, dye: Dye) -> Str {
+  match material {
+    :leather => dye.leather
+    :trim => dye.trim
+    :lining | :lace => dye.lining
+    :insole => "#ecc9a0"
+    :hide => "#54321f"
+    :rubber => "#fbf7ee"
+    :cork => "#c8965a"
+    :shine => "#ffffff66"
+  }
+}
+
+// Starts a new path through these points.
+pub fn follow(pen: Pen, points: [Point]) {
+  pen.begin_path()
+  for spot in points { pen.line_to(spot.x, spot.y) }
+}
+
+pub fn stroke(pen: Pen, color: Str, width: F64) {
+  pen.stroke_style = color
+  pen.line_width = width
+  pen.stroke()
+}
