@@ -4,6 +4,7 @@
 // the lines of the other kind cross it.
 import ./lens { Lens }
 import ./point { Point }
+import ./quad { Quad }
 import ./ruler { Ruler, span }
 import ./slot { Slot, side, slot_count }
 
@@ -49,10 +50,8 @@ pub fn Mesh.crossing(self, upright: Line, shelf: Line) -> Point {
   point.at(F64(@across(upright, shelf)) / F64(span), F64(@down(upright, shelf)) / F64(span))
 }
 
-pub data Quad { top_left: Point, top_right: Point, bottom_right: Point, bottom_left: Point }
-
 // The outline of the square of places that has this one at its top left.
-pub fn Mesh.quad(self, place: Slot, size: Int = 1) -> Quad {
+pub fn Mesh.outline(self, place: Slot, size: Int = 1) -> Quad {
   (left, top) = (slot.column_of(place), slot.shelf_of(place))
   Quad {
     top_left: @crossing(left, top),
@@ -62,21 +61,10 @@ pub fn Mesh.quad(self, place: Slot, size: Int = 1) -> Quad {
   }
 }
 
-pub fn Quad.middle(self) -> Point {
-  (@top_left + @top_right + @bottom_right + @bottom_left) / 4.0
-}
-
-fn Quad.holds(self, spot: Point) -> Bool {
-  spot.side_of(@top_left, @top_right) >= 0.0
-    and spot.side_of(@top_right, @bottom_right) >= 0.0
-    and spot.side_of(@bottom_right, @bottom_left) >= 0.0
-    and spot.side_of(@bottom_left, @top_left) >= 0.0
-}
-
 // The place that's drawn at this point of the picture, or none if that's outside it.
 pub fn Mesh.place_under(self, spot: Point) -> Slot? {
   for place in 0..slot_count {
-    if @quad(place).holds(spot) { return place }
+    if @outline(place).holds(spot) { return place }
   }
 
   none

@@ -1,15 +1,12 @@
 fn mesh_at(x: F64, y: F64, power: F64) -> Mesh { Mesh(Lens { focus: point.at(x, y), power }) }
 
-fn width_of(mesh: Mesh, place: Slot) -> F64 {
-  quad = mesh.quad(place)
-  quad.top_right.x - quad.top_left.x
-}
+fn width_of(mesh: Mesh, place: Slot) -> F64 { mesh.outline(place).size().x }
 
-fn turns_clockwise(quad: Quad) -> Bool {
-  quad.bottom_right.side_of(quad.top_left, quad.top_right) > 0.0
-    and quad.bottom_left.side_of(quad.top_right, quad.bottom_right) > 0.0
-    and quad.top_left.side_of(quad.bottom_right, quad.bottom_left) > 0.0
-    and quad.top_right.side_of(quad.bottom_left, quad.top_left) > 0.0
+fn turns_clockwise(shape: Quad) -> Bool {
+  shape.bottom_right.side_of(shape.top_left, shape.top_right) > 0.0
+    and shape.bottom_left.side_of(shape.top_right, shape.bottom_right) > 0.0
+    and shape.top_left.side_of(shape.bottom_right, shape.bottom_left) > 0.0
+    and shape.top_right.side_of(shape.bottom_left, shape.top_left) > 0.0
 }
 
 test "pairs are largest at the focus, and get smaller further off" {
@@ -25,14 +22,14 @@ test "no place is folded over its neighbors, wherever the lens is" {
   for x in [0.5, 1.5, 2.0, 3.5, 5.0, 9.0, 50.0, 96.5, 99.5] {
     for y in [0.5, 1.5, 2.0, 3.5, 5.0, 9.0, 50.0, 96.5, 99.5] {
       mesh = mesh_at(x, y, power)
-      expect List.filled_by(slot_count, place => mesh.quad(place)).all(turns_clockwise)
+      expect List.filled_by(slot_count, place => mesh.outline(place)).all(turns_clockwise)
     }
   }
 }
 
 test "pointing at where a pair is drawn finds that pair" (focus: Slot, place: Slot) {
-  mesh = Mesh(Lens { focus: lens.middle_of(focus), power: 8.0 })
-  expect mesh.place_under(mesh.quad(place).middle()) == place
+  mesh = Mesh(Lens { focus: slot.middle_of(focus), power: 8.0 })
+  expect mesh.place_under(mesh.outline(place).middle()) == place
 }
 
 test "the picture's corners are the wall's, and beyond them there's nothing" {
@@ -44,7 +41,7 @@ test "the picture's corners are the wall's, and beyond them there's nothing" {
 }
 
 test "the pair in focus is drawn at the lens's center, which leads back to it" (place: Slot) {
-  glass = Lens { focus: lens.middle_of(place), power: 8.0 }
+  glass = Lens { focus: slot.middle_of(place), power: 8.0 }
   expect Mesh(glass).place_under(glass.center()) == place
   expect (glass.focus_for(glass.center()) - glass.focus).length() < 0.001
 }

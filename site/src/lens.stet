@@ -1,23 +1,19 @@
 // The shape of the fisheye's bulge.
 import ./point { Point }
-import ./slot { Slot, side }
+import ./slot { side }
 
 pub const weakest = 3.0
-pub const strongest = 16.0
+pub const strongest = 14.0
 
 // The furthest that the lens pushes any pair outward, in places.
-const most_push = 38.0
+const most_push = 52.0
 
 // At 1 the bulge would be a perfect dome, but a strong one then folds over near the wall's corners.
-const roundness = 0.4
+const roundness = 0.55
 
 // `focus` is measured in places from the wall's top left corner. `power` is about how many times
 // larger a pair is there than it would be on a flat wall.
 pub data Lens { focus: Point, power: F64 }
-
-pub fn middle_of(place: Slot) -> Point {
-  point.at(F64(slot.column_of(place)) + 0.5, F64(slot.shelf_of(place)) + 0.5)
-}
 
 // Where the lens moves a point that's `along` places from the focus on one axis, and `aside` places
 // on the other. The result is on the first axis, and the whole wall has yet to be shrunk to fit.
@@ -26,9 +22,9 @@ pub fn Lens.bulge(self, along: F64, aside: F64) -> F64 {
 
   // The core's size sets the slope at the focus. The part of it under the root rounds off the
   // bulge, which would otherwise come to a point there.
-  core = push / (1.75 * @power - 1.0)
-  distance = (along * along + aside * aside * roundness + 0.16 * core * core).sqrt()
-  along + push * along / (distance + 0.6 * core)
+  core = push / (2.0 * @power - 1.0)
+  distance = (along * along + aside * aside * roundness + 0.12 * core * core).sqrt()
+  along + push * along / (distance + 0.65 * core)
 }
 
 // Where the focus appears, from 0 to 1 across and down the picture.

@@ -12,3 +12,5 @@ pub fn Point.toward(self, other: Point, share: F64) -> Point { self + (other - s
 pub fn Point.side_of(self, from: Point, to: Point) -> F64 {
   (to.x - from.x) * (@y - from.y) - (to.y - from.y) * (@x - from.x)
 }
+
+pub fn Point.times(self, other: Point) -> Point { at(@x * other.x, @y * other.y) }

@@ -1,4 +1,5 @@
 // The places on the wall, which are numbered along each shelf from the top left.
+import ./point { Point }
 
 // There are this many shelves, and each has this many places.
 pub const side = 100
@@ -8,6 +9,10 @@ pub type Slot = Int where 0 <= it < slot_count
 
 pub fn shelf_of(place: Slot) -> Int { place / side }
 pub fn column_of(place: Slot) -> Int { place % side }
+
+// These two are measured in places from the wall's top left corner.
+pub fn corner_of(place: Slot) -> Point { point.at(F64(column_of(place)), F64(shelf_of(place))) }
+pub fn middle_of(place: Slot) -> Point { corner_of(place) + point.at(0.5, 0.5) }
 
 // A column or a shelf that's off the wall stands for the nearest one that's on it.
 pub fn nearest(column: Int, shelf: Int) -> Slot {

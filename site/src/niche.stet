@@ -1,0 +1,36 @@
+// How one place on the wall is painted.
+import browser
+import ./dyes
+import ./point { Point }
+import ./quad { Quad }
+import ./shoe { Shoe }
+import ./shoe_art { Detail, Pen }
+
+// The share of a place's height that the plank takes.
+const plank = 0.09
+
+// The wall behind a pair, with the shadow of the shelf above and the plank below.
+pub fn paint_back(pen: Pen, pair: Shoe, shape: Quad) {
+  fill_band(pen, shape, 0.0, 1.0, dyes.of(pair.color).niche)
+  fill_band(pen, shape, 0.0, 0.1, "#3a1c0a1c")
+  fill_band(pen, shape, 1.0 - plank, 1.0, "#7a4e2d")
+}
+
+// Paints the pair in a place that runs from the origin to `size`.
+pub fn paint_shoes(pen: Pen, pair: Shoe, size: Point, detail: Detail) {
+  foot = point.at(size.x / 2.0, size.y * (1.0 - plank))
+  shoe_art.paint_pair(pen, pair, foot, point.at(size.x * 0.97, size.y * 0.86), detail)
+}
+
+// Fills the quad between two shares of its height.
+fn fill_band(pen: Pen, shape: Quad, from: F64, to: F64, color: Str) {
+  shoe_art.follow(pen, [
+    shape.top_left.toward(shape.bottom_left, from),
+    shape.top_right.toward(shape.bottom_right, from),
+    shape.top_right.toward(shape.bottom_right, to),
+    shape.top_left.toward(shape.bottom_left, to),
+  ])
+
+  pen.fill_style = color
+  pen.fill()
+}
