@@ -30,7 +30,7 @@ body { background: var(--baize); color: var(--paper) }
   box-shadow: inset 0 0 0 1px #0008, inset 0 0 0 3px #ffffff12;
 }
 
-#wall { display: block; width: 100%; height: 100% }
+#wall { display: block; width: 100%; height: 100%; cursor: pointer; touch-action: none }
 
 .counter { padding: 1rem 1.25rem }
 .counter h1 { color: var(--brass); font-size: 1.45rem; font-weight: 500 }

@@ -1,10 +1,14 @@
+import ./clerk
+import ./keys
+import ./slot
 import ./stage { Stage }
 
 view Page() {
-  <main class="shop dark">
+  <main class="shop dark" on.keydown={keys.press(event)}>
     <div class="cabinet"><Stage/></div>
     <aside class="counter">
       <header><h1>"Ten Thousand Shoes"</h1></header>
+      <p class="place">{slot.address(clerk.held)}</p>
     </aside>
   </main>
 }

@@ -13,9 +13,9 @@ const tile_width = 24.0
 // `far` is `near` at half the size, since a picture that's shrunk a long way in one go sparkles.
 pub type Mural { pub readonly tile: Point, near: Pen, far: Pen }
 
-// `aspect` is the wall's width on the screen divided by its height.
-pub fn Mural.new(shelves: Wall, aspect: F64) -> Mural {
-  tile = tile_for(aspect)
+// `shown` is the size of the whole wall on the screen.
+pub fn Mural.new(shelves: Wall, shown: Point) -> Mural {
+  tile = tile_for(shown)
   near = blank_sheet(tile)
   for place in 0..slot_count {
     corner = slot.corner_of(place).times(tile)
@@ -30,7 +30,7 @@ pub fn Mural.new(shelves: Wall, aspect: F64) -> Mural {
 }
 
 // Whether the shoes would look right if this were stretched to a wall of that shape.
-pub fn Mural.suits(self, aspect: F64) -> Bool { (tile_for(aspect).y - @tile.y).abs() <= 2.0 }
+pub fn Mural.suits(self, shown: Point) -> Bool { (tile_for(shown).y - @tile.y).abs() <= 2.0 }
 
 // Copies a square of places to the pen's origin, at one unit to a place. `shown` is the number of
 // pixels that each place will cover.
@@ -45,8 +45,8 @@ pub fn Mural.copy_onto(self, pen: Pen, corner: Slot, size: Int, shown: Point) {
 }
 
 // The height is even, so that the half-size tiles are whole pixels too.
-fn tile_for(aspect: F64) -> Point {
-  point.at(tile_width, 2.0 * (tile_width / 2.0 / aspect.clamp(0.7, 2.0)).round())
+fn tile_for(shown: Point) -> Point {
+  point.at(tile_width, 2.0 * (tile_width / 2.0 / (shown.x / shown.y).clamp(0.7, 2.0)).round())
 }
 
 fn blank_sheet(tile: Point) -> Pen {

@@ -28,3 +28,5 @@ pub fn distance_squared(a: Slot, b: Slot) -> Int {
   down = shelf_of(a) - shelf_of(b)
   across * across + down * down
 }
+
+pub fn address(place: Slot) -> Text { "Shelf {shelf_of(place) + 1}, place {column_of(place) + 1}" }

@@ -1,38 +1,56 @@
 // The canvas that shows the wall.
 import browser
-import ./fisheye { Mesh }
+import ./clerk
+import ./ladder_art
 import ./lens { Lens }
 import ./mural { Mural }
 import ./point { Point }
+import ./shoe_art { Pen }
 import ./shop
+import ./slot { Slot }
 import ./wall_art { Scene }
 
 pub view Stage() {
   <canvas
     id="wall"
-    role="img"
+    role="application"
+    tabindex="0"
     aria-label="The wall of shoes"
     on.mount={await animate(element)}
+    on.pointerdown={clerk.press(event)}
+    on.pointermove={clerk.move(event)}
+    on.pointerup={_ = clerk.release(event)}
+    on.pointercancel={clerk.cancel(event)}
+    on.pointerleave={clerk.leave()}
+    on.wheel={clerk.turn_wheel(event)}
   ></canvas>
 }
 
+// The picture is only painted again when one of these has changed.
+data Sight { size: Point, glass: Lens, held: Slot }
+
 fn animate(canvas: HTMLCanvasElement) {
   pen = canvas.get_context("2d", alpha: false) else return
-  var size = fit(canvas)
-  var picture = Mural(shop.shelves, size.x / size.y)
-  var painted: Point? = none
-  glass = Lens { focus: point.at(50.5, 50.5), power: 10.0 }
-  mesh = Mesh(glass)
+  var picture = Mural(shop.shelves, fit(canvas))
+  var painted: Sight? = none, last_frame: F64? = none
   loop {
-    size = fit(canvas)
-    if not picture.suits(size.x / size.y) { picture = Mural(shop.shelves, size.x / size.y) }
-    if painted != size {
-      wall_art.paint_wall(pen, Scene { shelves: shop.shelves, picture, glass, mesh, size })
-      painted = size
-    }
+    sight = Sight { size: fit(canvas), glass: clerk.glass, held: clerk.held }
+    if not picture.suits(sight.size) { picture = Mural(shop.shelves, sight.size) }
+    if painted != sight { paint(pen, sight, picture) }
+    painted = sight
 
-    _ = await Window.next_frame()
+    // A hidden tab gets no frames, so a long gap counts as a short one.
+    now = await Window.next_frame()
+    clerk.advance(min(now - (last_frame else now), 100.0) / 1000.0)
+    last_frame = now
   }
+}
+
+fn paint(pen: Pen, sight: Sight, picture: Mural) {
+  Sight { size, glass, held } = sight
+  wall_art.paint_wall(pen, Scene { shelves: shop.shelves, picture, glass, mesh: clerk.mesh, size })
+  ladder_art.paint_ladder(pen, glass.center().times(size), size)
+  ladder_art.paint_frame(pen, clerk.mesh.outline(held).scaled(size), size)
 }
 
 // Gives the canvas a pixel for each of the screen's, and returns its size in those.

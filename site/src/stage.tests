@@ -1,16 +1,92 @@
-import test_tabs { css, open_tab, wait }
+import test_tabs { BrowserTab }
 import ./dyes
+import ./fisheye { Mesh }
+import ./helpers { canvas, color_at, open_shop, pixel, place_in_hand, point_mouse, settle }
 import ./wall { Wall }
 
 with test_tabs
 
-const canvas = css("#wall")
+fn mesh_on(place: Slot, power: F64 = 11.0) -> Mesh {
+  Mesh(Lens { focus: slot.middle_of(place), power })
+}
 
-test "the middle of the picture shows the middle of the wall" {
-  tab = open_tab("/")
-  wait(100ms)
-  box = tab.bounding_box(canvas)
-  behind = tab.color_at(canvas, box.width * 0.535, box.height * 0.48)
-  expect "#{behind.r.hex(2)}{behind.g.hex(2)}{behind.b.hex(2)}"
-    == dyes.of(Wall(1).at(5050).color).niche
+// A spot of bare wall, above the toes of the pair.
+fn backdrop(mesh: Mesh, place: Slot) -> Point {
+  shape = mesh.outline(place)
+  shape.top_left
+    .toward(shape.top_right, 0.85)
+    .toward(shape.bottom_left.toward(shape.bottom_right, 0.85), 0.3)
+}
+
+fn touch(tab: BrowserTab, spot: Point) {
+  Point { x, y } = pixel(tab, spot)
+  tab.finger_down(canvas, x, y)
+}
+
+test "the arrow keys roll the ladder, and the glass shows the pairs that are there, in order" {
+  tab = open_shop()
+  expect place_in_hand(tab) == "Shelf 51, place 51"
+  for key in ["shift+left", "left", "shift+down", "up", "up", "right", "right"] { tab.press(key) }
+  expect place_in_hand(tab) == "Shelf 59, place 42"
+  settle()
+
+  (shelves, mesh) = (Wall(1), mesh_on(5841))
+  for place in [5740, 5741, 5742, 5839, 5840, 5841, 5842, 5843, 5940, 5941, 5942] {
+    expect color_at(tab, backdrop(mesh, place)) == dyes.of(shelves.at(place).color).niche
+  }
+}
+
+test "near the middle of the glass, the mouse picks among pairs that hold still" {
+  tab = open_shop()
+  point_mouse(tab, mesh_on(5050).outline(4952).middle())
+  settle()
+  expect place_in_hand(tab) == "Shelf 50, place 53"
+  point_mouse(tab, mesh_on(5050).outline(5149).middle())
+  settle()
+  expect place_in_hand(tab) == "Shelf 52, place 50"
+}
+
+test "the mouse tows the glass as far as the corner" {
+  tab = open_shop()
+  point_mouse(tab, point.at(0.98, 0.02))
+  settle()
+  expect place_in_hand(tab) == "Shelf 1, place 100"
+}
+
+test "a resting mouse doesn't take the pair back from the keys" {
+  tab = open_shop()
+  point_mouse(tab, point.at(0.5, 0.5))
+  tab.press("shift+right")
+  settle()
+  expect place_in_hand(tab) == "Shelf 51, place 61"
+}
+
+test "the minus key weakens the glass" {
+  tab = open_shop()
+  for _ in 0..6 { tab.press("-") }
+  settle()
+  point_mouse(tab, mesh_on(5050, power: 3.0).outline(5054).middle())
+  expect place_in_hand(tab) == "Shelf 51, place 55"
+}
+
+test "a tap rolls the ladder to the pair that was touched" {
+  tab = open_shop()
+  touch(tab, mesh_on(5050).outline(5153).middle())
+  tab.finger_up()
+  settle()
+  expect place_in_hand(tab) == "Shelf 52, place 54"
+}
+
+test "a finger slides the glass, and the next tap works after the drag is interrupted" {
+  tab = open_shop()
+  touch(tab, point.at(0.2, 0.8))
+  Point { x, y } = pixel(tab, point.at(0.9, 0.8))
+  tab.finger_move(canvas, x, y)
+  tab.cancel_touch()
+  settle()
+  expect place_in_hand(tab) == "Shelf 51, place 100"
+
+  touch(tab, mesh_on(5099).outline(5098).middle())
+  tab.finger_up()
+  expect place_in_hand(tab) == "Shelf 51, place 99"
 }

@@ -1,0 +1,98 @@
+// Where the clerk is on the wall, and the mouse, fingers and keys that move her.
+import extra/gestures
+import ./fisheye { Mesh }
+import ./ladder { Ladder }
+import ./lens
+import ./point { Point }
+import ./slot { Slot }
+
+const first_place = 5050
+
+// A phone's wall is small, so it starts with the strongest lens.
+var steps = Ladder(first_place, if Window.size().0 < 700 { lens.strongest } else { 11.0 })
+var presses = gestures.Pointers.new()
+
+// Where the mouse is in the picture, for as long as it's the mouse that's steering.
+var mouse: Point? = none
+
+pub live glass = @steps.glass
+pub live held = @steps.held
+pub live mesh = Mesh(@glass)
+pub live is_using_mouse = @mouse is not none
+
+pub fn roll_to(place: Slot) {
+  @mouse = none
+  @steps.roll_to(place)
+}
+
+pub fn advance(seconds: F64) {
+  if not @steps.is_moving() { return }
+  if Window.matches_media("(prefers-reduced-motion: reduce)") {
+    @steps.arrive()
+  } else {
+    @steps.glide(seconds)
+  }
+
+  hold_pair_under_mouse()
+}
+
+// While the button is down, the clerk keeps hold of the pair that it was pressed on.
+fn hold_pair_under_mouse() {
+  if @presses.count() > 0 { return }
+  spot = @mouse else return
+  if @mesh.place_under(spot) is some(place) { @steps.hold(place) }
+}
+
+fn spot_of(event: PointerEvent) -> Point { point.at(event.x / event.width, event.y / event.height) }
+
+pub fn press(event: PointerEvent) {
+  if event.button != 0 { return }
+  @mouse = if event.touch { none } else { spot_of(event) }
+  hold_pair_under_mouse()
+  @presses.press(event)
+}
+
+pub fn move(event: PointerEvent) {
+  motion = @presses.move(event)
+  if not event.touch {
+    @mouse = spot_of(event)
+    @steps.tow(spot_of(event))
+    hold_pair_under_mouse()
+  } else if motion is some(drag) {
+    @steps.zoom(drag.scale)
+    if drag.pointer_count == 1 {
+      @steps.slide(point.at(drag.dx / event.width, drag.dy / event.height))
+    }
+  }
+}
+
+// Returns the pair that was chosen by a click, if this was one. A finger is too blunt for that, so
+// a tap only rolls the ladder.
+pub fn release(event: PointerEvent) -> Slot? {
+  if event.button != 0 { return none }
+  is_tap = @presses.lift(event)
+  if event.touch {
+    roll_to((if is_tap { @mesh.place_under(spot_of(event)) } else { none }) else @held)
+    return none
+  }
+
+  chosen: Slot? = if is_tap { @held } else { none }
+  hold_pair_under_mouse()
+  chosen
+}
+
+pub fn cancel(event: PointerEvent) { @presses.cancel(event) }
+
+pub fn leave() { @mouse = none }
+
+pub fn turn_wheel(event: PointerEvent) {
+  event.prevent_default()
+  @steps.zoom(gestures.wheel(event, always_zooms: true).scale)
+}
+
+pub fn step(across: Int, down: Int) {
+  @mouse = none
+  @steps.step(across, down)
+}
+
+pub fn zoom(factor: F64) { @steps.zoom(factor) }

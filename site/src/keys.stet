@@ -1,0 +1,29 @@
+// The keyboard.
+import widgets/shortcuts { Command }
+import ./clerk
+
+pub type Order = step(across: Int, down: Int) | zoom(factor: F64)
+
+pub const commands: List<Command<Order>> = [
+  Command { id: :step(-1, 0), label: "One pair left", keys: "left" },
+  Command { id: :step(1, 0), label: "One pair right", keys: "right" },
+  Command { id: :step(0, -1), label: "One shelf up", keys: "up" },
+  Command { id: :step(0, 1), label: "One shelf down", keys: "down" },
+  Command { id: :step(-10, 0), label: "Ten pairs left", keys: "shift+left" },
+  Command { id: :step(10, 0), label: "Ten pairs right", keys: "shift+right" },
+  Command { id: :step(0, -10), label: "Ten shelves up", keys: "shift+up" },
+  Command { id: :step(0, 10), label: "Ten shelves down", keys: "shift+down" },
+  Command { id: :zoom(1.25), label: "Stronger glass", keys: "plus" },
+  Command { id: :zoom(0.8), label: "Weaker glass", keys: "-" },
+]
+
+var listener = shortcuts.Listener()
+
+pub fn press(event: KeyEvent) {
+  order = @listener.press(event, commands) else return
+  Window.focus("wall")
+  match order {
+    :step(across, down) => clerk.step(across, down)
+    :zoom(factor) => clerk.zoom(factor)
+  }
+}
