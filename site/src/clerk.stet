@@ -17,6 +17,7 @@ var mouse: Point? = none
 
 pub live glass = @steps.glass
 pub live held = @steps.held
+pub live is_moving = @steps.is_moving()
 pub live mesh = Mesh(@glass)
 pub live is_using_mouse = @mouse is not none
 
@@ -26,7 +27,7 @@ pub fn roll_to(place: Slot) {
 }
 
 pub fn advance(seconds: F64) {
-  if not @steps.is_moving() { return }
+  if not @is_moving { return }
   if Window.matches_media("(prefers-reduced-motion: reduce)") {
     @steps.arrive()
   } else {

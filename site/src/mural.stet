@@ -10,23 +10,34 @@ import ./wall { Wall }
 
 const tile_width = 24.0
 
-// `far` is `near` at half the size, since a picture that's shrunk a long way in one go sparkles.
-pub type Mural { pub readonly tile: Point, near: Pen, far: Pen }
+// `shoes` has the pairs alone, and `near` has them on their shelves. `far` is `near` at half the
+// size, since a picture that's shrunk a long way in one go sparkles.
+pub type Mural { pub readonly tile: Point, shoes: Pen, near: Pen, far: Pen }
 
 // `shown` is the size of the whole wall on the screen.
 pub fn Mural.new(shelves: Wall, shown: Point) -> Mural {
   tile = tile_for(shown)
-  near = blank_sheet(tile)
+  (shoes, near, far) = (blank_sheet(tile), blank_sheet(tile), blank_sheet(tile / 2.0))
   for place in 0..slot_count {
     corner = slot.corner_of(place).times(tile)
-    near.set_transform(1, 0, 0, 1, corner.x, corner.y)
-    niche.paint_back(near, shelves.at(place), Quad.rectangle(tile))
-    niche.paint_shoes(near, shelves.at(place), tile, :rough)
+    shoes.set_transform(1, 0, 0, 1, corner.x, corner.y)
+    niche.paint_shoes(shoes, shelves.at(place), tile, :rough)
+    near.set_transform(tile.x, 0, 0, tile.y, corner.x, corner.y)
+    niche.paint_back(near, shelves.at(place), Quad.rectangle(point.at(1.0, 1.0)))
   }
 
-  far = blank_sheet(tile / 2.0)
+  near.reset_transform()
+  near.draw_image(shoes.canvas, 0, 0)
   far.draw_image(near.canvas, 0, 0, far.canvas.width, far.canvas.height)
-  Mural { tile, near, far }
+  Mural { tile, shoes, near, far }
+}
+
+// Copies one pair into a place that runs from the pen's origin to `room`, without squashing it.
+pub fn Mural.copy_shoes(self, pen: Pen, place: Slot, room: Point) {
+  from = slot.corner_of(place).times(@tile)
+  size = @tile * min(room.x / @tile.x, room.y / @tile.y)
+  (left, top) = ((room.x - size.x) / 2.0, (room.y - size.y) * niche.floor)
+  pen.draw_image(@shoes.canvas, from.x, from.y, @tile.x, @tile.y, left, top, size.x, size.y)
 }
 
 // Whether the shoes would look right if this were stretched to a wall of that shape.

@@ -6,19 +6,19 @@ import ./quad { Quad }
 import ./shoe { Shoe }
 import ./shoe_art { Detail, Pen }
 
-// The share of a place's height that the plank takes.
-const plank = 0.09
+// How far down a place the top of its plank is.
+pub const floor = 0.91
 
 // The wall behind a pair, with the shadow of the shelf above and the plank below.
 pub fn paint_back(pen: Pen, pair: Shoe, shape: Quad) {
   fill_band(pen, shape, 0.0, 1.0, dyes.of(pair.color).niche)
   fill_band(pen, shape, 0.0, 0.1, "#3a1c0a1c")
-  fill_band(pen, shape, 1.0 - plank, 1.0, "#7a4e2d")
+  fill_band(pen, shape, floor, 1.0, "#7a4e2d")
 }
 
 // Paints the pair in a place that runs from the origin to `size`.
 pub fn paint_shoes(pen: Pen, pair: Shoe, size: Point, detail: Detail) {
-  foot = point.at(size.x / 2.0, size.y * (1.0 - plank))
+  foot = point.at(size.x / 2.0, size.y * floor)
   shoe_art.paint_pair(pen, pair, foot, point.at(size.x * 0.97, size.y * 0.86), detail)
 }
 

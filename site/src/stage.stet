@@ -27,14 +27,20 @@ pub view Stage() {
 }
 
 // The picture is only painted again when one of these has changed.
-data Sight { size: Point, glass: Lens, held: Slot }
+data Sight { size: Point, glass: Lens, held: Slot, is_moving: Bool }
 
 fn animate(canvas: HTMLCanvasElement) {
   pen = canvas.get_context("2d", alpha: false) else return
   var picture = Mural(shop.shelves, fit(canvas))
   var painted: Sight? = none, last_frame: F64? = none
   loop {
-    sight = Sight { size: fit(canvas), glass: clerk.glass, held: clerk.held }
+    sight = Sight {
+      size: fit(canvas),
+      glass: clerk.glass,
+      held: clerk.held,
+      is_moving: clerk.is_moving,
+    }
+
     if not picture.suits(sight.size) { picture = Mural(shop.shelves, sight.size) }
     if painted != sight { paint(pen, sight, picture) }
     painted = sight
@@ -47,8 +53,16 @@ fn animate(canvas: HTMLCanvasElement) {
 }
 
 fn paint(pen: Pen, sight: Sight, picture: Mural) {
-  Sight { size, glass, held } = sight
-  wall_art.paint_wall(pen, Scene { shelves: shop.shelves, picture, glass, mesh: clerk.mesh, size })
+  Sight { size, glass, held, is_moving } = sight
+  wall_art.paint_wall(pen, Scene {
+    shelves: shop.shelves,
+    picture,
+    glass,
+    mesh: clerk.mesh,
+    size,
+    is_moving,
+  })
+
   ladder_art.paint_ladder(pen, glass.center().times(size), size)
   ladder_art.paint_frame(pen, clerk.mesh.outline(held).scaled(size), size)
 }

@@ -17,6 +17,7 @@ pub data Scene {
   glass: Lens,
   mesh: read Mesh,
   size: Point,
+  is_moving: Bool,
 }
 
 // The wall is copied from the mural in squares of up to this many places a side.
@@ -27,6 +28,9 @@ const smallest_painted = 0.013
 
 // From this size up, a pair keeps its true proportions and has all of its details.
 const smallest_true = 0.025
+
+// While the glass is moving, smaller pairs than this are copied, which is quicker but blurrier.
+const smallest_sharp = 0.036
 
 pub fn paint_wall(pen: Pen, scene: Scene) {
   // This shows only through hairline cracks between patches.
@@ -75,7 +79,12 @@ fn paint_place(pen: Pen, scene: Scene, place: Slot) {
   room = scene.picture.tile.toward(pixels.size(), trueness)
   niche.paint_back(pen, pair, pixels)
   slant_onto(pen, pixels, room)
-  niche.paint_shoes(pen, pair, room, if trueness < 1.0 { :rough } else { :fine })
+  if scene.is_moving and narrowest(shape) < smallest_sharp {
+    scene.picture.copy_shoes(pen, place, room)
+  } else {
+    niche.paint_shoes(pen, pair, room, if trueness < 1.0 { :rough } else { :fine })
+  }
+
   pen.reset_transform()
 }
 
