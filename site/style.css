@@ -34,3 +34,10 @@ body { background: var(--baize); color: var(--paper) }
 
 .counter { padding: 1rem 1.25rem }
 .counter h1 { color: var(--brass); font-size: 1.45rem; font-weight: 500 }
+
+.showcase { display: block; border-radius: 6px }
+
+.in-hand { display: grid; grid-template-columns: 8.5rem 1fr; gap: 0.9rem; align-items: center }
+.in-hand .showcase { width: 100% }
+.ticket h2 { font-size: 1.2rem; font-weight: 500; line-height: 1.15 }
+.place { color: var(--faded); font-variant-numeric: tabular-nums }

@@ -1,6 +1,5 @@
-import ./clerk
+import ./in_hand { InHand }
 import ./keys
-import ./slot
 import ./stage { Stage }
 
 view Page() {
@@ -8,7 +7,7 @@ view Page() {
     <div class="cabinet"><Stage/></div>
     <aside class="counter">
       <header><h1>"Ten Thousand Shoes"</h1></header>
-      <p class="place">{slot.address(clerk.held)}</p>
+      <InHand/>
     </aside>
   </main>
 }

@@ -37,16 +37,16 @@ fn dye(name: Str, leather: Int, niche: Int) -> Dye {
 
 // Each is darker than the one before, so that "paler" and "darker" mean what they say.
 const dyes: List<Dye> = [
-  dye("ivory", 0xfff6e0, 0xe4dcc6),
-  dye("butter", 0xf8da7c, 0xefe3b8),
-  dye("marigold", 0xf2ae42, 0xf6dcae),
-  dye("tangerine", 0xec8040, 0xf7d0ac),
-  dye("scarlet", 0xda4c38, 0xf5bfa8),
-  dye("cherry", 0xb52a4c, 0xecb0ae),
-  dye("plum", 0x842a68, 0xd9a9be),
-  dye("violet", 0x553080, 0xbfa9d0),
-  dye("navy", 0x233268, 0xa5b0d4),
-  dye("black", 0x1b1a22, 0x9fabb8),
+  dye("Ivory", 0xfff6e0, 0xe4dcc6),
+  dye("Butter", 0xf8da7c, 0xefe3b8),
+  dye("Marigold", 0xf2ae42, 0xf6dcae),
+  dye("Tangerine", 0xec8040, 0xf7d0ac),
+  dye("Scarlet", 0xda4c38, 0xf5bfa8),
+  dye("Cherry", 0xb52a4c, 0xecb0ae),
+  dye("Plum", 0x842a68, 0xd9a9be),
+  dye("Violet", 0x553080, 0xbfa9d0),
+  dye("Navy", 0x233268, 0xa5b0d4),
+  dye("Black", 0x1b1a22, 0x9fabb8),
 ]
 
 pub fn of(color: Level) -> read Dye { dyes[color] }

@@ -60,7 +60,7 @@ test "the nearest candidate is measured across the wall, and not along the shelf
 }
 
 test "a clerk who always takes the nearest pair that fits finds any pair within 25 offers" {
-  shelves = Frozen.of(Wall(1))
+  shelves = Frozen.of(Wall(wall.shop_seed))
   for wanted in 0..10_000 by 101 {
     var search = Search(shelves, wanted), place = 5050
     while search.offer(place) != :bought {

@@ -1,6 +1,7 @@
 // The canvas that shows the wall.
 import browser
 import ./clerk
+import ./label_art
 import ./ladder_art
 import ./lens { Lens }
 import ./mural { Mural }
@@ -65,14 +66,20 @@ fn paint(pen: Pen, sight: Sight, picture: Mural) {
 
   ladder_art.paint_ladder(pen, glass.center().times(size), size)
   ladder_art.paint_frame(pen, clerk.mesh.outline(held).scaled(size), size)
+
+  // Words are sized in the page's pixels, so that they're as legible on any screen.
+  pen.scale(density(), density())
+  label_art.paint_signs(pen, shop.signs, clerk.mesh, glass.center(), size / density())
+  pen.reset_transform()
 }
 
 // Gives the canvas a pixel for each of the screen's, and returns its size in those.
 fn fit(canvas: HTMLCanvasElement) -> Point {
-  density = min(window.device_pixel_ratio, 2.0)
-  width = (F64(canvas.client_width) * density).to_int_clamped(1, 8192)
-  height = (F64(canvas.client_height) * density).to_int_clamped(1, 8192)
+  width = (F64(canvas.client_width) * density()).to_int_clamped(1, 8192)
+  height = (F64(canvas.client_height) * density()).to_int_clamped(1, 8192)
   if canvas.width != width { canvas.width = width }
   if canvas.height != height { canvas.height = height }
   point.at(F64(width), F64(height))
 }
+
+fn density() -> F64 { min(window.device_pixel_ratio, 2.0) }

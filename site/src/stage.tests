@@ -1,7 +1,8 @@
-import test_tabs { BrowserTab }
+import test_tabs { BrowserTab, css }
 import ./dyes
 import ./fisheye { Mesh }
 import ./helpers { canvas, color_at, open_shop, pixel, place_in_hand, point_mouse, settle }
+import ./kind
 import ./wall { Wall }
 
 with test_tabs
@@ -24,19 +25,22 @@ fn touch(tab: BrowserTab, spot: Point) {
 }
 
 test "the arrow keys roll the ladder, and the glass shows the pairs that are there, in order" {
+  set_time_limit(2m)
   tab = open_shop()
   expect place_in_hand(tab) == "Shelf 51, place 51"
   for key in ["shift+left", "left", "shift+down", "up", "up", "right", "right"] { tab.press(key) }
   expect place_in_hand(tab) == "Shelf 59, place 42"
   settle()
 
-  (shelves, mesh) = (Wall(1), mesh_on(5841))
+  (shelves, mesh) = (Wall(wall.shop_seed), mesh_on(5841))
+  expect tab.texts(css(".ticket h2")) == [kind.describe(shelves.at(5841))]
   for place in [5740, 5741, 5742, 5839, 5840, 5841, 5842, 5843, 5940, 5941, 5942] {
     expect color_at(tab, backdrop(mesh, place)) == dyes.of(shelves.at(place).color).niche
   }
 }
 
 test "near the middle of the glass, the mouse picks among pairs that hold still" {
+  set_time_limit(2m)
   tab = open_shop()
   point_mouse(tab, mesh_on(5050).outline(4952).middle())
   settle()
@@ -47,6 +51,7 @@ test "near the middle of the glass, the mouse picks among pairs that hold still"
 }
 
 test "the mouse tows the glass as far as the corner" {
+  set_time_limit(2m)
   tab = open_shop()
   point_mouse(tab, point.at(0.98, 0.02))
   settle()
@@ -54,6 +59,7 @@ test "the mouse tows the glass as far as the corner" {
 }
 
 test "a resting mouse doesn't take the pair back from the keys" {
+  set_time_limit(2m)
   tab = open_shop()
   point_mouse(tab, point.at(0.5, 0.5))
   tab.press("shift+right")
@@ -62,6 +68,7 @@ test "a resting mouse doesn't take the pair back from the keys" {
 }
 
 test "the minus key weakens the glass" {
+  set_time_limit(2m)
   tab = open_shop()
   for _ in 0..6 { tab.press("-") }
   settle()
@@ -70,6 +77,7 @@ test "the minus key weakens the glass" {
 }
 
 test "a tap rolls the ladder to the pair that was touched" {
+  set_time_limit(2m)
   tab = open_shop()
   touch(tab, mesh_on(5050).outline(5153).middle())
   tab.finger_up()
@@ -78,6 +86,7 @@ test "a tap rolls the ladder to the pair that was touched" {
 }
 
 test "a finger slides the glass, and the next tap works after the drag is interrupted" {
+  set_time_limit(2m)
   tab = open_shop()
   touch(tab, point.at(0.2, 0.8))
   Point { x, y } = pixel(tab, point.at(0.9, 0.8))

@@ -15,6 +15,7 @@ const classics: List<Shoe> = [
   classic(height: 2, openness: 9, heel: 8, sole: 1, toe: 7),  // A dancing sandal.
   classic(height: 2, openness: 6, heel: 8, sole: 9, toe: 2),  // A platform.
   classic(height: 8, openness: 8, heel: 2, sole: 2, toe: 4),  // A gladiator sandal.
+  classic(height: 7, openness: 6, heel: 8, sole: 6, toe: 8),  // Something from a circus.
 ]
 
 fn classic(height: Int, openness: Int, heel: Int, sole: Int, toe: Int) -> Shoe {

@@ -5,6 +5,10 @@ import ./shoe { Shoe }
 import ./slot { Slot, slot_count }
 import ./stock
 
+// Every visitor gets the same wall, so that its geography can be learned. Shelving sometimes splits
+// a kind between two corners, and of the first seventy seeds this one keeps the kinds most compact.
+pub const shop_seed = 25
+
 pub type Wall { pub readonly pairs: List<Shoe> }
   // Every place holds a pair, and no pair is in two places.
   claim @pairs.size == slot_count

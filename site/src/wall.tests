@@ -24,7 +24,7 @@ test "the wall holds ten thousand different pairs" {
 }
 
 test "next-door pairs are under a step apart in every trait, and distant ones aren't" {
-  wall = Wall(each(1, 2))
+  wall = Wall(each(1, shop_seed))
   for which in Trait.all {
     expect mean_gap(wall, which, 1, 0) < 10 and mean_gap(wall, which, 0, 1) < 10
     expect mean_gap(wall, which, 40, 40) > 20

@@ -1,0 +1,27 @@
+// A picture of one pair, by itself.
+import browser
+import ./kind
+import ./niche
+import ./point
+import ./quad { Quad }
+import ./shoe { Shoe }
+
+// `width` is in the canvas's own pixels. The style sheet says how large it's shown.
+pub view Showcase(pair: Shoe, width: Int) {
+  <canvas
+    class="showcase"
+    key={pair}
+    width={width}
+    height={width * 5 / 6}
+    role="img"
+    aria-label={kind.describe(pair)}
+    on.mount={paint(element, pair)}
+  ></canvas>
+}
+
+fn paint(canvas: HTMLCanvasElement, pair: Shoe) {
+  pen = canvas.get_context("2d") else return
+  size = point.at(F64(canvas.width), F64(canvas.height))
+  niche.paint_back(pen, pair, Quad.rectangle(size))
+  niche.paint_shoes(pen, pair, size, :fine)
+}
