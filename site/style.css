@@ -32,12 +32,39 @@ body { background: var(--baize); color: var(--paper) }
 
 #wall { display: block; width: 100%; height: 100%; cursor: pointer; touch-action: none }
 
-.counter { padding: 1rem 1.25rem }
+.counter {
+  display: flex;
+  flex-direction: column;
+  gap: 1rem;
+  padding: 0.9rem 1.25rem;
+  overflow-y: auto;
+}
+
 .counter h1 { color: var(--brass); font-size: 1.45rem; font-weight: 500 }
 
 .showcase { display: block; border-radius: 6px }
 
 .in-hand { display: grid; grid-template-columns: 8.5rem 1fr; gap: 0.9rem; align-items: center }
 .in-hand .showcase { width: 100% }
-.ticket h2 { font-size: 1.2rem; font-weight: 500; line-height: 1.15 }
+.ticket { display: grid; gap: 0.3rem }
+.ticket > * { margin: 0 }
+.ticket button, .prompt { min-height: 2.4rem; margin-top: 0.3rem }
+.prompt { display: grid; place-items: center; border: 1px dashed var(--brass); border-radius: var(--radius); color: var(--brass) }
+.ticket h2 { font-family: var(--font-heading); font-size: 1.2rem; font-weight: 500; line-height: 1.15 }
 .place { color: var(--faded); font-variant-numeric: tabular-nums }
+
+.bubble { padding: 0.7rem 0.9rem; border-radius: 10px; background: var(--paper); color: var(--ink) }
+.bubble h2 { margin: 0; color: #7d5a2c; font-size: 0.72rem; letter-spacing: 0.08em; text-transform: uppercase }
+.bubble p { margin: 0.2rem 0 0; font: 1.02rem/1.28 var(--font-heading) }
+.bubble strong { color: #9c2338 }
+
+.aside { margin: 0; color: var(--faded); font-size: 0.85rem }
+
+.refusals { flex: 1; min-height: 5rem; overflow-y: auto }
+.refusals ol { margin: 0; padding: 0; list-style: none }
+.refusals li { margin: 0 }
+.refusals button { display: flex; align-items: center; gap: 0.6rem; width: 100%; padding: 3px; border-radius: 6px }
+.refusals button:hover { background: var(--baize-light) }
+.refusals .number { width: 1.2rem; color: var(--faded); text-align: center }
+.refusals .showcase { width: 42px; border-radius: 4px }
+.refusals .words { font: italic 1rem var(--font-heading) }

@@ -1,3 +1,4 @@
+import ./counter { Refusals, Visitor }
 import ./in_hand { InHand }
 import ./keys
 import ./stage { Stage }
@@ -7,7 +8,9 @@ view Page() {
     <div class="cabinet"><Stage/></div>
     <aside class="counter">
       <header><h1>"Ten Thousand Shoes"</h1></header>
+      <Visitor/>
       <InHand/>
+      <Refusals/>
     </aside>
   </main>
 }

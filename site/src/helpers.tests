@@ -32,3 +32,27 @@ pub fn color_at(tab: BrowserTab, spot: Point) -> Text {
 }
 
 pub fn place_in_hand(tab: BrowserTab) -> Text { tab.texts(css(".place")).join("") }
+
+// Reads "Shelf 3, place 7" back as a number.
+pub fn slot_in_hand(tab: BrowserTab) -> Int {
+  numbers = place_in_hand(tab).replace(",", "").words().list().filter_map(word => word.to_int())
+  (numbers[0] - 1) * 100 + numbers[1] - 1
+}
+
+pub fn speech(tab: BrowserTab) -> Text { tab.texts(css(".bubble p")).join("") }
+
+// What was said of each refused pair, oldest first.
+pub fn remarks(tab: BrowserTab) -> List<Text> { tab.texts(css(".refusals .words")).reversed() }
+
+// Offers the nearest pair that fits until one is bought, and returns the places that were offered.
+pub fn make_sale(tab: BrowserTab) -> List<Int> {
+  var offered = List<Int>()
+  while remarks(tab).size == offered.size {
+    if offered.size == 25 { panic("the search isn't getting anywhere") }
+    tab.press("n")
+    offered.push(slot_in_hand(tab))
+    tab.press("enter")
+  }
+
+  offered
+}

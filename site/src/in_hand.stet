@@ -13,6 +13,19 @@ pub view InHand() {
     <div class="ticket">
       <h2>{kind.describe(@pair)}</h2>
       <p class="place">{slot.address(clerk.held)}</p>
+      if shop.is_sold {
+        <button class="primary" on.click={serve_next()}>"Next customer"</button>
+      } else if clerk.is_using_mouse {
+        // The mouse would drag the glass away on its way to a button.
+        <p class="prompt">"Click to offer this pair"</p>
+      } else {
+        <button class="primary" on.click={shop.offer(clerk.held)}>"Offer this pair"</button>
+      }
     </div>
   </section>
+}
+
+fn serve_next() {
+  shop.serve_next()
+  Window.focus("wall")
 }

@@ -1,8 +1,9 @@
 // The keyboard.
 import widgets/shortcuts { Command }
 import ./clerk
+import ./shop
 
-pub type Order = step(across: Int, down: Int) | zoom(factor: F64)
+pub type Order = step(across: Int, down: Int) | zoom(factor: F64) | find_fit
 
 pub const commands: List<Command<Order>> = [
   Command { id: :step(-1, 0), label: "One pair left", keys: "left" },
@@ -15,6 +16,7 @@ pub const commands: List<Command<Order>> = [
   Command { id: :step(0, 10), label: "Ten shelves down", keys: "shift+down" },
   Command { id: :zoom(1.25), label: "Stronger glass", keys: "plus" },
   Command { id: :zoom(0.8), label: "Weaker glass", keys: "-" },
+  Command { id: :find_fit, label: "Nearest pair that fits", keys: "n" },
 ]
 
 var listener = shortcuts.Listener()
@@ -25,5 +27,6 @@ pub fn press(event: KeyEvent) {
   match order {
     :step(across, down) => clerk.step(across, down)
     :zoom(factor) => clerk.zoom(factor)
+    :find_fit => clerk.roll_to(shop.hunt.nearest_candidate(clerk.held))
   }
 }

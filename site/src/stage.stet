@@ -16,13 +16,15 @@ pub view Stage() {
     id="wall"
     role="application"
     tabindex="0"
+    autofocus
     aria-label="The wall of shoes"
     on.mount={await animate(element)}
     on.pointerdown={clerk.press(event)}
     on.pointermove={clerk.move(event)}
-    on.pointerup={_ = clerk.release(event)}
+    on.pointerup={if clerk.release(event) is some(place) { shop.offer(place) }}
     on.pointercancel={clerk.cancel(event)}
     on.pointerleave={clerk.leave()}
+    on.keydown.enter.prevent={if not event.repeat { shop.offer(clerk.held) }}
     on.wheel={clerk.turn_wheel(event)}
   ></canvas>
 }

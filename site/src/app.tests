@@ -1,0 +1,86 @@
+import test_tabs { css }
+import ./fisheye { Mesh }
+import ./helpers { canvas, make_sale, open_shop, place_in_hand, point_mouse, remarks, speech }
+import ./lens { Lens }
+import ./point
+import ./shoe { Shoe }
+import ./slot
+import ./wall { Wall }
+
+with test_tabs
+
+// What a customer should say, worked out without the code that has her say it.
+fn expected_remark(offered: Shoe, wanted: Shoe) -> Text {
+  differences = [
+    (wanted.height - offered.height, "#shorter on the leg", "#taller on the leg"),
+    (wanted.openness - offered.openness, "#more closed in", "#more open"),
+    (wanted.heel - offered.heel, "a #lower heel", "a #higher heel"),
+    (wanted.color - offered.color, "a #paler color", "a #darker color"),
+    (wanted.sole - offered.sole, "a #thinner sole", "a #thicker sole"),
+    (wanted.toe - offered.toe, "a #rounder toe", "a #pointier toe"),
+  ]
+
+  (steps, less, more) = differences.sorted_by(row => -row.0.abs())[0]
+  adverb = if steps.abs() == 1 { "slightly " } else if steps.abs() >= 4 { "much " } else { "" }
+  (if steps < 0 { less } else { more }).replace("#", adverb)
+}
+
+test "every remark on the way to a sale was the biggest difference from the pair that's bought" {
+  set_time_limit(2m)
+  tab = open_shop()
+  shelves = Wall(wall.shop_seed)
+  for _ in 0..2 {
+    expect remarks(tab).is_empty() and speech(tab).contains("Show me any pair")
+    visitor = tab.texts(css(".bubble h2"))
+    offered = make_sale(tab).map(place => shelves.at(place))
+    bought = offered[offered.size - 1]
+    expect offered.size > 2
+    expect remarks(tab) == offered[..offered.size - 1].map(pair => expected_remark(pair, bought))
+
+    tab.click("Next customer")
+    expect tab.texts(css(".bubble h2")) != visitor
+  }
+}
+
+test "a click offers the pair under the mouse, and a second click on it costs nothing" {
+  set_time_limit(2m)
+  tab = open_shop()
+  point_mouse(tab, Mesh(Lens { focus: slot.middle_of(5050), power: 11.0 }).outline(4949).middle())
+  expect tab.is_visible("Click to offer this pair")
+  tab.pointer_down()
+  tab.pointer_up()
+  [said] = remarks(tab) else panic("there should be one remark")
+  expect speech(tab).ends_with("{said}.") and not speech(tab).starts_with("You’ve shown me those.")
+
+  tab.pointer_down()
+  tab.pointer_up()
+  expect remarks(tab) == [said] and speech(tab).starts_with("You’ve shown me those.")
+
+  tab.press("shift+down")
+  tab.click(css(".refusals button"))
+  expect place_in_hand(tab) == "Shelf 50, place 50"
+}
+
+test "a drag, a right click and a tap offer nothing, and the button does" {
+  set_time_limit(2m)
+  tab = open_shop()
+  point_mouse(tab, point.at(0.5, 0.5))
+  tab.pointer_down()
+  point_mouse(tab, point.at(0.6, 0.5))
+  tab.pointer_up()
+  tab.right_click(canvas)
+  tab.tap(canvas)
+  expect remarks(tab).is_empty()
+  tab.tap("Offer this pair")
+  expect remarks(tab).size == 1
+}
+
+test "nothing more is offered once the pair is sold" {
+  set_time_limit(2m)
+  tab = open_shop()
+  refusal_count = make_sale(tab).size - 1
+  thanks = speech(tab)
+  tab.press("shift+up")
+  tab.press("enter")
+  expect remarks(tab).size == refusal_count and speech(tab) == thanks
+}

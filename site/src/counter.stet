@@ -1,0 +1,35 @@
+// The customer's side of the counter.
+import ./clerk
+import ./shop
+import ./showcase { Showcase }
+
+pub view Visitor() {
+  live speech = shop.visitor.speech(shop.answer, shop.hunt.refusals.size)
+
+  <section class="visitor" aria-label="The customer">
+    <div class="bubble">
+      <h2>{shop.visitor.title}</h2>
+      <p role="status">{@speech.lead}<strong>{@speech.point}</strong></p>
+    </div>
+  </section>
+}
+
+// The pairs that have been refused, newest first. Each leads back to its place on the wall.
+pub view Refusals() {
+  <section class="refusals" aria-label="Refused pairs">
+    if shop.hunt.refusals.is_empty() {
+      <p class="aside">"Refused pairs will be listed here."</p>
+    }
+    <ol>
+      for i, refusal in reverse shop.hunt.refusals key refusal.place {
+        <li>
+          <button class="plain" on.click={clerk.roll_to(refusal.place)}>
+            <span class="number">"{i + 1}"</span>
+            <Showcase pair={shop.shelves.at(refusal.place)} width={84}/>
+            <span class="words">{refusal.said.words()}</span>
+          </button>
+        </li>
+      }
+    </ol>
+  </section>
+}
