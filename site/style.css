@@ -63,8 +63,13 @@ body { background: var(--baize); color: var(--paper) }
 .refusals { flex: 1; min-height: 5rem; overflow-y: auto }
 .refusals ol { margin: 0; padding: 0; list-style: none }
 .refusals li { margin: 0 }
-.refusals button { display: flex; align-items: center; gap: 0.6rem; width: 100%; padding: 3px; border-radius: 6px }
+.refusals button { display: flex; justify-content: start; align-items: center; gap: 0.6rem; width: 100%; padding: 3px; border-radius: 6px }
 .refusals button:hover { background: var(--baize-light) }
 .refusals .number { width: 1.2rem; color: var(--faded); text-align: center }
 .refusals .showcase { width: 42px; border-radius: 4px }
 .refusals .words { font: italic 1rem var(--font-heading) }
+
+.tally { display: grid; grid-template-columns: 1fr auto; gap: 0.5rem; align-items: center }
+.tally p { margin: 0 }
+.tally strong { color: var(--brass); font: 1.5rem/1 var(--font-heading); font-variant-numeric: lining-nums }
+.tally label { grid-column: 1 / -1; color: var(--faded); font-weight: 400 }

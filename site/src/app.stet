@@ -1,6 +1,7 @@
 import ./counter { Refusals, Visitor }
 import ./in_hand { InHand }
 import ./keys
+import ./notebook { Tally }
 import ./stage { Stage }
 
 view Page() {
@@ -10,6 +11,7 @@ view Page() {
       <header><h1>"Ten Thousand Shoes"</h1></header>
       <Visitor/>
       <InHand/>
+      <Tally/>
       <Refusals/>
     </aside>
   </main>

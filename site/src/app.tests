@@ -1,10 +1,9 @@
 import test_tabs { css }
-import ./fisheye { Mesh }
-import ./helpers { canvas, make_sale, open_shop, place_in_hand, point_mouse, remarks, speech }
-import ./lens { Lens }
+import ./helpers {
+  canvas, make_sale, mesh_on, open_shop, place_in_hand, point_mouse, remarks, speech,
+}
 import ./point
 import ./shoe { Shoe }
-import ./slot
 import ./wall { Wall }
 
 with test_tabs
@@ -45,7 +44,7 @@ test "every remark on the way to a sale was the biggest difference from the pair
 test "a click offers the pair under the mouse, and a second click on it costs nothing" {
   set_time_limit(2m)
   tab = open_shop()
-  point_mouse(tab, Mesh(Lens { focus: slot.middle_of(5050), power: 11.0 }).outline(4949).middle())
+  point_mouse(tab, mesh_on(5050).outline(4949).middle())
   expect tab.is_visible("Click to offer this pair")
   tab.pointer_down()
   tab.pointer_up()

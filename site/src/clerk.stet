@@ -28,12 +28,7 @@ pub fn roll_to(place: Slot) {
 
 pub fn advance(seconds: F64) {
   if not @is_moving { return }
-  if Window.matches_media("(prefers-reduced-motion: reduce)") {
-    @steps.arrive()
-  } else {
-    @steps.glide(seconds)
-  }
-
+  @steps.glide(seconds)
   hold_pair_under_mouse()
 }
 

@@ -1,5 +1,8 @@
 import test_tabs { BrowserTab, TestColor, css, open_tab, wait }
+import ./fisheye { Mesh }
+import ./lens { Lens }
 import ./point { Point }
+import ./slot { Slot }
 
 pub const canvas = css("#wall")
 
@@ -13,6 +16,18 @@ pub fn open_shop() -> BrowserTab {
 
 // Long enough for the glass to come to rest.
 pub fn settle() { wait(1s) }
+
+pub fn mesh_on(place: Slot, power: F64 = 11.0) -> Mesh {
+  Mesh(Lens { focus: slot.middle_of(place), power })
+}
+
+// A spot of bare wall, above the toes of the pair.
+pub fn backdrop(mesh: Mesh, place: Slot) -> Point {
+  shape = mesh.outline(place)
+  shape.top_left
+    .toward(shape.top_right, 0.85)
+    .toward(shape.bottom_left.toward(shape.bottom_right, 0.85), 0.3)
+}
 
 // The pixel of the canvas that's this share of the way across and down it.
 pub fn pixel(tab: BrowserTab, spot: Point) -> Point {

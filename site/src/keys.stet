@@ -22,7 +22,11 @@ pub const commands: List<Command<Order>> = [
 var listener = shortcuts.Listener()
 
 pub fn press(event: KeyEvent) {
-  order = @listener.press(event, commands) else return
+  if @listener.press(event, commands) is some(order) { obey(order) }
+}
+
+// The wall gets the focus, so that Enter then offers the pair and doesn't press some button.
+pub fn obey(order: Order) {
   Window.focus("wall")
   match order {
     :step(across, down) => clerk.step(across, down)

@@ -4,6 +4,7 @@ import ./fisheye { Mesh }
 import ./kind { Sign }
 import ./ladder_art
 import ./point { Point }
+import ./quad { Quad }
 import ./shoe_art { Pen, stroke }
 
 // `center` is the middle of the glass, and `size` is the canvas's, in the page's pixels.
@@ -27,6 +28,15 @@ pub fn paint_signs(pen: Pen, signs: [Sign], mesh: Mesh, center: Point, size: Poi
   }
 
   pen.global_alpha = 1
+}
+
+// Repeats what was said of a pair just above it, which is where the player is looking.
+pub fn paint_remark(pen: Pen, words: Str, shape: Quad, size: Point) {
+  pen.font = "italic 600 17px Georgia, 'Liberation Serif', serif"
+  top = shape.top_left.toward(shape.top_right, 0.5)
+  bottom = shape.bottom_left.toward(shape.bottom_right, 0.5)
+  middle = if top.y > 40.0 { top - point.at(0.0, 22.0) } else { bottom + point.at(0.0, 22.0) }
+  paint_plate(pen, "“{words}”", middle, 30.0, size, "#f7efdc", "#9c2338")
 }
 
 // Paints words on a plate, as close to `middle` as it can be without leaving the canvas.

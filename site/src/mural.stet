@@ -1,6 +1,7 @@
 // A flat picture of the whole wall, which is kept off the screen. Ten thousand pairs are too many
 // to paint in each frame, so all but the largest are copied from here.
 import browser
+import ./lighting { Look }
 import ./niche
 import ./point { Point }
 import ./quad { Quad }
@@ -15,21 +16,35 @@ const tile_width = 24.0
 pub type Mural { pub readonly tile: Point, shoes: Pen, near: Pen, far: Pen }
 
 // `shown` is the size of the whole wall on the screen.
-pub fn Mural.new(shelves: Wall, shown: Point) -> Mural {
+pub fn Mural.new(shelves: Wall, looks: [Look], shown: Point) -> Mural {
   tile = tile_for(shown)
-  (shoes, near, far) = (blank_sheet(tile), blank_sheet(tile), blank_sheet(tile / 2.0))
+  shoes = blank_sheet(tile)
   for place in 0..slot_count {
-    corner = slot.corner_of(place).times(tile)
-    shoes.set_transform(1, 0, 0, 1, corner.x, corner.y)
+    move_to_tile(shoes, place, tile)
     niche.paint_shoes(shoes, shelves.at(place), tile, :rough)
-    near.set_transform(tile.x, 0, 0, tile.y, corner.x, corner.y)
-    niche.paint_back(near, shelves.at(place), Quad.rectangle(point.at(1.0, 1.0)))
   }
 
-  near.reset_transform()
-  near.draw_image(shoes.canvas, 0, 0)
-  far.draw_image(near.canvas, 0, 0, far.canvas.width, far.canvas.height)
-  Mural { tile, shoes, near, far }
+  picture = Mural { tile, shoes, near: blank_sheet(tile), far: blank_sheet(tile / 2.0) }
+  picture.repaint(shelves, looks, List<Slot>.filled_by(slot_count, place => place))
+  picture
+}
+
+pub fn Mural.repaint(self, shelves: Wall, looks: [Look], places: [Slot]) {
+  if places.is_empty() { return }
+  shape = Quad.rectangle(@tile)
+  for place in places {
+    move_to_tile(@near, place, @tile)
+    niche.paint_back(@near, shelves.at(place), shape)
+    @copy_shoes(@near, place, @tile)
+    niche.paint_shade(@near, looks[place], shape, 0.0)
+  }
+
+  @far.draw_image(@near.canvas, 0, 0, @far.canvas.width, @far.canvas.height)
+}
+
+fn move_to_tile(pen: Pen, place: Slot, tile: Point) {
+  corner = slot.corner_of(place).times(tile)
+  pen.set_transform(1, 0, 0, 1, corner.x, corner.y)
 }
 
 // Copies one pair into a place that runs from the pen's origin to `room`, without squashing it.

@@ -1,6 +1,7 @@
 // How one place on the wall is painted.
 import browser
 import ./dyes
+import ./lighting { Look }
 import ./point { Point }
 import ./quad { Quad }
 import ./shoe { Shoe }
@@ -20,6 +21,15 @@ pub fn paint_back(pen: Pen, pair: Shoe, shape: Quad) {
 pub fn paint_shoes(pen: Pen, pair: Shoe, size: Point, detail: Detail) {
   foot = point.at(size.x / 2.0, size.y * floor)
   shoe_art.paint_pair(pen, pair, foot, point.at(size.x * 0.97, size.y * 0.86), detail)
+}
+
+// This goes over the pair, once that's painted. It thins as `closeness` goes from 0 to 1, so that
+// even a pair that's ruled out can be studied under the glass.
+pub fn paint_shade(pen: Pen, look: Look, shape: Quad, closeness: F64) {
+  if look.is_lit { return }
+  pen.global_alpha = 0.68 - 0.18 * closeness
+  fill_band(pen, shape, 0.0, 1.0, "#150c24")
+  pen.global_alpha = 1
 }
 
 // Fills the quad between two shares of its height.

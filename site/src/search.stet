@@ -60,12 +60,13 @@ pub fn Search.offer_count(self) -> Int {
   @refusals.size + (if @sold is none { 0 } else { 1 })
 }
 
-// For each place, whether its pair fits every remark so far.
+// For each place, whether its pair could still be the one.
 pub fn Search.candidates(self) -> List<Bool> {
   claim result.size == slot_count
   claim result[@wanted]
   claim every refusal in @refusals { not result[refusal.place] }
 
+  if @sold is some(place) { return List.filled_by(slot_count, other => other == place) }
   @wall.pairs.map(pair => @refusals.all(refusal => refusal.said.fits(pair)))
 }
 

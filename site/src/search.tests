@@ -38,6 +38,7 @@ test "each remark narrows the search, and the wanted pair ends it" {
   expect search.allows(:height, 9)
 
   expect words_of(search.offer(4821)) == "bought"
+  expect search.candidates().count(fits => fits) == 1
   expect search.sold == 4821 and search.offer_count() == 3
 }
 

@@ -1,6 +1,7 @@
 // The state of the shop: its wall, and the customer who's being served.
 import ./customer { Customer }
 import ./kind
+import ./lighting { Look }
 import ./search { Answer, Search }
 import ./slot { Slot, slot_count }
 import ./wall { Wall }
@@ -12,8 +13,16 @@ pub var hunt = Search(@shelves, Random.below(slot_count))
 // The visitor's answer to the latest offer.
 pub var answer: Answer? = none
 
+pub var is_dimming = true
+
 pub live signs = kind.signs(@shelves)
 pub live is_sold = @hunt.sold is not none
+
+live fits = @hunt.candidates()
+pub live candidates = List<Slot>.filled_by(slot_count, place => place).filter(place => @fits[place])
+pub live looks = @fits.map(is_fit => Look { is_lit: is_fit or not @is_dimming })
+
+pub fn set_dimming(is_on: Bool) { @is_dimming = is_on }
 
 pub fn offer(place: Slot) { @answer = @hunt.offer(place) }
 

@@ -4,6 +4,8 @@ import ./clerk
 import ./label_art
 import ./ladder_art
 import ./lens { Lens }
+import ./lighting { Lighting, Look }
+import ./mark_art
 import ./mural { Mural }
 import ./point { Point }
 import ./shoe_art { Pen }
@@ -29,50 +31,80 @@ pub view Stage() {
   ></canvas>
 }
 
-// The picture is only painted again when one of these has changed.
-data Sight { size: Point, glass: Lens, held: Slot, is_moving: Bool }
+// The picture is only painted again when the lighting or one of these has changed.
+data Sight { size: Point, glass: Lens, held: Slot, is_moving: Bool, refusal_count: Int }
 
 fn animate(canvas: HTMLCanvasElement) {
   pen = canvas.get_context("2d", alpha: false) else return
-  var picture = Mural(shop.shelves, fit(canvas))
-  var painted: Sight? = none, last_frame: F64? = none
+  var lamps = Lighting()
+  var picture = Mural(shop.shelves, lamps.looks, fit(canvas))
+  var painted: Sight? = none, last_frame: F64? = none, seconds = 0.0
   loop {
-    sight = Sight {
-      size: fit(canvas),
-      glass: clerk.glass,
-      held: clerk.held,
-      is_moving: clerk.is_moving,
-    }
+    clerk.advance(seconds)
+    relit = lamps.spread(shop.looks, clerk.glass.focus, seconds)
+    picture.repaint(shop.shelves, lamps.looks, relit)
 
-    if not picture.suits(sight.size) { picture = Mural(shop.shelves, sight.size) }
-    if painted != sight { paint(pen, sight, picture) }
+    sight = look_at(canvas)
+    if not picture.suits(sight.size) { picture = Mural(shop.shelves, lamps.looks, sight.size) }
+    if painted != sight or not relit.is_empty() { paint(pen, sight, picture, lamps.looks) }
     painted = sight
 
-    // A hidden tab gets no frames, so a long gap counts as a short one.
     now = await Window.next_frame()
-    clerk.advance(min(now - (last_frame else now), 100.0) / 1000.0)
+    seconds = seconds_between(last_frame else now, now)
     last_frame = now
   }
 }
 
-fn paint(pen: Pen, sight: Sight, picture: Mural) {
-  Sight { size, glass, held, is_moving } = sight
+// For someone who has asked for less motion, each frame is long enough to finish any animation.
+fn seconds_between(earlier: F64, later: F64) -> F64 {
+  if Window.matches_media("(prefers-reduced-motion: reduce)") { return 10.0 }
+  (later - earlier) / 1000.0
+}
+
+fn look_at(canvas: HTMLCanvasElement) -> Sight {
+  Sight {
+    size: fit(canvas),
+    glass: clerk.glass,
+    held: clerk.held,
+    is_moving: clerk.is_moving,
+    refusal_count: shop.hunt.refusals.size,
+  }
+}
+
+fn paint(pen: Pen, sight: Sight, picture: Mural, looks: [Look]) {
+  Sight { size, glass, held, is_moving, .. } = sight
+  mesh = clerk.mesh
   wall_art.paint_wall(pen, Scene {
     shelves: shop.shelves,
     picture,
+    looks,
     glass,
-    mesh: clerk.mesh,
+    mesh,
     size,
     is_moving,
   })
 
   ladder_art.paint_ladder(pen, glass.center().times(size), size)
-  ladder_art.paint_frame(pen, clerk.mesh.outline(held).scaled(size), size)
+  ladder_art.paint_frame(pen, mesh.outline(held).scaled(size), size)
 
-  // Words are sized in the page's pixels, so that they're as legible on any screen.
+  // Words and marks are sized in the page's pixels, so that they're as legible on any screen.
   pen.scale(density(), density())
-  label_art.paint_signs(pen, shop.signs, clerk.mesh, glass.center(), size / density())
+  annotate(pen, size / density())
   pen.reset_transform()
+}
+
+fn annotate(pen: Pen, size: Point) {
+  refusals = shop.hunt.refusals
+  label_art.paint_signs(pen, shop.signs, clerk.mesh, clerk.glass.center(), size)
+  if shop.is_dimming {
+    mark_art.paint_glints(pen, shop.candidates, clerk.mesh, size)
+  }
+
+  mark_art.paint_refusals(pen, refusals, clerk.mesh, size)
+  if refusals.first_where(refusal => refusal.place == clerk.held) is some(refusal) {
+    shape = clerk.mesh.outline(refusal.place).scaled(size)
+    label_art.paint_remark(pen, refusal.said.words(), shape, size)
+  }
 }
 
 // Gives the canvas a pixel for each of the screen's, and returns its size in those.

@@ -1,23 +1,12 @@
 import test_tabs { BrowserTab, css }
 import ./dyes
-import ./fisheye { Mesh }
-import ./helpers { canvas, color_at, open_shop, pixel, place_in_hand, point_mouse, settle }
+import ./helpers {
+  backdrop, canvas, color_at, mesh_on, open_shop, pixel, place_in_hand, point_mouse, settle,
+}
 import ./kind
 import ./wall { Wall }
 
 with test_tabs
-
-fn mesh_on(place: Slot, power: F64 = 11.0) -> Mesh {
-  Mesh(Lens { focus: slot.middle_of(place), power })
-}
-
-// A spot of bare wall, above the toes of the pair.
-fn backdrop(mesh: Mesh, place: Slot) -> Point {
-  shape = mesh.outline(place)
-  shape.top_left
-    .toward(shape.top_right, 0.85)
-    .toward(shape.bottom_left.toward(shape.bottom_right, 0.85), 0.3)
-}
 
 fn touch(tab: BrowserTab, spot: Point) {
   Point { x, y } = pixel(tab, spot)

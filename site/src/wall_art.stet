@@ -2,6 +2,7 @@
 import browser
 import ./fisheye { Mesh }
 import ./lens { Lens }
+import ./lighting { Look }
 import ./mural { Mural }
 import ./niche
 import ./point { Point }
@@ -14,6 +15,7 @@ import ./wall { Wall }
 pub data Scene {
   shelves: read Wall,
   picture: read Mural,
+  looks: [Look],
   glass: Lens,
   mesh: read Mesh,
   size: Point,
@@ -86,6 +88,7 @@ fn paint_place(pen: Pen, scene: Scene, place: Slot) {
   }
 
   pen.reset_transform()
+  niche.paint_shade(pen, scene.looks[place], pixels, trueness)
 }
 
 // Sets the pen so that a rectangle from the origin to `size` lands on the shape. Its bottom edge

@@ -1,0 +1,33 @@
+// How each place on the wall is lit. A change doesn't come all at once, but spreads from the glass.
+import ./point { Point }
+import ./slot { Slot, slot_count }
+
+pub data Look { is_lit: Bool = true }
+
+// How fast a change spreads, in places a second.
+const speed = 160.0
+
+// `reach` is how far the change that's under way has got.
+pub type Lighting { pub readonly looks: List<Look>, reach: F64 }
+
+pub fn Lighting.new() -> Lighting {
+  Lighting { looks: List.filled(slot_count, Look {}), reach: 0.0 }
+}
+
+// Brings the looks closer to those that are wanted, and returns the places that have changed.
+pub fn Lighting.spread(edit self, wanted: [Look], from: Point, seconds: F64) -> List<Slot> {
+  @reach += speed * seconds
+  var changed = List<Slot>(), is_finished = true
+  for place in 0..slot_count {
+    if @looks[place] == wanted[place] { continue }
+    if (slot.middle_of(place) - from).length() <= @reach {
+      @looks[place] = wanted[place]
+      changed.push(place)
+    } else {
+      is_finished = false
+    }
+  }
+
+  if is_finished { @reach = 0.0 }
+  changed
+}

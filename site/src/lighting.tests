@@ -1,0 +1,10 @@
+test "each change starts again at the glass, and has crossed the wall within a second" {
+  var lamps = Lighting()
+  for is_lit in [false, true] {
+    wanted = List.filled(slot_count, Look { is_lit })
+    changed = lamps.spread(wanted, slot.middle_of(0), 0.01)
+    expect changed == [0, 1, 100, 101]
+    expect lamps.spread(wanted, slot.middle_of(0), 0.99).size == 9996
+    expect lamps.looks == wanted
+  }
+}

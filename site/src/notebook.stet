@@ -1,0 +1,24 @@
+// What the clerk has worked out from the remarks so far.
+import ./keys
+import ./shop
+
+pub view Tally() {
+  live count = shop.candidates.size
+
+  <section class="tally" aria-label="Progress">
+    <p>
+      <strong>{@count.with_commas()}</strong>
+      if @count == 1 { " pair fits so far" } else { " pairs fit so far" }
+    </p>
+    <button class="small" on.click={keys.obey(:find_fit)}>"Go to the nearest"</button>
+    <label>
+      <input
+        type="checkbox"
+        role="switch"
+        checked={shop.is_dimming}
+        on.change={shop.set_dimming(checked)}
+      />
+      "Dim the pairs that are ruled out"
+    </label>
+  </section>
+}

@@ -1,0 +1,82 @@
+import test_tabs { BrowserTab, css }
+import ./dyes
+import ./helpers {
+  backdrop, color_at, make_sale, mesh_on, open_shop, remarks, settle, slot_in_hand,
+}
+import ./shoe { Shoe }
+import ./wall { Wall }
+
+with test_tabs
+
+// Reads a remark as a player would, without the code that keeps the notebook.
+fn agrees(words: Str, refused: Shoe, pair: Shoe) -> Bool {
+  meanings = [
+    ("taller", "shorter", pair.height - refused.height),
+    ("open", "closed", pair.openness - refused.openness),
+    ("higher", "lower", pair.heel - refused.heel),
+    ("darker", "paler", pair.color - refused.color),
+    ("thicker", "thinner", pair.sole - refused.sole),
+    ("pointier", "rounder", pair.toe - refused.toe),
+  ]
+
+  (more, _, rise) = meanings.first_where(row => words.contains(row.0) or words.contains(row.1))
+    else panic("the remark names no trait")
+  steps = if words.contains(more) { rise } else { -rise }
+  if words.contains("slightly") {
+    steps == 1
+  } else if words.contains("much") {
+    steps >= 4
+  } else {
+    2 <= steps <= 3
+  }
+}
+
+fn tally(tab: BrowserTab) -> Text { tab.texts(css(".tally p")).join("") }
+
+fn is_lit(tab: BrowserTab, shelves: Wall, focus: Int, place: Int) -> Bool {
+  color_at(tab, backdrop(mesh_on(focus), place)) == dyes.of(shelves.at(place).color).niche
+}
+
+test "the count and the lights go by the remarks, unless the dimming is turned off" {
+  set_time_limit(2m)
+  tab = open_shop()
+  shelves = Wall(wall.shop_seed)
+  expect tally(tab) == "10,000 pairs fit so far"
+
+  tab.press("enter")
+  tab.click("Go to the nearest")
+  second = slot_in_hand(tab)
+  tab.press("enter")
+  said = remarks(tab)
+  fits = shelves.pairs.map(
+    pair => agrees(said[0], shelves.at(5050), pair) and agrees(said[1], shelves.at(second), pair)
+  )
+  expect agrees(said[0], shelves.at(5050), shelves.at(second))
+  expect tally(tab) == "{fits.count(is_fit => is_fit).with_commas()} pairs fit so far"
+
+  tab.press("n")
+  settle()
+  focus = slot_in_hand(tab)
+  nearby = [focus, focus - 1, focus + 1, focus - 100, focus + 100, focus - 101, focus + 101]
+  expect nearby.map(place => is_lit(tab, shelves, focus, place)) == nearby.map(place => fits[place])
+  expect fits[focus] and nearby.any(place => not fits[place])
+
+  tab.click("Dim the pairs that are ruled out")
+  settle()
+  expect nearby.all(place => is_lit(tab, shelves, focus, place))
+}
+
+test "the lights come back on for the next customer" {
+  set_time_limit(2m)
+  tab = open_shop()
+  _ = make_sale(tab)
+  expect tally(tab) == "1 pair fits so far"
+  settle()
+  (shelves, focus) = (Wall(wall.shop_seed), slot_in_hand(tab))
+  neighbor = if focus % 100 == 0 { focus + 1 } else { focus - 1 }
+  expect is_lit(tab, shelves, focus, focus) and not is_lit(tab, shelves, focus, neighbor)
+
+  tab.click("Next customer")
+  settle()
+  expect tally(tab) == "10,000 pairs fit so far" and is_lit(tab, shelves, focus, neighbor)
+}
