@@ -73,3 +73,25 @@ body { background: var(--baize); color: var(--paper) }
 .tally p { margin: 0 }
 .tally strong { color: var(--brass); font: 1.5rem/1 var(--font-heading); font-variant-numeric: lining-nums }
 .tally label { grid-column: 1 / -1; color: var(--faded); font-weight: 400 }
+
+.gauges { display: grid; gap: 3px }
+.gauges .aside { margin-top: 0.2rem; font-size: 0.78rem }
+
+.gauge {
+  display: grid;
+  grid-template-columns: 4rem 2.7rem 1fr 2.8rem;
+  gap: 0.35rem;
+  align-items: center;
+  color: var(--faded);
+  font-size: 0.78rem;
+}
+
+.gauge button { min-height: 1.55rem; padding-block: 0 }
+.gauge.mapped button { background: var(--brass); color: var(--ink) }
+.gauge .low { text-align: end }
+
+.scale { display: grid; grid-template-columns: repeat(10, 1fr); gap: 2px }
+.scale span { display: grid; place-items: center; height: 1rem; border-radius: 2px; transition: box-shadow 0.4s }
+.scale .ruled-out { box-shadow: inset 0 0 0 1rem #1c2f29eb }
+.scale .held::after { content: ""; width: 9px; height: 9px; border-radius: 50%; background: var(--baize); outline: 1px solid #fff }
+.scale .held.ruled-out::after { background: #ff7a6b; outline: none }

@@ -1,4 +1,5 @@
 import ./counter { Refusals, Visitor }
+import ./gauges { Gauges }
 import ./in_hand { InHand }
 import ./keys
 import ./notebook { Tally }
@@ -11,6 +12,7 @@ view Page() {
       <header><h1>"Ten Thousand Shoes"</h1></header>
       <Visitor/>
       <InHand/>
+      <Gauges/>
       <Tally/>
       <Refusals/>
     </aside>

@@ -50,3 +50,17 @@ const dyes: List<Dye> = [
 ]
 
 pub fn of(color: Level) -> read Dye { dyes[color] }
+
+// The colors of a map of one trait, from its lowest level to its highest.
+pub table trend_color(level: Level) -> Literal {
+  0 => "#fdf8d8"
+  1 => "#e9f2bc"
+  2 => "#cbe9b0"
+  3 => "#a3dab0"
+  4 => "#78c9b6"
+  5 => "#5cbcc8"
+  6 => "#52aad8"
+  7 => "#5c96e2"
+  8 => "#7380e4"
+  9 => "#8f68dc"
+}

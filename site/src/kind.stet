@@ -28,7 +28,7 @@ table classify(height: Level, openness: Level, heel: Level, sole: Level) -> Kind
   _     | _     | 5..=9 | 5..=9 => :platforms
   _     | 6..=9 | 5..=9 | _     => :dancing_sandals
   _     | 6..=9 | _     | _     => :sandals
-  _     | _     | 5..=9 | _     => :pumps
+  _     | _     | 4..=9 | _     => :pumps
   _     | _     | _     | 5..=9 => :sneakers
   _     | _     | _     | _     => :flats
 }

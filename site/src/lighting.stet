@@ -1,8 +1,10 @@
 // How each place on the wall is lit. A change doesn't come all at once, but spreads from the glass.
 import ./point { Point }
+import ./shoe { Level }
 import ./slot { Slot, slot_count }
 
-pub data Look { is_lit: Bool = true }
+// While one trait is being mapped, `trend` is the pair's level in it.
+pub data Look { is_lit: Bool = true, trend: Level? = none }
 
 // How fast a change spreads, in places a second.
 const speed = 160.0

@@ -34,9 +34,9 @@ pub fn Mural.repaint(self, shelves: Wall, looks: [Look], places: [Slot]) {
   shape = Quad.rectangle(@tile)
   for place in places {
     move_to_tile(@near, place, @tile)
-    niche.paint_back(@near, shelves.at(place), shape)
+    niche.paint_back(@near, shelves.at(place), looks[place], shape)
     @copy_shoes(@near, place, @tile)
-    niche.paint_shade(@near, looks[place], shape, 0.0)
+    niche.paint_veils(@near, looks[place], shape, 0.0)
   }
 
   @far.draw_image(@near.canvas, 0, 0, @far.canvas.width, @far.canvas.height)

@@ -11,8 +11,14 @@ import ./shoe_art { Detail, Pen }
 pub const floor = 0.91
 
 // The wall behind a pair, with the shadow of the shelf above and the plank below.
-pub fn paint_back(pen: Pen, pair: Shoe, shape: Quad) {
-  fill_band(pen, shape, 0.0, 1.0, dyes.of(pair.color).niche)
+pub fn paint_back(pen: Pen, pair: Shoe, look: Look, shape: Quad) {
+  color: Str = if look.trend is some(level) {
+    dyes.trend_color(level)
+  } else {
+    dyes.of(pair.color).niche
+  }
+
+  fill_band(pen, shape, 0.0, 1.0, color)
   fill_band(pen, shape, 0.0, 0.1, "#3a1c0a1c")
   fill_band(pen, shape, floor, 1.0, "#7a4e2d")
 }
@@ -23,12 +29,19 @@ pub fn paint_shoes(pen: Pen, pair: Shoe, size: Point, detail: Detail) {
   shoe_art.paint_pair(pen, pair, foot, point.at(size.x * 0.97, size.y * 0.86), detail)
 }
 
-// This goes over the pair, once that's painted. It thins as `closeness` goes from 0 to 1, so that
-// even a pair that's ruled out can be studied under the glass.
-pub fn paint_shade(pen: Pen, look: Look, shape: Quad, closeness: F64) {
-  if look.is_lit { return }
-  pen.global_alpha = 0.68 - 0.18 * closeness
-  fill_band(pen, shape, 0.0, 1.0, "#150c24")
+// A map's color and the dark both go over the pair, once that's painted. They thin as `closeness`
+// goes from 0 to 1, so that any pair can be studied under the glass.
+pub fn paint_veils(pen: Pen, look: Look, shape: Quad, closeness: F64) {
+  if look.trend is some(level) {
+    veil(pen, shape, dyes.trend_color(level), 0.7 * (1.0 - closeness))
+  }
+
+  if not look.is_lit { veil(pen, shape, "#150c24", 0.68 - 0.18 * closeness) }
+}
+
+fn veil(pen: Pen, shape: Quad, color: Str, opacity: F64) {
+  pen.global_alpha = opacity
+  fill_band(pen, shape, 0.0, 1.0, color)
   pen.global_alpha = 1
 }
 

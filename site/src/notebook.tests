@@ -3,7 +3,7 @@ import ./dyes
 import ./helpers {
   backdrop, color_at, make_sale, mesh_on, open_shop, remarks, settle, slot_in_hand,
 }
-import ./shoe { Shoe }
+import ./shoe { Shoe, Trait }
 import ./wall { Wall }
 
 with test_tabs
@@ -79,4 +79,44 @@ test "the lights come back on for the next customer" {
   tab.click("Next customer")
   settle()
   expect tally(tab) == "10,000 pairs fit so far" and is_lit(tab, shelves, focus, neighbor)
+}
+
+test "the gauges show the pair in hand, and the levels that a remark leaves open" {
+  set_time_limit(2m)
+  tab = open_shop()
+  shelves = Wall(wall.shop_seed)
+  tab.press("enter")
+  tab.press("shift+left")
+  (said, refused, pair) = (remarks(tab)[0], shelves.at(5050), shelves.at(5040))
+  levels = [pair.height, pair.openness, pair.heel, pair.color, pair.sole, pair.toe]
+  fitting = shelves.pairs.filter(other => agrees(said, refused, other))
+  var narrowed = 0
+  for i, which in Trait.all {
+    scale = ".gauge-{which.name} .scale"
+    expect tab.count(css("{scale} :nth-child({levels[i] + 1}).held")) == 1
+    if tab.count(css("{scale} .ruled-out")) == 0 { continue }
+    narrowed += 1
+    for level in 0..10 {
+      is_open = tab.count(css("{scale} :nth-child({level + 1}).ruled-out")) == 0
+      expect is_open == fitting.any(other => other.level(which) == level)
+    }
+  }
+
+  expect narrowed == 1
+}
+
+test "pressing a trait maps it on the wall, and pressing it again puts the colors back" {
+  set_time_limit(2m)
+  tab = open_shop()
+  shelves = Wall(wall.shop_seed)
+  tab.click("Toe")
+  tab.click("Heel")
+  settle()
+  for place in [4950, 5049, 5050, 5051, 5150] {
+    expect color_at(tab, backdrop(mesh_on(5050), place)) == dyes.trend_color(shelves.at(place).heel)
+  }
+
+  tab.click("Heel")
+  settle()
+  expect is_lit(tab, shelves, 5050, 5050)
 }

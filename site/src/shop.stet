@@ -3,6 +3,7 @@ import ./customer { Customer }
 import ./kind
 import ./lighting { Look }
 import ./search { Answer, Search }
+import ./shoe { Trait }
 import ./slot { Slot, slot_count }
 import ./wall { Wall }
 
@@ -15,12 +16,26 @@ pub var answer: Answer? = none
 
 pub var is_dimming = true
 
+// The trait that the wall is showing a map of.
+pub var trend: Trait? = none
+
 pub live signs = kind.signs(@shelves)
 pub live is_sold = @hunt.sold is not none
 
 live fits = @hunt.candidates()
 pub live candidates = List<Slot>.filled_by(slot_count, place => place).filter(place => @fits[place])
-pub live looks = @fits.map(is_fit => Look { is_lit: is_fit or not @is_dimming })
+pub live looks = List.filled_by(slot_count, place => look_of(place))
+
+fn look_of(place: Slot) -> Look {
+  Look {
+    is_lit: @fits[place] or not @is_dimming,
+    trend: @trend.map(which => @shelves.at(place).level(which)),
+  }
+}
+
+pub fn toggle_trend(which: Trait) {
+  @trend = if @trend == which { none } else { which }
+}
 
 pub fn set_dimming(is_on: Bool) { @is_dimming = is_on }
 

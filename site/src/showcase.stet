@@ -1,6 +1,7 @@
 // A picture of one pair, by itself.
 import browser
 import ./kind
+import ./lighting { Look }
 import ./niche
 import ./point
 import ./quad { Quad }
@@ -22,6 +23,6 @@ pub view Showcase(pair: Shoe, width: Int) {
 fn paint(canvas: HTMLCanvasElement, pair: Shoe) {
   pen = canvas.get_context("2d") else return
   size = point.at(F64(canvas.width), F64(canvas.height))
-  niche.paint_back(pen, pair, Quad.rectangle(size))
+  niche.paint_back(pen, pair, Look {}, Quad.rectangle(size))
   niche.paint_shoes(pen, pair, size, :fine)
 }

@@ -1,0 +1,43 @@
+// A scale for each trait, which shows where the pair in hand is and where the wanted one could be.
+import ./clerk
+import ./dyes
+import ./shoe { Level, Trait, top_level }
+import ./shop
+
+pub view Gauges() {
+  live pair = shop.shelves.at(clerk.held)
+
+  <section class="gauges" aria-label="Traits">
+    for which in Trait.all { <Gauge which={which} level={@pair.level(which)}/> }
+    <p class="aside">"The dot is the pair in hand. Press a trait to see its trend."</p>
+  </section>
+}
+
+view Gauge(which: Trait, level: Level) {
+  live possible =
+    List<Level>.filled_by(top_level + 1, step => step).filter(step => shop.hunt.allows(which, step))
+  live is_mapped = shop.trend == which
+
+  <div class="gauge gauge-{which.name}" class.mapped={@is_mapped}>
+    <button class="small" aria-pressed={@is_mapped} on.click={shop.toggle_trend(which)}>
+      {which.label}
+    </button>
+    <span class="low">{which.lowest}</span>
+    <div class="scale" role="img" aria-label={describe(which, level, @possible)}>
+      for step in 0..=top_level {
+        <span
+          class.ruled-out={not @possible.has(step)}
+          class.held={step == level}
+          style.background-color={if @is_mapped { dyes.trend_color(step) } else { "#e9dcbb" }}
+        ></span>
+      }
+    </div>
+    <span>{which.highest}</span>
+  </div>
+}
+
+// People count the steps from 1.
+fn describe(which: Trait, level: Level, possible: [Level]) -> Text {
+  steps = possible.map(step => "{step + 1}").join(", ")
+  "{which.label} is {level + 1} of 10. The wanted pair’s could be {steps}."
+}
