@@ -12,7 +12,7 @@
   --ink: #2a1c18;
 }
 
-body { background: var(--baize); color: var(--paper) }
+html, body { background: var(--baize); color: var(--paper) }
 
 .shop {
   display: grid;
@@ -95,3 +95,24 @@ body { background: var(--baize); color: var(--paper) }
 .scale .ruled-out { box-shadow: inset 0 0 0 1rem #1c2f29eb }
 .scale .held::after { content: ""; width: 9px; height: 9px; border-radius: 50%; background: var(--baize); outline: 1px solid #fff }
 .scale .held.ruled-out::after { background: #ff7a6b; outline: none }
+
+/* The height allows for the longest speech, so that nothing below it jumps. */
+.visitor { display: grid; grid-template-columns: 5.25rem 1fr; gap: 0.8rem; align-items: center; min-height: 9.2rem }
+
+.portrait { width: 100%; border: 2px solid var(--brass); border-radius: 50%; background: #8fb5a6 }
+.portrait .cheeks { fill: #e0503c; opacity: 0.25 }
+.portrait .features { fill: none; stroke: #3a2018; stroke-width: 2; stroke-linecap: round; stroke-linejoin: round }
+.portrait .open { fill: #fff }
+
+.bubble { position: relative }
+
+.bubble::before {
+  content: "";
+  position: absolute;
+  top: calc(50% - 6px);
+  left: -6px;
+  width: 12px;
+  height: 12px;
+  background: var(--paper);
+  rotate: 45deg;
+}

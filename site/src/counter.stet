@@ -1,5 +1,7 @@
 // The customer's side of the counter.
 import ./clerk
+import ./customer
+import ./portrait { Portrait }
 import ./shop
 import ./showcase { Showcase }
 
@@ -7,6 +9,7 @@ pub view Visitor() {
   live speech = shop.visitor.speech(shop.answer, shop.hunt.refusals.size)
 
   <section class="visitor" aria-label="The customer">
+    <Portrait who={shop.visitor} mood={customer.mood_after(shop.answer)}/>
     <div class="bubble">
       <h2>{shop.visitor.title}</h2>
       <p role="status">{@speech.lead}<strong>{@speech.point}</strong></p>

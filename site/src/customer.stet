@@ -32,6 +32,20 @@ table thanks(who: Customer) -> Str {
   :rafael => "It’s them. Tonight I shall sleep like a baby."
 }
 
+pub type Mood = wistful | appalled | doubtful | hopeful | delighted
+
+pub fn mood_after(answer: Answer?) -> Mood {
+  match answer {
+    none => :wistful
+    some(:refused(said) | :seen_before(said)) => match said.degree {
+      :much => :appalled
+      :plainly => :doubtful
+      :slightly => :hopeful
+    }
+    some(:bought | :already_served) => :delighted
+  }
+}
+
 // `point` is the part that the clerk has to act on, which the page puts in bold.
 pub data Speech { lead: Text, point: Text = "" }
 

@@ -1,7 +1,7 @@
 // A scale for each trait, which shows where the pair in hand is and where the wanted one could be.
 import ./clerk
 import ./dyes
-import ./shoe { Level, Trait, top_level }
+import ./shoe { Level, Trait, levels }
 import ./shop
 
 pub view Gauges() {
@@ -14,8 +14,7 @@ pub view Gauges() {
 }
 
 view Gauge(which: Trait, level: Level) {
-  live possible =
-    List<Level>.filled_by(top_level + 1, step => step).filter(step => shop.hunt.allows(which, step))
+  live possible = levels.filter(step => shop.hunt.allows(which, step))
   live is_mapped = shop.trend == which
 
   <div class="gauge gauge-{which.name}" class.mapped={@is_mapped}>
@@ -24,7 +23,7 @@ view Gauge(which: Trait, level: Level) {
     </button>
     <span class="low">{which.lowest}</span>
     <div class="scale" role="img" aria-label={describe(which, level, @possible)}>
-      for step in 0..=top_level {
+      for step in levels {
         <span
           class.ruled-out={not @possible.has(step)}
           class.held={step == level}

@@ -6,6 +6,8 @@ pub const top_level = 9
 // Every trait has the same ten steps, which is what lets a heel be compared with a color.
 pub type Level = Int where 0 <= it <= top_level
 
+pub const levels: List<Level> = [0, 1, 2, 3, 4, 5, 6, 7, 8, 9]
+
 pub table Trait | label: Str | lowest: Str | highest: Str {
   height        | "Height"   | "low"       | "tall"
   openness      | "Cut"      | "closed"    | "open"
