@@ -61,6 +61,8 @@ pub fn remarks(tab: BrowserTab) -> List<Text> { tab.texts(css(".refusals .words"
 
 // Offers the nearest pair that fits until one is bought, and returns the places that were offered.
 pub fn make_sale(tab: BrowserTab) -> List<Int> {
+  // A new customer takes a moment to come in.
+  wait(500ms)
   var offered = List<Int>()
   while remarks(tab).size == offered.size {
     if offered.size == 25 { panic("the search isn't getting anywhere") }

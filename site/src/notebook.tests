@@ -76,7 +76,7 @@ test "the lights come back on for the next customer" {
   neighbor = if focus % 100 == 0 { focus + 1 } else { focus - 1 }
   expect is_lit(tab, shelves, focus, focus) and not is_lit(tab, shelves, focus, neighbor)
 
-  tab.click("Next customer")
+  tab.click("Serve the next")
   settle()
   expect tally(tab) == "10,000 pairs fit so far" and is_lit(tab, shelves, focus, neighbor)
 }

@@ -1,6 +1,8 @@
 // The state of the shop: its wall, and the customer who's being served.
+import storage
 import ./customer { Customer }
 import ./kind
+import ./ledger { Ledger }
 import ./lighting { Look }
 import ./search { Answer, Search }
 import ./shoe { Trait }
@@ -18,6 +20,9 @@ pub var is_dimming = true
 
 // The trait that the wall is showing a map of.
 pub var trend: Trait? = none
+
+live saved_book = storage.slot("ledger", Ledger {})
+pub live book = @saved_book.value
 
 pub live signs = kind.signs(@shelves)
 pub live is_sold = @hunt.sold is not none
@@ -39,11 +44,26 @@ pub fn toggle_trend(which: Trait) {
 
 pub fn set_dimming(is_on: Bool) { @is_dimming = is_on }
 
-pub fn offer(place: Slot) { @answer = @hunt.offer(place) }
+pub fn offer(place: Slot) {
+  if greet.running { return }
+  @answer = @hunt.offer(place)
+  if @answer != :bought { return }
+  (pair, offers) = (@shelves.at(place), @hunt.offer_count())
+  @saved_book.change(it => it.record(pair, offers))
+}
 
 pub fn serve_next() {
   if not @is_sold { return }
   @visitor = @visitor.next()
   @hunt = Search(@shelves, Random.below(slot_count))
   @answer = none
+  Window.focus("wall")
+  greet()
+}
+
+// Nothing is offered while this runs, or a double click on the last button would waste an offer.
+action greet() {
+  restart if running
+
+  await sleep(400ms)
 }

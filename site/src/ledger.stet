@@ -1,0 +1,27 @@
+// The shop's sales book, which is kept in the browser.
+import json { Json }
+import ./shoe { Shoe }
+
+// This many of the latest pairs are kept, to show on the receipt.
+const window_size = 6
+
+// `fewest_offers` is the quickest sale so far, and `latest` has the newest pair first.
+pub data Ledger { sold: u32 = 0, fewest_offers: Int? = none, latest: List<Shoe> = [] }
+Ledger is Json
+
+pub fn Ledger.record(edit self, pair: Shoe, offers: Int) {
+  claim @fewest_offers == min(offers, (old @fewest_offers) else offers)
+  claim @latest.first() == pair and @latest.size <= window_size
+
+  @sold = @sold.saturating_add(1)
+  @fewest_offers = min(offers, @fewest_offers else offers)
+  @latest.insert(0, pair)
+  @latest.truncate(window_size)
+}
+
+// A clerk who always offers the most typical of the pairs that fit needs about seven offers.
+pub table rating(offers: Int) -> (Int, Str) {
+  1..=7  => (3, "A born shoe clerk")
+  8..=11 => (2, "A good eye")
+  else   => (1, "Got there in the end")
+}

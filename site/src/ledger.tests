@@ -1,0 +1,14 @@
+fn pair_of(heel: Int) -> Shoe {
+  Shoe { height: 0, openness: 0, heel, color: 0, sole: 0, toe: 0 }
+}
+
+test "the book counts every sale, and keeps the quickest and the latest six" {
+  var book = Ledger {}
+  for heel, offers in [9, 5, 12, 8, 8, 7, 20] { book.record(pair_of(heel), offers) }
+  expect book.sold == 7 and book.fewest_offers == 5
+  expect book.latest.map(pair => pair.heel) == [6, 5, 4, 3, 2, 1]
+}
+
+test "three stars take seven offers or fewer, and two take eleven" {
+  expect [1, 7, 8, 11, 12].map(offers => rating(offers).0) == [3, 3, 2, 2, 1]
+}

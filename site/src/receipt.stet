@@ -1,0 +1,58 @@
+// What's shown when a pair has been sold.
+import widgets/dialog
+import ./kind
+import ./ledger
+import ./portrait { Portrait }
+import ./shop
+import ./showcase { Showcase }
+import ./slot { Slot }
+
+pub view Receipt(place: Slot) {
+  var is_open = false
+  live pair = shop.shelves.at(place)
+
+  // The lights go down on the wall first. The pause also keeps the second half of a double click
+  // from landing on a button here.
+  task open_after_a_moment {
+    await sleep(900ms)
+    @is_open = true
+  }
+
+  if @is_open {
+    <dialog.Dialog class="receipt light" aria-label="Receipt" on.close={@is_open = false}>
+      <p class="stamp">"Sold"</p>
+      <Showcase pair={@pair} width={560}/>
+      <h2>{kind.describe(@pair)}</h2>
+      <div class="thanks">
+        <Portrait who={shop.visitor} mood={:delighted}/>
+        <p>"“{shop.visitor.speech(shop.answer, 0).lead}”"</p>
+      </div>
+      <Rating offers={shop.hunt.offer_count()}/>
+      <EarlierSales/>
+      <footer>
+        <button on.click={@is_open = false}>"Look at the wall"</button>
+        <button class="primary" autofocus on.click={shop.serve_next()}>"Serve the next"</button>
+      </footer>
+    </dialog.Dialog>
+  }
+}
+
+view Rating(offers: Int) {
+  (stars, title) = ledger.rating(offers)
+
+  <div class="rating">
+    <span class="stars" role="img" aria-label="{stars} of 3 stars">
+      {"★".repeat(stars) + "☆".repeat(3 - stars)}
+    </span>
+    <p>"{title}: found in {offers.with_noun("offer", "offers")}."</p>
+  </div>
+}
+
+view EarlierSales() {
+  if shop.book.latest.size > 1 {
+    <div class="earlier">
+      <h3>"Your latest sales"</h3>
+      for i, pair in shop.book.latest key i { <Showcase pair={pair} width={108}/> }
+    </div>
+  }
+}

@@ -1,0 +1,74 @@
+import test_tabs { css, open_blank_tab, role }
+import ./helpers { canvas, make_sale, open_shop, remarks, settle, speech }
+import ./wall { Wall }
+
+with test_tabs
+
+const takings = css(".takings")
+
+test "the receipt has the pair and the number of offers, and the book outlasts a reload" {
+  set_time_limit(2m)
+  tab = open_shop()
+  first = make_sale(tab)
+  settle()
+  expect tab.texts(css(".receipt h2"))
+    == [kind.describe(Wall(wall.shop_seed).at(first[first.size - 1]))]
+  expect tab.has_text(css(".rating"), "found in {first.size} offers.")
+  expect tab.count(css(".earlier .showcase")) == 0
+
+  tab.press("enter")
+  expect not tab.is_visible(role(:dialog)) and remarks(tab).is_empty() and tab.is_focused(canvas)
+  second = make_sale(tab)
+  settle()
+  expect tab.count(css(".earlier .showcase")) == 2
+
+  tab.reload()
+  expect tab.texts(takings) == ["2 sold, the quickest in {min(first.size, second.size)} offers"]
+}
+
+test "a sale counts once, however often the pair is offered, and its receipt can be put away" {
+  set_time_limit(2m)
+  tab = open_shop()
+  offers = make_sale(tab).size
+  tab.press("enter")
+  settle()
+  expect tab.is_visible(role(:dialog))
+  tab.click("Look at the wall")
+  tab.press_in(canvas, "enter")
+  settle()
+  expect not tab.is_visible(role(:dialog))
+  expect tab.texts(takings) == ["1 sold, the quickest in {offers} offers"]
+}
+
+test "a receipt doesn't turn up after the next customer has come in" {
+  set_time_limit(2m)
+  tab = open_shop()
+  _ = make_sale(tab)
+  tab.click("Next customer")
+  settle()
+  expect not tab.is_visible(role(:dialog)) and speech(tab).contains("Show me any pair")
+}
+
+test "a double click neither skips the receipt nor wastes the next customer's first offer" {
+  set_time_limit(2m)
+  tab = open_shop()
+  for _ in 0..25 {
+    tab.press("n")
+    refusal_count = remarks(tab).size
+    tab.double_click("Offer this pair")
+    if remarks(tab).size == refusal_count { break }
+  }
+
+  settle()
+  expect tab.is_visible(role(:dialog))
+  tab.double_click("Serve the next")
+  expect remarks(tab).is_empty() and speech(tab).contains("Show me any pair")
+}
+
+test "a damaged sales book is started afresh" {
+  set_time_limit(2m)
+  tab = open_blank_tab()
+  tab.store(:local, "ledger", `{"sold":3,"fewest_offers":4,"latest":[{"height":99}]}`)
+  tab.visit("/")
+  expect tab.texts(takings) == ["Somewhere on this wall is the one."]
+}
