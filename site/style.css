@@ -157,3 +157,9 @@ dialog h2 { font-family: var(--font-heading); font-size: 1.6rem; font-weight: 50
 .earlier { display: flex; flex-wrap: wrap; gap: 4px; justify-content: center }
 .earlier h3 { width: 100%; color: #7d5a2c; font-size: 0.72rem; letter-spacing: 0.08em; text-transform: uppercase }
 .earlier .showcase { width: 14%; border-radius: 4px }
+
+.masthead { display: flex; align-items: center; justify-content: space-between; margin: 0 }
+
+.help { width: min(32rem, 100vw - 2rem) }
+.help h2 { outline: none }
+.help ol { display: grid; gap: 0.5rem; margin: 0 }

@@ -1,4 +1,4 @@
-import ./counter { Refusals, Visitor }
+import ./counter { Masthead, Refusals, Visitor }
 import ./gauges { Gauges }
 import ./in_hand { InHand }
 import ./keys
@@ -10,23 +10,14 @@ import ./stage { Stage }
 view Page() {
   <main class="shop dark" on.keydown={keys.press(event)}>
     <div class="cabinet"><Stage/></div>
-    <aside class="counter">
-      <header>
-        <h1>"Ten Thousand Shoes"</h1>
-        <p class="takings aside">
-          if shop.book.fewest_offers is some(fewest) {
-            "{shop.book.sold} sold, the quickest in {fewest.with_noun("offer", "offers")}"
-          } else {
-            "Somewhere on this wall is the one."
-          }
-        </p>
-      </header>
+    <div class="counter">
+      <Masthead/>
       <Visitor/>
       <InHand/>
       <Gauges/>
       <Tally/>
       <Refusals/>
-    </aside>
+    </div>
     if shop.hunt.sold is some(place) { <Receipt place={place}/> }
   </main>
 }

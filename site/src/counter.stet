@@ -1,9 +1,26 @@
-// The customer's side of the counter.
+// The shop's name, the customer, and the pairs that have been refused.
 import ./clerk
 import ./customer
+import ./help { Help }
 import ./portrait { Portrait }
 import ./shop
 import ./showcase { Showcase }
+
+pub view Masthead() {
+  <header class="masthead">
+    <div>
+      <h1>"Ten Thousand Shoes"</h1>
+      <p class="takings aside">
+        if shop.book.fewest_offers is some(fewest) {
+          "{shop.book.sold} sold, the quickest in {fewest.with_noun("offer", "offers")}"
+        } else {
+          "Glide along the wall, and find the one."
+        }
+      </p>
+    </div>
+    <Help/>
+  </header>
+}
 
 pub view Visitor() {
   live speech = shop.visitor.speech(shop.answer, shop.hunt.refusals.size)

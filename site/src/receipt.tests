@@ -70,5 +70,5 @@ test "a damaged sales book is started afresh" {
   tab = open_blank_tab()
   tab.store(:local, "ledger", `{"sold":3,"fewest_offers":4,"latest":[{"height":99}]}`)
   tab.visit("/")
-  expect tab.texts(takings) == ["Somewhere on this wall is the one."]
+  expect tab.texts(takings) == ["Glide along the wall, and find the one."]
 }

@@ -1,0 +1,45 @@
+// How to play.
+import icons { Icon }
+import widgets/dialog
+import widgets/shortcuts
+import ./keys
+
+pub view Help() {
+  var is_open = false
+
+  <button class="ghost icon" aria-label="How to play" on.click={@is_open = true}>
+    <Icon name={icons.circle_question_mark}/>
+  </button>
+  if @is_open {
+    <dialog.Dialog class="help light" aria-label="How to play" on.close={@is_open = false}>
+      <h2 tabindex="-1" autofocus>"How to play"</h2>
+      <p>
+        "You’re the clerk. Your customer wants one of these ten thousand pairs, and will only know it on sight. Find it in as few offers as you can."
+      </p>
+      <ol>
+        <li>
+          <strong>"Glide the glass"</strong>
+          " with the mouse, or drag and tap with a finger. Scroll or pinch to change its strength. Similar pairs sit together."
+        </li>
+        <li>
+          <strong>"Offer a pair"</strong>
+          " with a click, the button or Enter. The customer names the biggest difference from the wanted pair."
+        </li>
+        <li>
+          <strong>"Follow the remark."</strong>
+          " “Slightly” is one step on the gauge, “much” is four or more, and a plain remark is two or three."
+        </li>
+      </ol>
+      <p>
+        "An old hand’s tip: what isn’t mentioned can’t be further off than what is. The dimming doesn’t know that, but you do."
+      </p>
+      <details>
+        <summary>"Keys"</summary>
+        <shortcuts.Sheet commands={keys.commands}/>
+      </details>
+      <footer>
+        <button class="primary" on.click={@is_open = false}>"Back to the shop"</button>
+      </footer>
+    </dialog.Dialog>
+  }
+}
