@@ -28,7 +28,7 @@ pub view Visitor() {
   <section class="visitor" aria-label="The customer">
     <Portrait who={shop.visitor} mood={customer.mood_after(shop.answer)}/>
     <div class="bubble">
-      <h2>{shop.visitor.title}</h2>
+      <h2 class="caption">{shop.visitor.title}</h2>
       <p role="status">{@speech.lead}<strong>{@speech.point}</strong></p>
     </div>
   </section>

@@ -51,7 +51,7 @@ view Rating(offers: Int) {
 view EarlierSales() {
   if shop.book.latest.size > 1 {
     <div class="earlier">
-      <h3>"Your latest sales"</h3>
+      <h3 class="caption">"Your latest sales"</h3>
       for i, pair in shop.book.latest key i { <Showcase pair={pair} width={108}/> }
     </div>
   }

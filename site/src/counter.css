@@ -1,0 +1,51 @@
+.masthead { display: flex; align-items: center; justify-content: space-between; margin: 0 }
+h1 { color: var(--brass); font-size: 1.6rem }
+
+/* The height allows for the longest speech, so that nothing below it jumps. */
+.visitor {
+  display: grid;
+  grid-template-columns: 5.25rem 1fr;
+  gap: 0.8rem;
+  align-items: center;
+  min-height: 9.2rem;
+}
+
+.bubble {
+  position: relative;
+  padding: 0.7rem 0.9rem;
+  border-radius: 10px;
+  background: var(--paper);
+  color: var(--ink);
+}
+
+.bubble::before {
+  content: "";
+  position: absolute;
+  top: calc(50% - 6px);
+  left: -6px;
+  width: 12px;
+  height: 12px;
+  background: var(--paper);
+  rotate: 45deg;
+}
+
+.bubble p { margin: 0.2rem 0 0; font: 1.02rem/1.28 var(--font-heading) }
+.bubble strong { color: var(--red-ink) }
+
+.refusals { flex: 1; min-height: 5rem; overflow-y: auto }
+.refusals ol { margin: 0; padding: 0; list-style: none }
+.refusals li { margin: 0 }
+
+.refusals button {
+  display: grid;
+  grid-template-columns: 1.2rem 42px 1fr;
+  gap: 0.6rem;
+  width: 100%;
+  padding: 3px;
+  border-radius: 6px;
+  text-align: start;
+}
+
+.refusals button:hover { background: var(--baize-light) }
+.number { color: var(--faded); text-align: center }
+.words { font: italic 1rem var(--font-heading) }

@@ -1,0 +1,29 @@
+.gauges { display: grid; gap: 3px }
+.aside { margin-top: 0.2rem; font-size: 0.78rem }
+
+.gauge {
+  display: grid;
+  grid-template-columns: 4rem 2.7rem 1fr 2.8rem;
+  gap: 0.35rem;
+  align-items: center;
+  color: var(--faded);
+  font-size: 0.78rem;
+}
+
+button { min-height: 1.55rem; padding-block: 0 }
+.gauge.mapped button { background: var(--brass); color: var(--ink) }
+.low { text-align: end }
+
+.scale { display: grid; grid-template-columns: repeat(10, 1fr); gap: 2px }
+
+.scale span {
+  display: grid;
+  place-items: center;
+  height: 1rem;
+  border-radius: 2px;
+  transition: box-shadow 0.4s;
+}
+
+.ruled-out { box-shadow: inset 0 0 0 1rem #1c2f29eb }
+.held::after { content: ""; width: 9px; height: 9px; border-radius: 50%; background: var(--baize) }
+.held.ruled-out::after { background: #ff7a6b }

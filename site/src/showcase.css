@@ -1,0 +1,1 @@
+.showcase { display: block; width: 100%; border-radius: 5% / 6% }
