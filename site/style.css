@@ -33,3 +33,13 @@ button.small:hover { background: #34574c }
 dialog { background: var(--paper); color: var(--ink) }
 dialog::backdrop { background: #0b061288; backdrop-filter: none }
 dialog h2 { font-size: 1.6rem }
+
+/* This shows while the shoes are being made and shelved. */
+body:empty::before {
+  content: "Shelving ten thousand pairs…";
+  display: grid;
+  place-items: center;
+  height: 100dvh;
+  color: var(--brass);
+  font: italic 1.5rem var(--font-heading);
+}

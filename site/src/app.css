@@ -17,3 +17,12 @@
 }
 
 .counter > :global(*) { flex-shrink: 0 }
+
+/* In an upright window, the wall goes between the customer and the rest of the counter. */
+@media (max-aspect-ratio: 1 / 1), (max-width: 600px) {
+  .shop { display: flex; flex-direction: column; gap: 0.6rem; height: auto; padding-block: 0.5rem }
+  .counter { display: contents }
+  .counter > :global(*) { order: 2; width: min(100% - 1.5rem, 36rem); margin-inline: auto }
+  .counter > :global(.masthead), .counter > :global(.visitor) { order: 0 }
+  .cabinet { order: 1; height: min(105vw, 56svh); padding: 5px }
+}

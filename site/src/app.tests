@@ -1,4 +1,4 @@
-import test_tabs { css }
+import test_tabs { css, open_blank_tab }
 import ./helpers {
   canvas, make_sale, mesh_on, open_shop, place_in_hand, point_mouse, remarks, speech,
 }
@@ -82,4 +82,17 @@ test "nothing more is offered once the pair is sold" {
   tab.press("shift+up")
   tab.press("enter")
   expect remarks(tab).size == refusal_count and speech(tab) == thanks
+}
+
+test "on a phone, the customer, the whole wall and the button are all on the screen" {
+  set_time_limit(2m)
+  tab = open_blank_tab()
+  tab.add_touch_screen()
+  tab.resize(375, 700)
+  tab.visit("/")
+  (bubble, picture) = (tab.bounding_box(css(".bubble")), tab.bounding_box(canvas))
+  button = tab.bounding_box("Offer this pair")
+  expect 0.0 < bubble.y and bubble.y + bubble.height < picture.y and picture.width > 350.0
+  expect picture.y + picture.height < button.y and button.y + button.height <= 700.0
+  expect not tab.overflows_horizontally(css("html"))
 }

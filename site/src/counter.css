@@ -32,7 +32,6 @@ h1 { color: var(--brass); font-size: 1.6rem }
 .bubble p { margin: 0.2rem 0 0; font: 1.02rem/1.28 var(--font-heading) }
 .bubble strong { color: var(--red-ink) }
 
-.refusals { flex: 1; min-height: 5rem; overflow-y: auto }
 .refusals ol { margin: 0; padding: 0; list-style: none }
 .refusals li { margin: 0 }
 
@@ -49,3 +48,10 @@ h1 { color: var(--brass); font-size: 1.6rem }
 .refusals button:hover { background: var(--baize-light) }
 .number { color: var(--faded); text-align: center }
 .words { font: italic 1rem var(--font-heading) }
+
+@media (max-aspect-ratio: 1 / 1), (max-width: 600px) {
+  h1 { font-size: 1.3rem }
+  .visitor { grid-template-columns: 4rem 1fr; min-height: 6.6rem }
+  .bubble { padding: 0.5rem 0.7rem }
+  .bubble p { font-size: 0.95rem; line-height: 1.2 }
+}

@@ -2,6 +2,8 @@
 .receipt > :global(.showcase) { width: min(100%, 36dvh); margin-inline: auto }
 footer { justify-content: center }
 
+h2 { margin-bottom: 0.5rem }
+
 .stamp {
   position: absolute;
   top: 1.5rem;
