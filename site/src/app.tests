@@ -1,6 +1,6 @@
 import test_tabs { css, open_blank_tab }
 import ./helpers {
-  canvas, make_sale, mesh_on, open_shop, place_in_hand, point_mouse, remarks, speech,
+  canvas, make_sale, mesh_on, open_shop, place_in_hand, point_mouse, remarks, settle, speech,
 }
 import ./point
 import ./shoe { Shoe }
@@ -58,6 +58,19 @@ test "a click offers the pair under the mouse, and a second click on it costs no
   tab.press("shift+down")
   tab.click(css(".refusals button"))
   expect place_in_hand(tab) == "Shelf 50, place 50"
+}
+
+test "a click on a gliding wall offers the pair that the button went down on" {
+  set_time_limit(2m)
+  tab = open_shop()
+  point_mouse(tab, mesh_on(5050).outline(5070).middle())
+  tab.pointer_down()
+  pressed = place_in_hand(tab)
+  settle()
+  expect place_in_hand(tab) != pressed
+  tab.pointer_up()
+  tab.click(css(".refusals button"))
+  expect place_in_hand(tab) == pressed
 }
 
 test "a drag, a right click and a tap offer nothing, and the button does" {

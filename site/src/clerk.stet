@@ -15,6 +15,9 @@ var presses = gestures.Pointers.new()
 // Where the mouse is in the picture, for as long as it's the mouse that's steering.
 var mouse: Point? = none
 
+// The glass may still be gliding, so a click goes by what was there when the button went down.
+var pressed_on: Slot? = none
+
 pub live glass = @steps.glass
 pub live held = @steps.held
 pub live is_moving = @steps.is_moving()
@@ -32,25 +35,28 @@ pub fn advance(seconds: F64) {
   hold_pair_under_mouse()
 }
 
-// While the button is down, the clerk keeps hold of the pair that it was pressed on.
 fn hold_pair_under_mouse() {
-  if @presses.count() > 0 { return }
   spot = @mouse else return
   if @mesh.place_under(spot) is some(place) { @steps.hold(place) }
 }
 
 fn spot_of(event: PointerEvent) -> Point { point.at(event.x / event.width, event.y / event.height) }
 
+// Not every pen can hover, so a pen is treated as a finger.
+fn is_mouse(event: PointerEvent) -> Bool { not event.touch and not event.pen }
+
 pub fn press(event: PointerEvent) {
+  // The last press may never have ended, as when it opened a menu.
+  @presses.cancel(event)
   if event.button != 0 { return }
-  @mouse = if event.touch { none } else { spot_of(event) }
-  hold_pair_under_mouse()
   @presses.press(event)
+  @mouse = if is_mouse(event) { spot_of(event) } else { none }
+  @pressed_on = @mesh.place_under(spot_of(event))
 }
 
 pub fn move(event: PointerEvent) {
   motion = @presses.move(event)
-  if not event.touch {
+  if is_mouse(event) {
     @mouse = spot_of(event)
     @steps.tow(spot_of(event))
     hold_pair_under_mouse()
@@ -65,16 +71,10 @@ pub fn move(event: PointerEvent) {
 // Returns the pair that was chosen by a click, if this was one. A finger is too blunt for that, so
 // a tap only rolls the ladder.
 pub fn release(event: PointerEvent) -> Slot? {
-  if event.button != 0 { return none }
-  is_tap = @presses.lift(event)
-  if event.touch {
-    roll_to((if is_tap { @mesh.place_under(spot_of(event)) } else { none }) else @held)
-    return none
-  }
-
-  chosen: Slot? = if is_tap { @held } else { none }
-  hold_pair_under_mouse()
-  chosen
+  tapped = if @presses.lift(event) { @pressed_on } else { none }
+  if is_mouse(event) { return tapped }
+  roll_to(tapped else @held)
+  none
 }
 
 pub fn cancel(event: PointerEvent) { @presses.cancel(event) }

@@ -35,8 +35,9 @@ view Gauge(which: Trait, level: Level) {
   </div>
 }
 
-// People count the steps from 1.
+// People count the steps from 1. Each remark allows a run of levels, so those that are left have no
+// gaps.
 fn describe(which: Trait, level: Level, possible: [Level]) -> Text {
-  steps = possible.map(step => "{step + 1}").join(", ")
-  "{which.label} is {level + 1} of 10. The wanted pair’s could be {steps}."
+  (lowest, highest) = (possible[0] + 1, possible[possible.size - 1] + 1)
+  "{which.label} is {level + 1} of 10. The wanted pair’s is from {lowest} to {highest}."
 }

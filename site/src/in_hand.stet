@@ -11,7 +11,9 @@ pub view InHand() {
   <section class="in-hand" aria-label="The pair in hand">
     <Showcase pair={@pair} width={288}/>
     <div class="ticket">
-      <h2>{kind.describe(@pair)}</h2>
+      <h2 aria-live={if clerk.is_using_mouse { "off" } else { "polite" }}>
+        {kind.describe(@pair)}
+      </h2>
       <p class="place">{slot.address(clerk.held)}</p>
       if shop.is_sold {
         // A double click on the offer that's bought shouldn't skip the receipt.

@@ -1,5 +1,6 @@
 import test_tabs { BrowserTab, css }
 import ./dyes
+import ./fisheye { Mesh }
 import ./helpers {
   backdrop, color_at, make_sale, mesh_on, open_shop, remarks, settle, slot_in_hand,
 }
@@ -64,6 +65,28 @@ test "the count and the lights go by the remarks, unless the dimming is turned o
   tab.click("Dim the pairs that are ruled out")
   settle()
   expect nearby.all(place => is_lit(tab, shelves, focus, place))
+}
+
+// The brightest of a few places in a row, so that it isn't just a dark shoe.
+fn brightness_near(tab: BrowserTab, mesh: Mesh, place: Int) -> Int {
+  colors = [place - 1, place, place + 1].map(near => color_at(tab, backdrop(mesh, near)))
+  colors.map(color => color[1..3].parse_digits(16) else 0).max() else 0
+}
+
+test "far from the glass, the wall is lit where pairs fit and dark where they don't" {
+  set_time_limit(2m)
+  tab = open_shop()
+  tab.press("enter")
+  settle()
+  (shelves, mesh, said) = (Wall(wall.shop_seed), mesh_on(5050), remarks(tab)[0])
+  fits = shelves.pairs.map(pair => agrees(said, shelves.at(5050), pair))
+
+  // These are clear of the signs and the ladder.
+  places = [2008, 2015, 2577, 2590, 7008, 7080, 9035, 9085]
+  expect places.any(place => fits[place]) and places.any(place => not fits[place])
+  for place in places {
+    expect (brightness_near(tab, mesh, place) > 100) == fits[place - 1..place + 2].has(true)
+  }
 }
 
 test "the lights come back on for the next customer" {

@@ -13,8 +13,12 @@ import ./shop
 import ./slot { Slot }
 import ./wall_art { Scene }
 
+// A browser that's short of memory may wipe its canvases, and a new key starts the painting over.
+var wipes = 0
+
 pub view Stage() {
   <canvas
+    key={@wipes}
     id="wall"
     role="application"
     tabindex="0"
@@ -36,6 +40,7 @@ data Sight { size: Point, glass: Lens, held: Slot, is_moving: Bool, refusal_coun
 
 fn animate(canvas: HTMLCanvasElement) {
   pen = canvas.get_context("2d", alpha: false) else return
+  canvas.on_contextrestored(_ => @wipes += 1)
   var lamps = Lighting()
   var picture = Mural(shop.shelves, lamps.looks, fit(canvas))
   var painted: Sight? = none, last_frame: F64? = none, seconds = 0.0

@@ -65,6 +65,24 @@ test "the minus key weakens the glass" {
   expect place_in_hand(tab) == "Shelf 51, place 55"
 }
 
+test "the wheel and a pinch weaken it too" {
+  set_time_limit(2m)
+  tab = open_shop()
+  if each(true, false) {
+    for _ in 0..12 { tab.scroll_by(canvas, 0.0, 100.0) }
+  } else {
+    tab.finger_down(canvas, 100.0, 300.0)
+    tab.finger_down(canvas, 700.0, 300.0, finger: 2)
+    tab.finger_move(canvas, 160.0, 300.0, finger: 2)
+    tab.finger_up(finger: 2)
+    tab.finger_up()
+  }
+
+  settle()
+  point_mouse(tab, mesh_on(5050, power: 3.0).outline(5054).middle())
+  expect place_in_hand(tab) == "Shelf 51, place 55"
+}
+
 test "a tap rolls the ladder to the pair that was touched" {
   set_time_limit(2m)
   tab = open_shop()
