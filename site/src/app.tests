@@ -109,3 +109,8 @@ test "on a phone, the customer, the whole wall and the button are all on the scr
   expect picture.y + picture.height < button.y and button.y + button.height <= 700.0
   expect not tab.overflows_horizontally(css("html"))
 }
+
+test "nothing breaks under random clicks and keys" {
+  set_time_limit(3m)
+  open_shop().run_random_steps(25)
+}

@@ -1,7 +1,7 @@
 // The shop's name, the customer, and the pairs that have been refused.
-import ./clerk
 import ./customer
 import ./help { Help }
+import ./keys
 import ./portrait { Portrait }
 import ./shop
 import ./showcase { Showcase }
@@ -43,7 +43,7 @@ pub view Refusals() {
     <ol>
       for i, refusal in reverse shop.hunt.refusals key refusal.place {
         <li>
-          <button class="plain" on.click={clerk.roll_to(refusal.place)}>
+          <button class="plain" on.click={keys.obey(:go_to(refusal.place))}>
             <span class="number">"{i + 1}"</span>
             <Showcase pair={shop.shelves.at(refusal.place)} width={84}/>
             <span class="words">{refusal.said.words()}</span>

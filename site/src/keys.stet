@@ -1,9 +1,10 @@
-// The keyboard.
+// The keyboard, and the orders that it shares with the counter's buttons.
 import widgets/shortcuts { Command }
 import ./clerk
 import ./shop
+import ./slot { Slot }
 
-pub type Order = step(across: Int, down: Int) | zoom(factor: F64) | find_fit
+pub type Order = step(across: Int, down: Int) | zoom(factor: F64) | find_fit | go_to(Slot)
 
 pub const commands: List<Command<Order>> = [
   Command { id: :step(-1, 0), label: "One pair left", keys: "left" },
@@ -31,6 +32,7 @@ pub fn obey(order: Order) {
   match order {
     :step(across, down) => clerk.step(across, down)
     :zoom(factor) => clerk.zoom(factor)
+    :go_to(place) => clerk.roll_to(place)
     :find_fit => clerk.roll_to(shop.hunt.nearest_candidate(clerk.held))
   }
 }

@@ -13,7 +13,7 @@ pub table Degree | fewest_steps: Int | most_steps: Int {
 // `from` is the level that the offered pair had in that trait.
 pub data Remark { about: Trait, from: Level, direction: Direction, degree: Degree }
 
-// Returns none if the offered pair is the wanted one. Of equal gaps, she names the earliest trait.
+// Returns none if the offered pair is the wanted one. Of equal gaps, the earliest trait is named.
 pub fn remark_on(offered: Shoe, wanted: Shoe) -> Remark? {
   claim (result is none) == (offered == wanted)
   claim if result is some(said) {

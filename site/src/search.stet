@@ -21,7 +21,8 @@ pub type Search {
 
 // The customer's wish is a place on the wall, so it can't be for a pair that's out of stock.
 pub fn Search.new(take shelves: Frozen<Wall>, wanted: Slot) -> Search {
-  claim result.wanted == wanted and result.refusals.is_empty() and result.sold is none
+  claim identical(result.wall, shelves) and result.wanted == wanted
+  claim result.refusals.is_empty() and result.sold is none
 
   Search { wall: shelves, wanted, refusals: [], sold: none }
 }
@@ -65,6 +66,9 @@ pub fn Search.candidates(self) -> List<Bool> {
   claim result.size == slot_count
   claim result[@wanted]
   claim every refusal in @refusals { not result[refusal.place] }
+  claim every place: Slot {
+    if result[place] { every refusal in @refusals { refusal.said.fits(@wall.at(place)) } }
+  }
 
   if @sold is some(place) { return List.filled_by(slot_count, other => other == place) }
   @wall.pairs.map(pair => @refusals.all(refusal => refusal.said.fits(pair)))

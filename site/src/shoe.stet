@@ -31,4 +31,8 @@ pub fn Shoe.level(self, which: Trait) -> Level {
 }
 
 // How many steps apart two pairs are in one trait.
-pub fn gap(a: Shoe, b: Shoe, which: Trait) -> Int { (a.level(which) - b.level(which)).abs() }
+pub fn gap(a: Shoe, b: Shoe, which: Trait) -> Int {
+  claim result == max(a.level(which), b.level(which)) - min(a.level(which), b.level(which))
+
+  (a.level(which) - b.level(which)).abs()
+}
