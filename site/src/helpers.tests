@@ -40,9 +40,9 @@ pub fn point_mouse(tab: BrowserTab, spot: Point) {
   tab.point_at(canvas, x, y)
 }
 
-pub fn color_at(tab: BrowserTab, spot: Point) -> Text {
-  Point { x, y } = pixel(tab, spot)
-  TestColor { r, g, b, .. } = tab.color_at(canvas, x, y)
+pub fn color_at(tab: BrowserTab, spot: Point, target: Str = canvas) -> Text {
+  box = tab.bounding_box(target)
+  TestColor { r, g, b, .. } = tab.color_at(target, spot.x * box.width, spot.y * box.height)
   "#{r.hex(2)}{g.hex(2)}{b.hex(2)}"
 }
 

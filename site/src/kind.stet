@@ -16,7 +16,7 @@ pub table Kind    | label: Str {
   pumps           | "pumps"
   sneakers        | "sneakers"
   flats           | "flats"
-  hybrids         | "odd hybrids"
+  hybrids         | "hybrids"
 }
 
 table classify(height: Level, openness: Level, heel: Level, sole: Level) -> Kind {
@@ -39,6 +39,10 @@ pub fn of(pair: Shoe) -> Kind { classify(pair.height, pair.openness, pair.heel, 
 pub fn describe(pair: Shoe) -> Text { "{dyes.of(pair.color).name} {of(pair).label}" }
 
 pub data Sign { which: Kind, place: Slot }
+
+pub fn Sign.words(self) -> Text {
+  if @which == :hybrids { "ODD HYBRIDS" } else { @which.label.upper_ascii() }
+}
 
 // No sign hangs this close to the edge of the wall, where it would be cut off.
 const margin = 9

@@ -3,7 +3,7 @@ test "a pair is named by its color and its shape" {
   expect describe(boot) == "Plum riding boots"
   expect describe(Shoe { ..boot, heel: 8, color: 9 }) == "Black heeled boots"
   expect describe(Shoe { ..boot, openness: 8 }) == "Plum gladiators"
-  expect describe(Shoe { ..boot, openness: 8, heel: 9 }) == "Plum odd hybrids"
+  expect describe(Shoe { ..boot, openness: 8, heel: 9 }) == "Plum hybrids"
   expect describe(Shoe { ..boot, height: 0, openness: 8, color: 0 }) == "Ivory sandals"
   expect describe(Shoe { ..boot, height: 1, sole: 7 }) == "Plum sneakers"
 }

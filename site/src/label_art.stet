@@ -18,7 +18,7 @@ pub fn paint_signs(pen: Pen, signs: [Sign], mesh: Mesh, center: Point, size: Poi
     pen.global_alpha = (((spot - center).length() - ladder_art.rim) * 20.0).clamp(0.0, 1.0)
     paint_plate(
       pen,
-      sign.which.label.upper_ascii(),
+      sign.words(),
       spot.times(size),
       height,
       size,

@@ -34,3 +34,8 @@ h2 { margin-bottom: 0.5rem }
 .earlier { display: flex; flex-wrap: wrap; gap: 4px; justify-content: center }
 .earlier h3 { width: 100% }
 .earlier :global(.showcase) { width: 14% }
+
+@media (max-height: 450px) {
+  .receipt > :global(.showcase) { width: 22dvh }
+  .earlier { display: none }
+}

@@ -28,6 +28,34 @@ test "the arrow keys roll the ladder, and the glass shows the pairs that are the
   }
 }
 
+test "a boot is drawn in its own leather, under the glass and on the counter" {
+  set_time_limit(2m)
+  tab = open_shop()
+  for _ in 0..4 { tab.press("shift+up") }
+  settle()
+  boot = Wall(wall.shop_seed).at(1050)
+  expect boot.height >= 7 and boot.openness <= 1
+
+  // This much of the way across and down a place is on the leg of a tall boot.
+  leg = point.at(0.22, 0.45)
+  shape = mesh_on(1050).outline(1050)
+  leather = dyes.of(boot.color).leather
+  expect color_at(tab, shape.top_left + leg.times(shape.size())) == leather
+  expect color_at(tab, leg, target: css(".in-hand canvas")) == leather
+}
+
+test "a refused pair's number stays on that pair as the glass moves away" {
+  set_time_limit(2m)
+  tab = open_shop()
+  tab.press("enter")
+  tab.press("left")
+  tab.press("up")
+  settle()
+  shape = mesh_on(4949).outline(5050)
+  beside_digit = shape.middle().toward(shape.top_right, 0.6) + point.at(0.006, 0.0)
+  expect color_at(tab, beside_digit) == "#9c2338"
+}
+
 test "near the middle of the glass, the mouse picks among pairs that hold still" {
   set_time_limit(2m)
   tab = open_shop()
