@@ -16,10 +16,7 @@ pub view InHand() {
       </h2>
       <p class="place">{slot.address(clerk.held)}</p>
       if shop.is_sold {
-        // A double click on the offer that's bought shouldn't skip the receipt.
-        <button class="primary" on.click={if event.click_count < 2 { shop.serve_next() }}>
-          "Next customer"
-        </button>
+        <button class="primary" on.click={shop.serve_next()}>"Next customer"</button>
       } else if clerk.is_using_mouse {
         // The mouse would drag the glass away on its way to a button.
         <p class="prompt">"Click to offer this pair"</p>
