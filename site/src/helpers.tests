@@ -21,13 +21,15 @@ pub fn mesh_on(place: Slot, power: F64 = 11.0) -> Mesh {
   Mesh(Lens { focus: slot.middle_of(place), power })
 }
 
-// A spot of bare wall, above the toes of the pair.
-pub fn backdrop(mesh: Mesh, place: Slot) -> Point {
+// The spot that's this share of the way across and down a place.
+pub fn within(mesh: Mesh, place: Slot, share: Point) -> Point {
   shape = mesh.outline(place)
-  shape.top_left
-    .toward(shape.top_right, 0.85)
-    .toward(shape.bottom_left.toward(shape.bottom_right, 0.85), 0.3)
+  top = shape.top_left.toward(shape.top_right, share.x)
+  top.toward(shape.bottom_left.toward(shape.bottom_right, share.x), share.y)
 }
+
+// A spot of bare wall, above the toes of the pair.
+pub fn backdrop(mesh: Mesh, place: Slot) -> Point { within(mesh, place, point.at(0.85, 0.3)) }
 
 // The pixel of the canvas that's this share of the way across and down it.
 pub fn pixel(tab: BrowserTab, spot: Point) -> Point {

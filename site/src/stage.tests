@@ -1,12 +1,14 @@
 import test_tabs { BrowserTab, css }
 import ./dyes
 import ./helpers {
-  backdrop, canvas, color_at, mesh_on, open_shop, pixel, place_in_hand, point_mouse, settle,
+  backdrop, canvas, color_at, mesh_on, open_shop, pixel, place_in_hand, point_mouse, settle, within,
 }
 import ./kind
 import ./wall { Wall }
 
 with test_tabs
+
+fn green_of(color: Str) -> Int { color[3..5].parse_digits(16) else panic("a color is in hex") }
 
 fn touch(tab: BrowserTab, spot: Point) {
   Point { x, y } = pixel(tab, spot)
@@ -38,10 +40,14 @@ test "a boot is drawn in its own leather, under the glass and on the counter" {
 
   // This much of the way across and down a place is on the leg of a tall boot.
   leg = point.at(0.22, 0.45)
-  shape = mesh_on(1050).outline(1050)
   leather = dyes.of(boot.color).leather
-  expect color_at(tab, shape.top_left + leg.times(shape.size())) == leather
+  expect color_at(tab, within(mesh_on(1050), 1050, leg)) == leather
   expect color_at(tab, leg, target: css(".in-hand canvas")) == leather
+
+  // Nine shelves down, the boots are copied from the mural, and are too blurred for an exact color.
+  far_leg = within(mesh_on(1050), 1952, point.at(0.3, 0.45))
+  far_leather = dyes.of(Wall(wall.shop_seed).at(1952).color).leather
+  expect (green_of(color_at(tab, far_leg)) - green_of(far_leather)).abs() < 30
 }
 
 test "a refused pair's number stays on that pair as the glass moves away" {
