@@ -16,15 +16,7 @@ pub fn paint_signs(pen: Pen, signs: [Sign], mesh: Mesh, center: Point, size: Poi
 
     // A sign fades as the glass comes near, so that it never hides an enlarged pair.
     pen.global_alpha = (((spot - center).length() - ladder_art.rim) * 20.0).clamp(0.0, 1.0)
-    paint_plate(
-      pen,
-      sign.words(),
-      spot.times(size),
-      height,
-      size,
-      "#14241fe0",
-      "#f1d490",
-    )
+    paint_plate(pen, sign.words(), spot.times(size), height, size, "#14241fe0", "#f1d490")
   }
 
   pen.global_alpha = 1

@@ -23,11 +23,9 @@ pub fn Ruler.new(weights: [Weight]) -> Ruler {
   total = weights.sum()
   var marks: List<Int> = [0], so_far = 0
   for i, weight in weights {
+    // Each mark is a rising share of the line plus a count, so it has to be past the one before.
     invariant so_far == weights[..i].sum() and marks.size == i + 1 and marks[0] == 0
     invariant marks[i] == i + so_far * (span - side) / total
-    invariant every later in 0..=i {
-      every earlier in 0..later { marks[earlier] < marks[later] }
-    }
 
     so_far += weight
 

@@ -67,7 +67,9 @@ pub fn Search.candidates(self) -> List<Bool> {
   claim result[@wanted]
   claim every refusal in @refusals { not result[refusal.place] }
   claim every place: Slot {
-    if result[place] { every refusal in @refusals { refusal.said.fits(@wall.at(place)) } }
+    if result[place] {
+      every refusal in @refusals { refusal.said.fits(@wall.at(place)) }
+    }
   }
 
   if @sold is some(place) { return List.filled_by(slot_count, other => other == place) }
