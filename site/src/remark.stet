@@ -10,6 +10,15 @@ pub table Degree | fewest_steps: Int | most_steps: Int {
   much           | 4                 | 9
 }
 
+// What the help promises of each wording. It's kept apart from the table, which it checks.
+spec fn means(degree: Degree, steps: Int) -> Bool {
+  match degree {
+    :slightly => steps == 1
+    :plainly => steps == 2 or steps == 3
+    :much => steps >= 4
+  }
+}
+
 // `from` is the level that the offered pair had in that trait.
 pub data Remark { about: Trait, from: Level, direction: Direction, degree: Degree }
 
@@ -23,9 +32,18 @@ pub fn remark_on(offered: Shoe, wanted: Shoe) -> Remark? {
   }
 
   claim if result is some(said) {
+    every other: Trait {
+      if Int(other) < Int(said.about) {
+        gap(offered, wanted, other) < gap(offered, wanted, said.about)
+      }
+    }
+  }
+
+  claim if result is some(said) {
     said.from == offered.level(said.about)
       and (said.direction == :more) == (wanted.level(said.about) > said.from)
       and said.degree.fewest_steps <= gap(offered, wanted, said.about) <= said.degree.most_steps
+      and means(said.degree, gap(offered, wanted, said.about))
   }
 
   // A remark never sends the clerk away from the wanted pair, or back to the refused one.
@@ -53,13 +71,24 @@ table degree_of(steps: Int) -> Degree {
   else  => :much
 }
 
+// A level that's on the side that the remark points to, and as far off as its wording says.
+spec fn is_meant(said: Remark, level: Level) -> Bool {
+  (level > said.from) == (said.direction == :more) and means(said.degree, (level - said.from).abs())
+}
+
 // Whether the wanted pair could have this level in the trait that the remark is about.
 pub fn Remark.allows(self, level: Level) -> Bool {
+  claim result == is_meant(self, level)
+
   steps = if @direction == :more { level - @from } else { @from - level }
   @degree.fewest_steps <= steps <= @degree.most_steps
 }
 
-pub fn Remark.fits(self, pair: Shoe) -> Bool { @allows(pair.level(@about)) }
+pub fn Remark.fits(self, pair: Shoe) -> Bool {
+  claim result == is_meant(self, pair.level(@about))
+
+  @allows(pair.level(@about))
+}
 
 // The remark as a phrase, such as "a much lower heel".
 pub fn Remark.words(self) -> Text {

@@ -30,6 +30,14 @@ pub fn Shoe.level(self, which: Trait) -> Level {
   }
 }
 
+// The claims on remarks read a pair through `level`, and settle a tie by the order of the traits.
+// This ties both to the fields, in the order that README.md gives.
+pub proof fn lists_traits_in_order(pair: Shoe) {
+  claim Trait.all == [:height, :openness, :heel, :color, :sole, :toe]
+  claim Trait.all.map(which => pair.level(which))
+    == [pair.height, pair.openness, pair.heel, pair.color, pair.sole, pair.toe]
+}
+
 // How many steps apart two pairs are in one trait.
 pub fn gap(a: Shoe, b: Shoe, which: Trait) -> Int {
   claim result == max(a.level(which), b.level(which)) - min(a.level(which), b.level(which))
