@@ -18,11 +18,17 @@ pub type Search {
     refusal.said.fits(@wall.at(@wanted)) and not refusal.said.fits(@wall.at(refusal.place))
   }
   claim @sold is none or @sold == @wanted
+  // A remark that's repeated or listed later is still the one that its pair calls for.
+  claim every refusal in @refusals {
+    remark.remark_on(@wall.at(refusal.place), @wall.at(@wanted)) == refusal.said
+  }
+  // No pair counts against the clerk twice.
+  claim @refusals.all_distinct(refusal => refusal.place)
 
 // The customer's wish is a place on the wall, so it can't be for a pair that's out of stock.
 pub fn Search.new(take shelves: Frozen<Wall>, wanted: Slot) -> Search {
   claim identical(result.wall, shelves) and result.wanted == wanted
-  claim result.refusals.is_empty() and result.sold is none
+  claim result.refusals.is_empty() and result.sold is none and result.offer_count() == 0
 
   Search { wall: shelves, wanted, refusals: [], sold: none }
 }
@@ -42,6 +48,8 @@ pub fn Search.offer(edit self, place: Slot) -> Answer {
     :seen_before(said) => identical(self, old self) and @refusals.has(Refusal { place, said })
     :already_served => identical(self, old self)
   }
+
+  claim @offer_count() == old @offer_count() + (if result is :bought | :refused(_) { 1 } else { 0 })
 
   if @sold is not none { return :already_served }
   if @refusals.first_where(refusal => refusal.place == place) is some(earlier) {
@@ -72,6 +80,15 @@ pub fn Search.candidates(self) -> List<Bool> {
     }
   }
 
+  // Until the sale, a pair is only ruled out by something that was said. After it, one is left.
+  claim every place: Slot {
+    if @sold is not none {
+      result[place] == (place == @wanted)
+    } else {
+      result[place] or any refusal in @refusals { not refusal.said.fits(@wall.at(place)) }
+    }
+  }
+
   if @sold is some(place) { return List.filled_by(slot_count, other => other == place) }
   @wall.pairs.map(pair => @refusals.all(refusal => refusal.said.fits(pair)))
 }
@@ -79,6 +96,11 @@ pub fn Search.candidates(self) -> List<Bool> {
 // Whether the remarks so far leave this level of a trait open.
 pub fn Search.allows(self, which: Trait, level: Level) -> Bool {
   claim if level == @wall.at(@wanted).level(which) { result }
+
+  // A level is closed just when a remark about this very trait has gone against it.
+  claim result != any refusal in @refusals {
+    refusal.said.about == which and not refusal.said.allows(level)
+  }
 
   @refusals.all(refusal => refusal.said.about != which or refusal.said.allows(level))
 }
@@ -88,9 +110,27 @@ pub fn Search.allows(self, which: Trait, level: Level) -> Bool {
 pub fn Search.nearest_candidate(self, place: Slot) -> Slot {
   claim @candidates()[result]
 
+  // None that fits is closer. Of equally close ones it's the first on the wall, so the choice can't
+  // hint at which is wanted.
+  claim every other: Slot {
+    if @candidates()[other] {
+      (slot.distance_squared(place, result), result) <= (slot.distance_squared(place, other), other)
+    }
+  }
+
   fits = @candidates()
   var best: Slot? = none
   for other in 0..slot_count {
+    // The best so far is the first of the closest, among the places that have been passed.
+    invariant if best is some(found) { found < other and fits[found] }
+    invariant every passed in 0..other {
+      if fits[passed] {
+        best is some(found)
+          and (slot.distance_squared(place, found), found)
+            <= (slot.distance_squared(place, passed), passed)
+      }
+    }
+
     if not fits[other] { continue }
     if best is some(found)
         and slot.distance_squared(place, found) <= slot.distance_squared(place, other) {

@@ -29,4 +29,12 @@ pub fn distance_squared(a: Slot, b: Slot) -> Int {
   across * across + down * down
 }
 
+// The distance is a straight line across the wall, however the places are numbered.
+pub proof fn measures_straight(column: Int, shelf: Int, across: Int, down: Int) {
+  require 0 <= column < side and 0 <= column + across < side
+  require 0 <= shelf < side and 0 <= shelf + down < side
+  claim distance_squared(shelf * side + column, (shelf + down) * side + column + across)
+    == across * across + down * down
+}
+
 pub fn address(place: Slot) -> Text { "Shelf {shelf_of(place) + 1}, place {column_of(place) + 1}" }
