@@ -4,8 +4,12 @@ import ./in_hand { InHand }
 import ./keys
 import ./notebook { Tally }
 import ./receipt { Receipt }
+import ./search
 import ./shop
 import ./stage { Stage }
+
+// No handler can choose what a customer wants.
+claim never uses search.Search.new except [shop.start_search]
 
 view Page() {
   <main class="shop dark" on.keydown={keys.press(event)}>

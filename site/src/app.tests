@@ -41,6 +41,19 @@ test "every remark on the way to a sale was the biggest difference from the pair
   }
 }
 
+test "each customer wants a pair of their own, and not the last one's or a fixed one" {
+  set_time_limit(3m)
+  tab = open_shop()
+  tab.set_frame_rate(2)
+  var bought = List<Int>()
+  for _ in 0..4 {
+    bought.push(make_sale(tab).last() else panic("a sale takes an offer"))
+    tab.click("Next customer")
+  }
+
+  expect Set.of(bought).size == 4
+}
+
 test "a click offers the pair under the mouse, and a second click on it costs nothing" {
   set_time_limit(2m)
   tab = open_shop()

@@ -11,7 +11,7 @@ import ./wall { Wall }
 
 pub var shelves = Frozen.of(Wall(wall.shop_seed))
 pub var visitor = Customer.all[Random.below(Customer.all.size)]
-pub var hunt = Search(@shelves, Random.below(slot_count))
+pub var hunt = start_search(@shelves)
 
 // The visitor's answer to the latest offer.
 pub var answer: Answer? = none
@@ -52,10 +52,22 @@ pub fn offer(place: Slot) {
   @saved_book.change(it => it.record(pair, offers))
 }
 
+// Each customer's wish is drawn afresh, from every place on the wall. A claim in app.stet keeps any
+// other code from starting a search.
+pub fn start_search(take stocked: Frozen<Wall>) -> Search {
+  claim before Search.new(searched, wanted) {
+    identical(searched, stocked) and last Random.below(slot_count) returned wanted
+  }
+
+  claim last Search.new returned made and identical(made, result)
+
+  Search(stocked, Random.below(slot_count))
+}
+
 pub fn serve_next() {
   if not @is_sold { return }
   @visitor = @visitor.next()
-  @hunt = Search(@shelves, Random.below(slot_count))
+  @hunt = start_search(@shelves)
   @answer = none
   Window.focus("wall")
   greet()
