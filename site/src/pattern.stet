@@ -151,12 +151,20 @@ fn Cutter.straps(self) -> List<List<Point>> {
   width = 0.23 - 0.047 * F64(@pair.openness - strappy)
   var straps = [@band(0.68 - width, 0.68), @band(1.08 - width, 1.08)].list()
   if @pair.height >= 1 { straps.push(@band(1.55 - width, 1.55)) }
+  if @pair.height == 1 { straps.push(@slingback(width)) }
   for height in 2..=@pair.height {
     top = top_station(height)
     straps.push(@band(top - width * (if top < ankle_station { 1.2 } else { 0.55 }), top))
   }
 
   straps
+}
+
+// A high heel stands taller than the strap over the instep. So until there are stays, another runs
+// from that one round the back of the foot, or the first step of height wouldn't show.
+fn Cutter.slingback(self, width: F64) -> List<Point> {
+  (front, back) = (@form.front(1.5), @form.back(1.5))
+  [front.toward(back, 0.2), front.toward(back, 0.2 + width)] + @back_line(2.5 - width * 0.8, 2.5)
 }
 
 // The strips up the back and the front that the straps are sewn to.

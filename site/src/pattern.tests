@@ -34,6 +34,12 @@ test "each step of heel lifts the back of the foot, and each step of sole lifts 
   expect rises(sole => Last(Shoe { ..plain, sole }).ball.y)
 }
 
+test "a high-heeled sandal gets taller from its first step of height" {
+  // This is the pair on shelf 84, place 2, whose heel used to stand above the strap that was added.
+  sandal = Shoe { height: 0, openness: 6, heel: 8, color: 8, sole: 0, toe: 9 }
+  expect rises(height => height_of(pieces(Shoe { ..sandal, height }, 10)))
+}
+
 test "each step of toe is longer, and lower behind its tip" {
   expect rises(
     toe => points_of(Shoe { ..plain, toe }, [:leather]).map(spot => spot.x).max() else 0.0
