@@ -21,6 +21,12 @@ pub fn mesh_on(place: Slot, power: F64 = 11.0) -> Mesh {
   Mesh(Lens { focus: slot.middle_of(place), power })
 }
 
+pub fn area_of(outline: [Point]) -> F64 {
+  var twice = 0.0
+  for i in 2..outline.size { twice += outline[i].side_of(outline[0], outline[i - 1]) }
+  twice.abs() / 2.0
+}
+
 // The spot that's this share of the way across and down a place.
 pub fn within(mesh: Mesh, place: Slot, share: Point) -> Point {
   shape = mesh.outline(place)
@@ -54,6 +60,19 @@ pub fn place_in_hand(tab: BrowserTab) -> Text { tab.texts(css(".place")).join(""
 pub fn slot_in_hand(tab: BrowserTab) -> Int {
   numbers = place_in_hand(tab).replace(",", "").words().list().filter_map(word => word.to_int())
   (numbers[0] - 1) * 100 + numbers[1] - 1
+}
+
+// Takes hold of a pair by the arrow keys.
+pub fn go_to(tab: BrowserTab, place: Slot) {
+  from = slot_in_hand(tab)
+  press_arrows(tab, place % 100 - from % 100, "left", "right")
+  press_arrows(tab, place / 100 - from / 100, "up", "down")
+}
+
+fn press_arrows(tab: BrowserTab, steps: Int, back: Str, forward: Str) {
+  key = if steps < 0 { back } else { forward }
+  for _ in 0..steps.abs() / 10 { tab.press("shift+{key}") }
+  for _ in 0..steps.abs() % 10 { tab.press(key) }
 }
 
 pub fn speech(tab: BrowserTab) -> Text { tab.texts(css(".bubble p")).join("") }

@@ -12,8 +12,9 @@ pub const ball_station = 1.0
 pub const seat_station = 2.0
 pub const ankle_station = 3.0
 
-// No shoe is longer than this. Each is centered on the origin.
+// No shoe is longer or taller than these. Each is centered on the origin.
 pub const longest = 100.0
+pub const tallest = 120.0
 
 // A cubic Bézier curve.
 pub data Curve { from: Point, leaving: Point, arriving: Point, to: Point }

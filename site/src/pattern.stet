@@ -151,7 +151,7 @@ fn Cutter.straps(self) -> List<List<Point>> {
   width = 0.23 - 0.047 * F64(@pair.openness - strappy)
   var straps = [@band(0.68 - width, 0.68), @band(1.08 - width, 1.08)].list()
   if @pair.height >= 1 { straps.push(@band(1.55 - width, 1.55)) }
-  if @pair.height == 1 { straps.push(@slingback(width)) }
+  if @pair.height == 1 { straps.push(@slingback(0.05 + 0.4 * width)) }
   for height in 2..=@pair.height {
     top = top_station(height)
     straps.push(@band(top - width * (if top < ankle_station { 1.2 } else { 0.55 }), top))

@@ -1,16 +1,11 @@
-// A remark is only fair if the pictures show it, so these check that each step of a trait moves the
-// drawing in the direction that its words say.
+// These check the pieces of a few shoes. shoe_art.tests checks every shoe, at the size that it's
+// drawn.
+import ./helpers { area_of }
 
 const plain = Shoe { height: 3, openness: 0, heel: 3, color: 0, sole: 3, toe: 3 }
 
 fn points_of(pair: Shoe, materials: [Material]) -> List<Point> {
   pieces(pair, 10).filter(part => materials.has(part.material)).flat_map(part => part.outline)
-}
-
-fn area_of(outline: [Point]) -> F64 {
-  var twice = 0.0
-  for i in 2..outline.size { twice += outline[i].side_of(outline[0], outline[i - 1]) }
-  twice.abs() / 2.0
 }
 
 fn area_in(pair: Shoe, material: Material) -> F64 {
