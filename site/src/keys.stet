@@ -20,10 +20,13 @@ pub const commands: List<Command<Order>> = [
   Command { id: :find_fit, label: "Nearest pair that fits", keys: "n" },
 ]
 
+// Most keyboards type + with Shift, which makes it another shortcut. The help lists it only once.
+const shifted_plus = Command<Order> { id: :zoom(1.25), label: "Stronger glass", keys: "shift+plus" }
+
 var listener = shortcuts.Listener()
 
 pub fn press(event: KeyEvent) {
-  if @listener.press(event, commands) is some(order) { obey(order) }
+  if @listener.press(event, commands + [shifted_plus]) is some(order) { obey(order) }
 }
 
 // The wall gets the focus, so that Enter then offers the pair and doesn't press some button.

@@ -99,6 +99,24 @@ test "the minus key weakens the glass" {
   expect place_in_hand(tab) == "Shelf 51, place 55"
 }
 
+test "the plus key strengthens it, whether or not it's typed with Shift" {
+  set_time_limit(2m)
+  tab = open_shop()
+  has_shift = each(true, false)
+  for _ in 0..2 {
+    if has_shift {
+      tab.press("shift+=")
+    } else {
+      tab.key_down("+")
+      tab.key_up("+")
+    }
+  }
+
+  settle()
+  point_mouse(tab, within(mesh_on(5050, power: 14.0), 5051, point.at(0.95, 0.5)))
+  expect place_in_hand(tab) == "Shelf 51, place 52"
+}
+
 test "the wheel and a pinch weaken it too" {
   set_time_limit(2m)
   tab = open_shop()
