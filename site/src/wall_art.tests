@@ -1,0 +1,102 @@
+// Neighbors on the wall look alike, so a few pixels can't tell whether each pair is drawn in its
+// place. These read back thousands of places, and so cross the borders between colors many times.
+import test_tabs { wait }
+import ./dyes
+import ./helpers { go_to, open_shop, settle }
+import ./ladder { Ladder }
+import ./picture { Picture }
+import ./shoe { Shoe }
+
+with test_tabs
+
+fn lens_on(place: Slot, power: F64) -> Lens { Lens { focus: slot.middle_of(place), power } }
+
+// The first place that's drawn wrongly.
+fn first_wrong(places: [Slot], is_right: fn(Slot) -> Bool) -> Slot? {
+  places.first_where(place => not is_right(place))
+}
+
+test "every place in view has its own pair's color, with the strongest glass near a corner" {
+  set_time_limit(3m)
+  tab = open_shop()
+  go_to(tab, 303)
+  for _ in 0..2 { tab.press("+") }
+  settle()
+  shelves = Wall(wall.shop_seed)
+  seen = Picture(tab, shelves, lens_on(303, 14.0))
+  expect first_wrong(seen.clear_places(), place => {
+    seen.has_backdrop(place, dyes.of(shelves.at(place).color).niche)
+  }) is none
+}
+
+// Of all the traits, the toe changes most from one pair to the next.
+test "on a map of the toes, every place in view has its own pair's level" {
+  set_time_limit(3m)
+  tab = open_shop()
+  tab.click("Toe")
+  settle()
+  shelves = Wall(wall.shop_seed)
+  seen = Picture(tab, shelves, lens_on(5050, 11.0))
+  expect first_wrong(seen.clear_places(), place => {
+    seen.has_backdrop(place, dyes.trend_color(shelves.at(place).toe))
+  }) is none
+}
+
+// Only these have enough plain leather to be told by its color when they're small.
+fn is_closed_boot(pair: Shoe) -> Bool { pair.height >= 6 and pair.openness <= 1 }
+
+// Any two leathers differ by more than twice this.
+const leather_blur = 16
+
+test "every closed boot stands in its own place, upright and with its toe to the right" {
+  set_time_limit(3m)
+  tab = open_shop()
+  tab.set_frame_rate(1)
+  tab.resize(2400, 1800)
+  go_to(tab, 2050)
+  for _ in 0..6 { tab.press("-") }
+  wait(2s)
+  shelves = Wall(wall.shop_seed)
+  seen = Picture(tab, shelves, lens_on(2050, 3.0))
+  boots = seen.clear_places().filter(place => is_closed_boot(shelves.at(place)))
+  expect boots.size > 1000
+
+  // The leg is at the upper left. The foot is lower and further right, wherever its heel puts it.
+  foot_across = [0.54, 0.5, 0.58, 0.46, 0.42]
+  foot_down = [0.78, 0.8, 0.76, 0.82, 0.74, 0.72, 0.7, 0.68]
+  expect first_wrong(boots, place => {
+    leather = dyes.of(shelves.at(place).color).leather
+    seen.shows(place, leather, [0.32, 0.25, 0.4], [0.45, 0.35], leather_blur)
+      and seen.shows(place, leather, foot_across, foot_down, leather_blur)
+  }) is none
+}
+
+test "while the glass is moving, the enlarged pairs are still in their own places" {
+  set_time_limit(3m)
+  tab = open_shop()
+  go_to(tab, 1545)
+  settle()
+
+  // The page's clock stops while the test looks, so this catches the glass a frame into its glide.
+  tab.press("shift+right")
+  wait(100ms)
+  var steps = Ladder(1545, 11.0)
+  steps.step(10, 0)
+  steps.glide(0.1)
+  expect steps.is_moving()
+
+  shelves = Wall(wall.shop_seed)
+  seen = Picture(tab, shelves, steps.glass)
+  enlarged =
+    seen.clear_places().filter(place => narrowest(seen.mesh.outline(place)) >= smallest_painted)
+  expect first_wrong(enlarged, place => {
+    seen.has_backdrop(place, dyes.of(shelves.at(place).color).niche)
+  }) is none
+
+  boots = enlarged.filter(place => is_closed_boot(shelves.at(place)))
+  expect boots.count(place => narrowest(seen.mesh.outline(place)) < smallest_sharp) > 50
+  expect first_wrong(boots, place => {
+    leather = dyes.of(shelves.at(place).color).leather
+    seen.shows(place, leather, [0.35, 0.28, 0.42, 0.48], [0.65, 0.72, 0.55, 0.8], leather_blur)
+  }) is none
+}
