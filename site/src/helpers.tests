@@ -2,6 +2,7 @@ import test_tabs { BrowserTab, TestColor, css, open_tab, wait }
 import ./fisheye { Mesh }
 import ./lens { Lens }
 import ./point { Point }
+import ./shoe { Shoe }
 import ./slot { Slot }
 
 pub const canvas = css("#wall")
@@ -79,6 +80,29 @@ pub fn speech(tab: BrowserTab) -> Text { tab.texts(css(".bubble p")).join("") }
 
 // What was said of each refused pair, oldest first.
 pub fn remarks(tab: BrowserTab) -> List<Text> { tab.texts(css(".refusals .words")).reversed() }
+
+// Reads a remark as a player would, without the code that keeps the notebook.
+pub fn agrees(words: Str, refused: Shoe, pair: Shoe) -> Bool {
+  meanings = [
+    ("taller", "shorter", pair.height - refused.height),
+    ("open", "closed", pair.openness - refused.openness),
+    ("higher", "lower", pair.heel - refused.heel),
+    ("darker", "paler", pair.color - refused.color),
+    ("thicker", "thinner", pair.sole - refused.sole),
+    ("pointier", "rounder", pair.toe - refused.toe),
+  ]
+
+  (more, _, rise) = meanings.first_where(row => words.contains(row.0) or words.contains(row.1))
+    else panic("the remark names no trait")
+  steps = if words.contains(more) { rise } else { -rise }
+  if words.contains("slightly") {
+    steps == 1
+  } else if words.contains("much") {
+    steps >= 4
+  } else {
+    2 <= steps <= 3
+  }
+}
 
 // Offers the nearest pair that fits until one is bought, and returns the places that were offered.
 pub fn make_sale(tab: BrowserTab) -> List<Int> {

@@ -2,35 +2,12 @@ import test_tabs { BrowserTab, css }
 import ./dyes
 import ./fisheye { Mesh }
 import ./helpers {
-  backdrop, color_at, make_sale, mesh_on, open_shop, remarks, settle, slot_in_hand,
+  agrees, backdrop, color_at, make_sale, mesh_on, open_shop, remarks, settle, slot_in_hand,
 }
-import ./shoe { Shoe, Trait }
+import ./shoe { Trait }
 import ./wall { Wall }
 
 with test_tabs
-
-// Reads a remark as a player would, without the code that keeps the notebook.
-fn agrees(words: Str, refused: Shoe, pair: Shoe) -> Bool {
-  meanings = [
-    ("taller", "shorter", pair.height - refused.height),
-    ("open", "closed", pair.openness - refused.openness),
-    ("higher", "lower", pair.heel - refused.heel),
-    ("darker", "paler", pair.color - refused.color),
-    ("thicker", "thinner", pair.sole - refused.sole),
-    ("pointier", "rounder", pair.toe - refused.toe),
-  ]
-
-  (more, _, rise) = meanings.first_where(row => words.contains(row.0) or words.contains(row.1))
-    else panic("the remark names no trait")
-  steps = if words.contains(more) { rise } else { -rise }
-  if words.contains("slightly") {
-    steps == 1
-  } else if words.contains("much") {
-    steps >= 4
-  } else {
-    2 <= steps <= 3
-  }
-}
 
 fn tally(tab: BrowserTab) -> Text { tab.texts(css(".tally p")).join("") }
 

@@ -36,6 +36,9 @@ pub fn Picture.has_backdrop(self, place: Slot, color: Str) -> Bool {
   @shows(place, color, [0.7, 0.88, 0.5, 0.3, 0.1], [0.35, 0.55, 0.2, 0.7], 4)
 }
 
+// The pixel in the middle of a place.
+pub fn Picture.middle_of(self, place: Slot) -> Point { @mesh.outline(place).middle().times(@size) }
+
 // The places that the ladder, the rim of the glass and the signs leave in view.
 pub fn Picture.clear_places(self) -> List<Slot> {
   places = List<Slot>.filled_by(slot_count, place => place).filter(place => {
