@@ -61,8 +61,30 @@ pub fn Mesh.outline(self, place: Slot, size: Int = 1) -> Quad {
   }
 }
 
+// The painting and the pointer go by outlines, which are in floats. Rounding doesn't close one up
+// or turn it over, and each starts just where its neighbor ends.
+pub proof fn keeps_outlines_in_order(mesh: Mesh, place: Slot) {
+  shape = mesh.outline(place)
+  claim shape.top_left.x < shape.top_right.x and shape.bottom_left.x < shape.bottom_right.x
+  claim shape.top_left.y < shape.bottom_left.y and shape.top_right.y < shape.bottom_right.y
+  claim if place % side < side - 1 {
+    next = mesh.outline(place + 1)
+    identical((next.top_left, next.bottom_left), (shape.top_right, shape.bottom_right))
+  }
+
+  claim if place < slot_count - side {
+    below = mesh.outline(place + side)
+    identical((below.top_left, below.top_right), (shape.bottom_left, shape.bottom_right))
+  }
+}
+
 // The place that's drawn at this point of the picture, or none if that's outside it.
 pub fn Mesh.place_under(self, spot: Point) -> Slot? {
+  claim if result is some(place) { @outline(place).holds(spot) }
+  claim if result is none {
+    every place: Slot { not @outline(place).holds(spot) }
+  }
+
   for place in 0..slot_count {
     if @outline(place).holds(spot) { return place }
   }

@@ -11,6 +11,8 @@ import ./slot { Slot }
 const few = 40
 
 pub fn paint_glints(pen: Pen, candidates: [Slot], mesh: Mesh, size: Point) {
+  claim before Mesh.outline(_, ringed) { candidates.has(ringed) }
+
   if candidates.size > few { return }
   for place in candidates {
     shape = mesh.outline(place).scaled(size)

@@ -17,6 +17,11 @@ pub type Mural { pub readonly tile: Point, shoes: Pen, near: Pen, far: Pen }
 
 // `shown` is the size of the whole wall on the screen.
 pub fn Mural.new(shelves: Wall, looks: [Look], shown: Point) -> Mural {
+  // Each pair is painted on its own tile.
+  claim before niche.paint_shoes(_, pair) {
+    last move_to_tile(_, place) returned _ and pair == shelves.at(place)
+  }
+
   tile = tile_for(shown)
   shoes = blank_sheet(tile)
   for place in 0..slot_count {
@@ -30,6 +35,10 @@ pub fn Mural.new(shelves: Wall, looks: [Look], shown: Point) -> Mural {
 }
 
 pub fn Mural.repaint(self, shelves: Wall, looks: [Look], places: [Slot]) {
+  claim before Mural.copy_shoes(_, _, copied) {
+    last move_to_tile(_, place) returned _ and copied == place
+  }
+
   if places.is_empty() { return }
   shape = Quad.rectangle(@tile)
   for place in places {

@@ -41,9 +41,9 @@ pub fn Picture.middle_of(self, place: Slot) -> Point { @mesh.outline(place).midd
 
 // The places that the ladder, the rim of the glass and the signs leave in view.
 pub fn Picture.clear_places(self) -> List<Slot> {
-  places = List<Slot>.filled_by(slot_count, place => place).filter(place => {
-    not @is_covered(@mesh.outline(place).middle())
-  })
+  places = List<Slot>
+    .filled_by(slot_count, place => place)
+    .filter(place => { not @is_covered(@mesh.outline(place).middle()) })
 
   expect places.size > 8500
   places

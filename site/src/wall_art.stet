@@ -72,6 +72,12 @@ fn copy_patch(pen: Pen, scene: Scene, corner: Slot, size: Int, edit enlarged: Li
 fn narrowest(shape: Quad) -> F64 { min(shape.size().x, shape.size().y) }
 
 fn paint_place(pen: Pen, scene: Scene, place: Slot) {
+  // Whether it's painted or copied, the pair is the one that belongs in this outline.
+  claim before Mesh.outline(_, outlined, size) { outlined == place and size == 1 }
+  claim before niche.paint_shoes(_, painted) { painted == scene.shelves.at(place) }
+  claim before Mural.copy_shoes(_, _, copied) { copied == place }
+  claim niche.paint_shoes called or Mural.copy_shoes called
+
   shape = scene.mesh.outline(place)
   pixels = shape.scaled(scene.size)
   pair = scene.shelves.at(place)
