@@ -1,5 +1,6 @@
 import test_tabs { BrowserTab, css }
-import ./helpers { go_to, open_shop }
+import ./dyes
+import ./helpers { color_at, go_to, make_sale, open_shop, settle }
 import ./wall { Wall }
 
 with test_tabs
@@ -36,5 +37,22 @@ test "on the counter, a boot that's a step taller is drawn taller, and isn't cut
     }
 
     for i in 1..tops.size { expect 0 < tops[i] <= tops[i - 1] - 2 }
+  }
+}
+
+test "the list of refusals and the receipt show the pairs that were offered" {
+  set_time_limit(2m)
+  tab = open_shop()
+  shelves = Wall(wall.shop_seed)
+  niches = make_sale(tab).map(place => dyes.of(shelves.at(place).color).niche).reversed()
+  expect Set.of(niches).size >= 3
+  settle()
+
+  above_toes = point.at(0.85, 0.3)
+  expect color_at(tab, above_toes, target: css(".receipt > canvas")) == niches[0]
+  tab.click("Look at the wall")
+  for row in 1..niches.size {
+    listed = css(".refusals li:nth-child({row}) canvas")
+    expect color_at(tab, above_toes, target: listed) == niches[row]
   }
 }
