@@ -1,4 +1,4 @@
-import test_tabs { css, role }
+import test_tabs { css, role, wait }
 import ./helpers { open_shop, place_in_hand, remarks }
 
 with test_tabs
@@ -17,4 +17,14 @@ test "the help lists the keys, and they don't reach the wall while it's open" {
   tab.press("left")
   tab.press("enter")
   expect place_in_hand(tab) == "Shelf 51, place 50" and remarks(tab).size == 1
+}
+
+test "a double click on the button that closes the help doesn't offer the pair behind it" {
+  set_time_limit(2m)
+  tab = open_shop()
+  tab.click("How to play")
+  wait(1s)
+  tab.double_click("Back to the shop")
+  expect not tab.is_visible(role(:dialog))
+  expect remarks(tab).is_empty()
 }
