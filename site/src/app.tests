@@ -1,4 +1,4 @@
-import test_tabs { css, open_blank_tab }
+import test_tabs { css, open_blank_tab, role, wait }
 import ./helpers {
   canvas, make_sale, mesh_on, open_shop, place_in_hand, point_mouse, remarks, settle, speech,
 }
@@ -84,6 +84,28 @@ test "a click on a gliding wall offers the pair that the button went down on" {
   tab.pointer_up()
   tab.click(css(".refusals button"))
   expect place_in_hand(tab) == pressed
+}
+
+test "the second half of a double click is never an offer, whatever the first half landed on" {
+  set_time_limit(2m)
+  tab = open_shop()
+  tab.set_frame_rate(2)
+  for label in tab.texts(css(".counter button.small")) { tab.double_click(label) }
+  expect remarks(tab).is_empty()
+
+  // This is outside the dialog, and over the wall.
+  tab.click("How to play")
+  wait(1s)
+  tab.point_at(role(:dialog), -100.0, 200.0)
+  tab.double_click(role(:dialog))
+  expect not tab.is_visible(role(:dialog)) and remarks(tab).is_empty()
+
+  // A gliding wall could bring another pair under the second click. The page's clock stands still
+  // between these two, so here it would be the same pair.
+  wait(1s)
+  point_mouse(tab, point.at(0.9, 0.5))
+  tab.double_click(canvas)
+  expect remarks(tab).size == 1 and not speech(tab).starts_with("You’ve shown me those.")
 }
 
 test "a drag, a right click and a tap offer nothing, and the button does" {
