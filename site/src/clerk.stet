@@ -54,6 +54,13 @@ pub fn press(event: PointerEvent) {
   @pressed_on = @mesh.place_under(spot_of(event))
 }
 
+// The second half of a double click chooses nothing. The first may have closed a dialog that lay
+// over the wall, or another pair may have glided under the mouse since. Only a mousedown, which
+// follows the press, says which half it is.
+pub fn count_click(event: PointerEvent) {
+  if event.click_count > 1 { @pressed_on = none }
+}
+
 pub fn move(event: PointerEvent) {
   motion = @presses.move(event)
   if is_mouse(event) {

@@ -65,6 +65,15 @@ test "a double click neither skips the receipt nor wastes the next customer's fi
   expect remarks(tab).is_empty() and speech(tab).contains("Show me any pair")
 }
 
+test "a second Enter on the receipt doesn't waste it either" {
+  set_time_limit(2m)
+  tab = open_shop()
+  _ = make_sale(tab)
+  settle()
+  for _ in 0..2 { tab.press("enter") }
+  expect remarks(tab).is_empty() and speech(tab).contains("Show me any pair")
+}
+
 test "a damaged sales book is started afresh" {
   set_time_limit(2m)
   tab = open_blank_tab()

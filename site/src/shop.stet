@@ -73,7 +73,7 @@ pub fn serve_next() {
   greet()
 }
 
-// Nothing is offered while this runs, or a double click on the last button would waste an offer.
+// Nothing is offered while this runs, or a second Enter on the last button would waste an offer.
 action greet() {
   restart if running
 

@@ -26,6 +26,7 @@ pub view Stage() {
     aria-label="The wall of shoes"
     on.mount={await animate(element)}
     on.pointerdown={clerk.press(event)}
+    on.mousedown={clerk.count_click(event)}
     on.pointermove={clerk.move(event)}
     on.pointerup={if clerk.release(event) is some(place) { shop.offer(place) }}
     on.pointercancel={clerk.cancel(event)}
