@@ -1,6 +1,6 @@
 import test_tabs { css, open_blank_tab, role, wait }
 import ./helpers {
-  canvas, make_sale, mesh_on, open_shop, place_in_hand, point_mouse, remarks, settle, speech,
+  canvas, go_to, make_sale, mesh_on, open_shop, place_in_hand, point_mouse, remarks, settle, speech,
 }
 import ./point
 import ./shoe { Shoe }
@@ -71,6 +71,17 @@ test "a click offers the pair under the mouse, and a second click on it costs no
   tab.press("shift+down")
   tab.click(css(".refusals button"))
   expect place_in_hand(tab) == "Shelf 50, place 50"
+}
+
+test "a click after the keys have moved the glass puts the pair that it offers on the counter" {
+  set_time_limit(2m)
+  tab = open_shop()
+  point_mouse(tab, mesh_on(6050).outline(5951).middle())
+  go_to(tab, 6050)
+  settle()
+  tab.pointer_down()
+  tab.pointer_up()
+  expect remarks(tab).size == 1 and place_in_hand(tab) == "Shelf 60, place 52"
 }
 
 test "a click on a gliding wall offers the pair that the button went down on" {
