@@ -24,6 +24,9 @@ pub live is_moving = @steps.is_moving()
 pub live mesh = Mesh(@glass)
 pub live is_using_mouse = @mouse is not none
 
+// While the counter says "Click to offer this pair", it shows the pair that a click would offer.
+tested claim if @mouse is some(spot) and @mesh.place_under(spot) is some(place) { @held == place }
+
 pub fn roll_to(place: Slot) {
   @mouse = none
   @steps.roll_to(place)
