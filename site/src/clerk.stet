@@ -55,6 +55,7 @@ pub fn press(event: PointerEvent) {
   @presses.press(event)
   @mouse = if is_mouse(event) { spot_of(event) } else { none }
   @pressed_on = @mesh.place_under(spot_of(event))
+  hold_pair_under_mouse()
 }
 
 // The second half of a double click chooses nothing. The first may have closed a dialog that lay
