@@ -12,7 +12,7 @@ import ./stage { Stage }
 claim never uses search.Search.new except [shop.start_search]
 
 view Page() {
-  <main class="shop dark" on.keydown={keys.press(event)}>
+  <main class="shop dark" on.keydown={keys.press(event)} on.keydown.enter={keys.press_enter(event)}>
     <div class="cabinet"><Stage/></div>
     <div class="counter">
       <Masthead/>

@@ -29,6 +29,13 @@ pub fn press(event: KeyEvent) {
   if @listener.press(event, commands + [shifted_plus]) is some(order) { obey(order) }
 }
 
+// The wall and the page both call this, so Enter works unless some other control has the focus.
+pub fn press_enter(event: KeyEvent) {
+  if not event.target_is_self { return }
+  event.prevent_default()
+  if not event.repeat { shop.offer(clerk.held) }
+}
+
 // The wall gets the focus, so that Enter then offers the pair and doesn't press some button.
 pub fn obey(order: Order) {
   Window.focus("wall")

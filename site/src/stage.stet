@@ -1,6 +1,7 @@
 // The canvas that shows the wall.
 import browser
 import ./clerk
+import ./keys
 import ./label_art
 import ./ladder_art
 import ./lens { Lens }
@@ -31,7 +32,7 @@ pub view Stage() {
     on.pointerup={if clerk.release(event) is some(place) { shop.offer(place) }}
     on.pointercancel={clerk.cancel(event)}
     on.pointerleave={clerk.leave()}
-    on.keydown.enter.prevent={if not event.repeat { shop.offer(clerk.held) }}
+    on.keydown.enter={keys.press_enter(event)}
     on.wheel={clerk.turn_wheel(event)}
   ></canvas>
 }
