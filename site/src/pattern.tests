@@ -35,6 +35,13 @@ test "a high-heeled sandal gets taller from its first step of height" {
   expect rises(height => height_of(pieces(Shoe { ..sandal, height }, 10)))
 }
 
+test "a sandal that's slightly taller on the leg than a pump is drawn taller" {
+  // These are on shelf 59, place 38 and shelf 71, place 63.
+  pump = Shoe { height: 0, openness: 5, heel: 8, color: 5, sole: 0, toe: 8 }
+  sandal = Shoe { height: 1, openness: 6, heel: 7, color: 4, sole: 0, toe: 7 }
+  expect height_of(pieces(sandal, 10)) > height_of(pieces(pump, 10))
+}
+
 test "each step of toe is longer, and lower behind its tip" {
   expect rises(
     toe => points_of(Shoe { ..plain, toe }, [:leather]).map(spot => spot.x).max() else 0.0
