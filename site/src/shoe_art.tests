@@ -3,7 +3,9 @@
 // direction that its words say.
 import ./helpers { area_of }
 import ./last { Last }
+import ./remark
 import ./shoe { Trait }
+import ./wall { Wall }
 
 // Color has no effect on the pieces, so the shapes are numbered by the other five traits.
 const shape_count = 100_000
@@ -19,16 +21,28 @@ fn shape(n: Int) -> Shoe {
   }
 }
 
-// What the eye goes by, in the last's units. `bluntness` is how deep the toe is just behind its
-// tip.
-data Measures { height: F64, cover: F64, heel: F64, sole: F64, toe_length: F64, bluntness: F64 }
+// What the eye goes by, in the last's units. `back` is the top of the shoe above its heel, and
+// `bluntness` is how deep the toe is just behind its tip.
+data Measures {
+  height: F64,
+  back: F64,
+  cover: F64,
+  heel: F64,
+  sole: F64,
+  toe_length: F64,
+  bluntness: F64,
+}
 
 fn measure(pair: Shoe, detail: Detail) -> Measures {
   (pieces, form) = (pattern.pieces(pair, detail.fineness), Last(pair))
   sole = pieces[pieces.size - 1].outline
-  var height = 0.0, cover = 0.0, tip = 0.0, toe_top = 0.0
+  var height = 0.0, back = 0.0, cover = 0.0, tip = 0.0, toe_top = 0.0
   for piece in pieces {
-    for spot in piece.outline { (height, tip) = (max(height, spot.y), max(tip, spot.x)) }
+    for spot in piece.outline {
+      (height, tip) = (max(height, spot.y), max(tip, spot.x))
+      if spot.x < form.seat.x + 8.0 { back = max(back, spot.y) }
+    }
+
     if piece.material == :leather { cover += area_of(piece.outline) }
     if piece.material == :lining { cover -= area_of(piece.outline) }
     if piece.material is :leather | :insole {
@@ -38,6 +52,7 @@ fn measure(pair: Shoe, detail: Detail) -> Measures {
 
   Measures {
     height,
+    back,
     cover,
     heel: top_at(sole, form.seat.x + 1.0),
     sole: top_at(sole, form.ball.x + 1.0),
@@ -106,5 +121,41 @@ test "for every shoe, each step of a trait shows in the drawing as its words say
     for n, sizes in all {
       expect sizes.height <= last.tallest and sizes.height * scales[n] <= room.y
     }
+  }
+}
+
+// The first two pairs for which a customer asks for more of this trait, though the one that she
+// wants shows no more of it. Asking for less is the same two, the other way round.
+fn first_belied(pairs: [Shoe], which: Trait, seen: fn(Measures) -> F64) -> (Shoe, Shoe)? {
+  rising = pairs.map(pair => (seen(measure(pair, :fine)), pair)).sorted_by(row => row.0)
+  for i, (_, wanted) in rising {
+    for (_, offered) in rising[i..] {
+      if offered.level(which) >= wanted.level(which) { continue }
+      if remark.remark_on(offered, wanted)?.about == which { return (offered, wanted) }
+    }
+  }
+
+  none
+}
+
+fn Measures.on_counter(self, length: F64) -> F64 { length * scale_for(@height, counter) }
+
+// An offered pair usually differs from the wanted one in several traits. README.md has the
+// comparisons that this leaves out, among its questions.
+test "for any two pairs on the wall, the pictures bear out what the customer says" {
+  set_time_limit(3m)
+
+  // Without their colors, two pairs can only have more remarks about their shapes.
+  shapes = Set.of(Wall(wall.shop_seed).pairs.map(pair => Shoe { ..pair, color: 0 })).into_list()
+
+  // How far a shoe reaches up the leg is judged against the foot that's in it, at whatever scale.
+  expect first_belied(shapes, :height, sizes => sizes.back - sizes.heel) is none
+  expect first_belied(shapes, :heel, sizes => sizes.on_counter(sizes.heel - sizes.sole)) is none
+  expect first_belied(shapes, :sole, sizes => sizes.on_counter(sizes.sole)) is none
+
+  // A sandal's toe is a bare footbed, so it's thinner than a closed toe of the same shape.
+  for is_sandal in [false, true] {
+    alike = shapes.filter(pair => (pair.openness >= 6) == is_sandal)
+    expect first_belied(alike, :toe, sizes => -sizes.on_counter(sizes.bluntness)) is none
   }
 }
