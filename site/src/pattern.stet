@@ -161,10 +161,11 @@ fn Cutter.straps(self) -> List<List<Point>> {
 }
 
 // A high heel stands taller than the strap over the instep. So until there are stays, another runs
-// from that one round the back of the foot, or the first step of height wouldn't show.
+// from that one round the back of the foot, or the first step of height wouldn't show. It
+// reaches as high as a closed shoe of the same height does.
 fn Cutter.slingback(self, width: F64) -> List<Point> {
   (front, back) = (@form.front(1.5), @form.back(1.5))
-  [front.toward(back, 0.2), front.toward(back, 0.2 + width)] + @back_line(2.5 - width * 0.8, 2.5)
+  [front.toward(back, 0.2), front.toward(back, 0.2 + width)] + @back_line(@top - width * 0.8, @top)
 }
 
 // The strips up the back and the front that the straps are sewn to.
