@@ -42,6 +42,25 @@ test "on a map of the toes, every place in view has its own pair's level" {
   }) is none
 }
 
+// The wall curves most sharply where the glass is near an edge, some way in from that edge.
+test "with the glass low on the wall, the shelves above it aren't drawn over each other's places" {
+  set_time_limit(3m)
+  tab = open_shop()
+  tab.set_frame_rate(1)
+  tab.resize(2400, 1800)
+  go_to(tab, 9650)
+  for _ in 0..2 { tab.press("+") }
+  wait(2s)
+  shelves = Wall(wall.shop_seed)
+  seen = Picture(tab, shelves, lens_on(9650, 14.0))
+  places = seen.clear_places().filter(place => 68 <= place / 100 < 76)
+
+  // This one spot is bare wall above the toes, and not the plank or the next pair.
+  expect first_wrong(places, place => {
+    seen.shows(place, dyes.of(shelves.at(place).color).niche, [0.78], [0.4], 4)
+  }) is none
+}
+
 // Only these have enough plain leather to be told by its color when they're small.
 fn is_closed_boot(pair: Shoe) -> Bool { pair.height >= 6 and pair.openness <= 1 }
 
