@@ -34,6 +34,20 @@ pub fn Quad.scaled(self, scale: Point) -> Quad {
   }
 }
 
+// Where a flat picture's origin is drawn, and how far one unit across or down it goes.
+pub data Slant { origin: Point, across: Point, down: Point }
+
+// Lays a rectangle from the origin to `size` on the shape, as well as that can be done without
+// bending it. Its bottom edge lands exactly, so that the shoes stand on the shelf.
+pub fn Quad.slant(self, size: Point) -> Slant {
+  sides = (@bottom_left + @bottom_right - @top_left - @top_right) / 2.0
+  Slant {
+    origin: @bottom_left - sides,
+    across: (@bottom_right - @bottom_left) / size.x,
+    down: sides / size.y,
+  }
+}
+
 pub fn Quad.holds(self, spot: Point) -> Bool {
   spot.side_of(@top_left, @top_right) >= 0.0
     and spot.side_of(@top_right, @bottom_right) >= 0.0

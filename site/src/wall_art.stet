@@ -5,10 +5,11 @@ import ./lens { Lens }
 import ./lighting { Look }
 import ./mural { Mural }
 import ./niche
+import ./patches { Patch }
 import ./point { Point }
-import ./quad { Quad }
+import ./quad { Quad, Slant }
 import ./shoe_art { Pen }
-import ./slot { Slot, side }
+import ./slot { Slot }
 import ./wall { Wall }
 
 // What one frame is painted from. `size` is the canvas's, in its own pixels.
@@ -21,9 +22,6 @@ pub data Scene {
   size: Point,
   is_moving: Bool,
 }
-
-// The wall is copied from the mural in squares of up to this many places a side.
-const largest_patch = 4
 
 // A pair is painted afresh once its place is this much of the canvas in both directions.
 const smallest_painted = 0.013
@@ -40,30 +38,19 @@ pub fn paint_wall(pen: Pen, scene: Scene) {
   pen.fill_rect(0, 0, scene.size.x, scene.size.y)
 
   var enlarged = List<Slot>()
-  for shelf in 0..side by largest_patch {
-    for column in 0..side by largest_patch {
-      copy_patch(pen, scene, slot.nearest(column, shelf), largest_patch, edit enlarged)
+  for patch in patches.cover(scene.mesh, scene.glass.focus) {
+    copy_patch(pen, scene, patch)
+    if patch.size == 1 and narrowest(scene.mesh.outline(patch.corner)) >= smallest_painted {
+      enlarged.push(patch.corner)
     }
   }
 
   for place in enlarged.sorted() { paint_place(pen, scene, place) }
 }
 
-// A patch can be slanted but not bent, so it's quartered where the wall curves more sharply.
-fn copy_patch(pen: Pen, scene: Scene, corner: Slot, size: Int, edit enlarged: List<Slot>) {
-  distance = (slot.middle_of(corner) - scene.glass.focus).length()
-  if size > 1 and distance < 7.0 * F64(size) {
-    half = size / 2
-    for offset in [0, half, half * side, half * side + half] {
-      copy_patch(pen, scene, corner + offset, half, edit enlarged)
-    }
-
-    return
-  }
-
-  shape = scene.mesh.outline(corner, size: size)
-  if size == 1 and narrowest(shape) >= smallest_painted { enlarged.push(corner) }
-  pixels = shape.scaled(scene.size)
+fn copy_patch(pen: Pen, scene: Scene, patch: Patch) {
+  Patch { corner, size } = patch
+  pixels = scene.mesh.outline(corner, size: size).scaled(scene.size)
   slant_onto(pen, pixels, point.at(F64(size), F64(size)))
   scene.picture.copy_onto(pen, corner, size, pixels.size() / F64(size))
   pen.reset_transform()
@@ -97,11 +84,8 @@ fn paint_place(pen: Pen, scene: Scene, place: Slot) {
   niche.paint_veils(pen, scene.looks[place], pixels, trueness)
 }
 
-// Sets the pen so that a rectangle from the origin to `size` lands on the shape. Its bottom edge
-// lands exactly, so that the shoes stand on the shelf.
+// Sets the pen so that a rectangle from the origin to `size` lands on the shape.
 fn slant_onto(pen: Pen, shape: Quad, size: Point) {
-  across = (shape.bottom_right - shape.bottom_left) / size.x
-  sides = (shape.bottom_left + shape.bottom_right - shape.top_left - shape.top_right) / 2.0
-  (down, origin) = (sides / size.y, shape.bottom_left - sides)
+  Slant { origin, across, down } = shape.slant(size)
   pen.set_transform(across.x, across.y, down.x, down.y, origin.x, origin.y)
 }
