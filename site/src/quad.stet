@@ -37,6 +37,13 @@ pub fn Quad.scaled(self, scale: Point) -> Quad {
 // Where a flat picture's origin is drawn, and how far one unit across or down it goes.
 pub data Slant { origin: Point, across: Point, down: Point }
 
+// The point of the flat picture that's drawn at this spot.
+pub fn Slant.source_of(self, spot: Point) -> Point {
+  offset = spot - @origin
+  point.at(offset.x * @down.y - offset.y * @down.x, offset.y * @across.x - offset.x * @across.y)
+    / (@across.x * @down.y - @across.y * @down.x)
+}
+
 // Lays a rectangle from the origin to `size` on the shape, as well as that can be done without
 // bending it. Its bottom edge lands exactly, so that the shoes stand on the shelf.
 pub fn Quad.slant(self, size: Point) -> Slant {
