@@ -2,7 +2,7 @@ import test_tabs { BrowserTab }
 import ./dyes
 import ./helpers { agrees, canvas, go_to, open_shop, remarks, settle, slot_in_hand }
 import ./lens { Lens }
-import ./picture { Picture }
+import ./picture { Picture, difference }
 import ./slot { slot_count }
 import ./wall { Wall }
 
@@ -104,4 +104,25 @@ test "the last few pairs that fit each have a ring, and the rest of the wall is 
     if is_within(seen, 16.0, seen.middle_of(place), marked) { continue }
     expect is_dark(seen, place)
   }
+}
+
+// Whether there's a spot near the place with a number's red above, below and on both sides of it.
+fn has_whole_number(seen: Picture, place: Slot) -> Bool {
+  offsets = [0.0, 2.0, -2.0, 4.0, -4.0, 6.0, -6.0, 8.0, -8.0]
+  offsets.any(across => offsets.any(down => {
+    [point.at(1.0, 0.0), point.at(-1.0, 0.0), point.at(0.0, 1.0), point.at(0.0, -1.0)].all(way => {
+      Point { x, y } = seen.middle_of(place) + point.at(across, down) + way * 5.5
+      0.0 <= x < seen.size.x
+        and 0.0 <= y < seen.size.y
+        and difference(seen.tab.color_at(canvas, x, y), "#9c2338") < 30
+    })
+  }))
+}
+
+test "the number of a pair that was refused on the top shelf isn't cut off" {
+  set_time_limit(2m)
+  tab = open_shop()
+  go_to(tab, 60)
+  tab.press("enter")
+  expect has_whole_number(look_away_from(tab, Wall(wall.shop_seed), 60), 60)
 }
