@@ -126,3 +126,18 @@ test "the number of a pair that was refused on the top shelf isn't cut off" {
   tab.press("enter")
   expect has_whole_number(look_away_from(tab, Wall(wall.shop_seed), 60), 60)
 }
+
+test "every refused pair's number is whole and beside it, at each edge and corner of the wall" {
+  set_time_limit(3m)
+  tab = open_shop()
+  tab.set_frame_rate(2)
+  places = [0, 30, 99, 3099, 9999, 9930, 9900, 3000]
+  for place in places {
+    go_to(tab, place)
+    tab.press("enter")
+  }
+
+  expect remarks(tab).size == places.size
+  seen = look_away_from(tab, Wall(wall.shop_seed), 0)
+  expect places.filter(place => not has_whole_number(seen, place)).is_empty()
+}
