@@ -10,6 +10,8 @@ import ./slot { Slot }
 // When no more than this many pairs fit, they'd be easy to miss in the dark.
 const few = 40
 
+const number_radius = 8.5
+
 pub fn paint_glints(pen: Pen, candidates: [Slot], mesh: Mesh, size: Point) {
   claim before Mesh.outline(_, ringed) { candidates.has(ringed) }
 
@@ -33,14 +35,22 @@ pub fn paint_refusals(pen: Pen, refusals: [Refusal], mesh: Mesh, size: Point) {
     shape = mesh.outline(refusal.place).scaled(size)
 
     // The top right of a place is empty, since that's above the toes.
-    spot = shape.middle().toward(shape.top_right, 0.6)
-    circle(pen, spot, 8.5)
+    spot = keep_inside(shape.middle().toward(shape.top_right, 0.6), size)
+    circle(pen, spot, number_radius)
     pen.fill_style = "#9c2338"
     pen.fill()
     stroke(pen, "#f7efdc", 1.25)
     pen.fill_style = "#ffffff"
     pen.fill_text("{i + 1}", spot.x, spot.y + 0.5)
   }
+}
+
+// The nearest spot at which the whole of a number is on the canvas.
+fn keep_inside(spot: Point, size: Point) -> Point {
+  point.at(
+    max(number_radius, min(spot.x, size.x - number_radius)),
+    max(number_radius, min(spot.y, size.y - number_radius)),
+  )
 }
 
 fn circle(pen: Pen, center: Point, radius: F64) {
