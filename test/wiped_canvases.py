@@ -41,6 +41,7 @@ with open_shop(NOTE_PENS) as tab:
     for _ in range(60):
         tab.press("n")
         tab.press("Enter")
+        tab.pass_frames()
         if tab.value_of("document.querySelector('.takings').innerText.startsWith('1 sold')"):
             break
     tab.wait_for("document.querySelector('.receipt canvas') != null")

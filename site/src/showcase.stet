@@ -16,8 +16,14 @@ pub view Showcase(pair: Shoe, width: Int) {
     height={width * 5 / 6}
     role="img"
     aria-label={kind.describe(pair)}
-    on.mount={paint(element, pair)}
+    on.mount={keep_painted(element, pair)}
   ></canvas>
+}
+
+// A browser may wipe its canvases, as when its GPU is reset.
+fn keep_painted(canvas: HTMLCanvasElement, pair: Shoe) {
+  canvas.on_contextrestored(_ => paint(canvas, pair))
+  paint(canvas, pair)
 }
 
 fn paint(canvas: HTMLCanvasElement, pair: Shoe) {

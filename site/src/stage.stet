@@ -14,12 +14,11 @@ import ./shop
 import ./slot { Slot }
 import ./wall_art { Scene }
 
-// A browser that's short of memory may wipe its canvases, and a new key starts the painting over.
-var wipes = 0
+// A browser may wipe its canvases, as when its GPU is reset. The mural's are lost then too.
+var is_wiped = false
 
 pub view Stage() {
   <canvas
-    key={@wipes}
     id="wall"
     role="application"
     tabindex="0"
@@ -42,7 +41,7 @@ data Sight { size: Point, glass: Lens, held: Slot, is_moving: Bool, refusal_coun
 
 fn animate(canvas: HTMLCanvasElement) {
   pen = canvas.get_context("2d", alpha: false) else return
-  canvas.on_contextrestored(_ => @wipes += 1)
+  canvas.on_contextrestored(_ => @is_wiped = true)
   var lamps = Lighting()
   var picture = Mural(shop.shelves, lamps.looks, fit(canvas))
   var painted: Sight? = none, last_frame: F64? = none, seconds = 0.0
@@ -52,7 +51,12 @@ fn animate(canvas: HTMLCanvasElement) {
     picture.repaint(shop.shelves, lamps.looks, relit)
 
     sight = look_at(canvas)
-    if not picture.suits(sight.size) { picture = Mural(shop.shelves, lamps.looks, sight.size) }
+    if @is_wiped or not picture.suits(sight.size) {
+      picture = Mural(shop.shelves, lamps.looks, sight.size)
+      painted = none
+      @is_wiped = false
+    }
+
     if painted != sight or not relit.is_empty() { paint(pen, sight, picture, lamps.looks) }
     painted = sight
 
