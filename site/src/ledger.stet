@@ -13,6 +13,11 @@ pub fn Ledger.record(edit self, pair: Shoe, offers: Int) {
   claim @fewest_offers == min(offers, (old @fewest_offers) else offers)
   claim @latest.first() == pair and @latest.size <= window_size
 
+  // The sale is counted, and pushes out no earlier pair that there's still room for.
+  claim @sold == min(old @sold + 1, u32.max_value())
+  claim @latest.size == min(old @latest.size + 1, window_size)
+  claim every i in 1..@latest.size { @latest[i] == (old @latest)[i - 1] }
+
   @sold = @sold.saturating_add(1)
   @fewest_offers = min(offers, @fewest_offers else offers)
   @latest.insert(0, pair)

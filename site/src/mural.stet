@@ -39,6 +39,15 @@ pub fn Mural.repaint(self, shelves: Wall, looks: [Look], places: [Slot]) {
     last move_to_tile(_, place) returned _ and copied == place
   }
 
+  // From far off, a pair is known by the color behind it and by its light.
+  claim before niche.paint_back(_, pair, look) {
+    last move_to_tile(_, place) returned _ and pair == shelves.at(place) and look == looks[place]
+  }
+
+  claim before niche.paint_veils(_, look) {
+    last move_to_tile(_, place) returned _ and look == looks[place]
+  }
+
   if places.is_empty() { return }
   shape = Quad.rectangle(@tile)
   for place in places {

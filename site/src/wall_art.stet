@@ -49,6 +49,11 @@ pub fn paint_wall(pen: Pen, scene: Scene) {
 }
 
 fn copy_patch(pen: Pen, scene: Scene, patch: Patch) {
+  // The square that's copied is the one whose outline it's laid on.
+  claim before Mesh.outline(_, outlined, span) { outlined == patch.corner and span == patch.size }
+  claim before Mural.copy_onto(_, _, copied, span) { copied == patch.corner and span == patch.size }
+  claim Mural.copy_onto called
+
   Patch { corner, size } = patch
   pixels = scene.mesh.outline(corner, size: size).scaled(scene.size)
   slant_onto(pen, pixels, point.at(F64(size), F64(size)))
@@ -64,6 +69,13 @@ fn paint_place(pen: Pen, scene: Scene, place: Slot) {
   claim before niche.paint_shoes(_, painted) { painted == scene.shelves.at(place) }
   claim before Mural.copy_shoes(_, _, copied) { copied == place }
   claim niche.paint_shoes called or Mural.copy_shoes called
+
+  // So are the color behind it and its light.
+  claim before niche.paint_back(_, backed, look) {
+    backed == scene.shelves.at(place) and look == scene.looks[place]
+  }
+
+  claim before niche.paint_veils(_, look) { look == scene.looks[place] }
 
   shape = scene.mesh.outline(place)
   pixels = shape.scaled(scene.size)
