@@ -13,6 +13,17 @@ import time
 NAMES = ["chrome-headless-shell", "chromium", "chromium-browser", "google-chrome"]
 KEY_CODES = {"Enter": 13, "n": 78}
 
+# Every run gets the same customers, with the same wishes.
+FIX_RANDOM = """
+  let seed = 1
+  Math.random = () => (seed = seed * 48271 % 2147483647) / 2147483647
+  crypto.getRandomValues = array => {
+    const bytes = new Uint8Array(array.buffer, array.byteOffset, array.byteLength)
+    bytes.forEach((_, i) => { bytes[i] = Math.random() * 256 })
+    return array
+  };
+"""
+
 
 class QuietHandler(http.server.SimpleHTTPRequestHandler):
     def log_message(self, *_):
@@ -82,7 +93,7 @@ def open_shop(first_script=""):
         try:
             tab = Tab(browser)
             tab.call("Page.enable")
-            tab.call("Page.addScriptToEvaluateOnNewDocument", source=first_script)
+            tab.call("Page.addScriptToEvaluateOnNewDocument", source=FIX_RANDOM + first_script)
             tab.call("Emulation.setDeviceMetricsOverride",
                      width=1280, height=800, deviceScaleFactor=1, mobile=False)
             tab.call("Emulation.setEmulatedMedia",

@@ -27,6 +27,13 @@ test "no place is folded over its neighbors, wherever the lens is" {
   }
 }
 
+test "nor is one at any strength, anywhere in between" (x: u16, y: u16, power: u8) {
+  set_time_limit(2m)
+  strength = lens.weakest + (lens.strongest - lens.weakest) * F64(power) / 255.0
+  mesh = mesh_at(0.5 + F64(x % 991) / 10.0, 0.5 + F64(y % 991) / 10.0, strength)
+  expect List.filled_by(slot_count, place => mesh.outline(place)).all(turns_clockwise)
+}
+
 test "pointing at where a pair is drawn finds that pair" (focus: Slot, place: Slot) {
   mesh = Mesh(Lens { focus: slot.middle_of(focus), power: 8.0 })
   expect mesh.place_under(mesh.outline(place).middle()) == place

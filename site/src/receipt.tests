@@ -74,6 +74,17 @@ test "a second Enter on the receipt doesn't waste it either" {
   expect remarks(tab).is_empty() and speech(tab).contains("Show me any pair")
 }
 
+test "two tabs that are open together both get their sales into the book" {
+  set_time_limit(3m)
+  tabs = [open_shop(), open_shop()]
+  for tab in tabs { tab.set_frame_rate(1) }
+  fewest = min(make_sale(tabs[0]).size, make_sale(tabs[1]).size)
+  settle()
+  for tab in tabs {
+    expect tab.texts(takings) == ["2 sold, the quickest in {fewest} offers"]
+  }
+}
+
 test "a damaged sales book is started afresh" {
   set_time_limit(2m)
   tab = open_blank_tab()

@@ -1,4 +1,4 @@
-import test_tabs { BrowserTab, css }
+import test_tabs { BrowserTab, css, wait }
 import ./dyes
 import ./helpers {
   backdrop, canvas, color_at, mesh_on, open_shop, pixel, place_in_hand, point_mouse, settle, within,
@@ -48,6 +48,40 @@ test "a boot is drawn in its own leather, under the glass and on the counter" {
   far_leg = within(mesh_on(1050), 1952, point.at(0.3, 0.45))
   far_leather = dyes.of(Wall(wall.shop_seed).at(1952).color).leather
   expect (green_of(color_at(tab, far_leg)) - green_of(far_leather)).abs() < 30
+}
+
+test "on a screen of high density, the canvas has its pixels and everything is in the same place" {
+  set_time_limit(2m)
+  tab = open_shop()
+  tab.set_frame_rate(2)
+  tab.resize(1280, 800, pixel_ratio: 2.0)
+  settle()
+  (shelves, mesh) = (Wall(wall.shop_seed), mesh_on(5050))
+  expect tab.attribute(canvas, "width") == "1784" and tab.attribute(canvas, "height") == "1560"
+  for place in [4949, 4950, 4951, 5048, 5049, 5051, 5052, 5149, 5150, 5151] {
+    expect color_at(tab, backdrop(mesh, place)) == dyes.of(shelves.at(place).color).niche
+  }
+
+  point_mouse(tab, mesh.outline(5149).middle())
+  tab.pointer_down()
+  tab.pointer_up()
+  settle()
+  shape = mesh.outline(5149)
+  beside_digit = shape.middle().toward(shape.top_right, 0.6) + point.at(0.006, 0.0)
+  expect place_in_hand(tab) == "Shelf 52, place 50" and color_at(tab, beside_digit) == "#9c2338"
+}
+
+test "for someone who has asked for less motion, the glass arrives in one frame" {
+  set_time_limit(2m)
+  tab = open_shop()
+  tab.set_reduced_motion(true)
+  for _ in 0..4 { tab.press("shift+up") }
+  wait(100ms)
+  (shelves, mesh) = (Wall(wall.shop_seed), mesh_on(1050))
+  expect color_at(tab, within(mesh, 1050, point.at(0.22, 0.45)))
+    == dyes.of(shelves.at(1050).color).leather
+  point_mouse(tab, mesh.outline(1151).middle())
+  expect place_in_hand(tab) == "Shelf 12, place 52"
 }
 
 test "a refused pair's number stays on that pair as the glass moves away" {
