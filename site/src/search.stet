@@ -1,4 +1,5 @@
 // One customer's search for one pair.
+import json { Json }
 import ./remark { Remark }
 import ./shoe { Level, Trait }
 import ./slot { Slot, slot_count }
@@ -67,6 +68,13 @@ pub fn Search.offer(edit self, place: Slot) -> Answer {
 
 pub fn Search.offer_count(self) -> Int {
   @refusals.size + (if @sold is none { 0 } else { 1 })
+}
+
+// The latest pair that was refused or sold, and what the customer said to it.
+pub fn Search.latest_offer(self) -> (Slot, Answer)? {
+  if @sold is some(place) { return (place, :bought) }
+  refusal = try @refusals.last()
+  (refusal.place, :refused(refusal.said))
 }
 
 // For each place, whether its pair could still be the one.
@@ -141,4 +149,41 @@ pub fn Search.nearest_candidate(self, place: Slot) -> Slot {
   }
 
   best else panic("the wanted pair fits every remark")
+}
+
+// What has to be kept of a search. The remarks follow from it.
+pub type Notes { wanted: Slot, refused: List<Slot>, is_sold: Bool }
+Notes is Json
+
+pub fn Search.notes(self) -> Notes {
+  Notes {
+    wanted: @wanted,
+    refused: @refusals.map(refusal => refusal.place),
+    is_sold: @sold is not none,
+  }
+}
+
+// Makes the noted offers again. Returns none if no search could have left these notes.
+pub fn Search.resume(take shelves: Frozen<Wall>, notes: Notes) -> Search? {
+  claim (result is not none)
+    == (notes.refused.all_distinct(place => place) and not notes.refused.has(notes.wanted))
+  claim if result is some(resumed) {
+    identical(resumed.wall, shelves) and resumed.notes() == notes
+  }
+
+  var resumed = Search(shelves, notes.wanted)
+  for place in notes.refused {
+    if resumed.offer(place) is not :refused(_) { return none }
+  }
+
+  if notes.is_sold { _ = resumed.offer(notes.wanted) }
+  resumed
+}
+
+// Any search comes back from its notes with the same wish, refusals, remarks and sale.
+pub proof fn resumes_as_it_was(hunt: Search) {
+  claim Search.resume(hunt.wall, hunt.notes()) is some(resumed)
+    and resumed.wanted == hunt.wanted
+    and resumed.refusals == hunt.refusals
+    and resumed.sold == hunt.sold
 }

@@ -70,3 +70,20 @@ test "a clerk who always takes the nearest pair that fits finds any pair within 
     }
   }
 }
+
+test "a search comes back from its notes, before the sale and after it" {
+  var search = Search(numbered_wall(), 4821)
+  expect search.latest_offer() is none
+  for place in [4871, 3821, 4823, 4821] {
+    answer = search.offer(place)
+    resumed = Search.resume(numbered_wall(), search.notes()) else panic("the notes are real")
+    expect resumed == search and resumed.latest_offer() == some((place, answer))
+  }
+}
+
+test "no search has refused the wanted pair, or one pair twice" {
+  for last in [4821, 4871] {
+    notes = Notes { wanted: 4821, refused: [4871, 3821, last], is_sold: each(false, true) }
+    expect Search.resume(numbered_wall(), notes) is none
+  }
+}
