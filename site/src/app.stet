@@ -7,9 +7,10 @@ import ./receipt { Receipt }
 import ./search
 import ./shop
 import ./stage { Stage }
+import ./visit
 
-// No handler can choose what a customer wants.
-claim never uses search.Search.new except [shop.start_search]
+// No handler can choose what a customer wants. It's drawn, or read back from a visit's text.
+claim never uses search.Search.new except [shop.start_search, visit.Visit.from_text]
 
 view Page() {
   <main class="shop dark" on.keydown={keys.press(event)} on.keydown.enter={keys.press_enter(event)}>

@@ -4,12 +4,15 @@ import ./fisheye { Mesh }
 import ./ladder { Ladder }
 import ./lens
 import ./point { Point }
+import ./shop
 import ./slot { Slot }
 
-const first_place = 5050
+const middle_place = 5050
+
+fn first_place() -> Slot { shop.hunt.latest_offer().map(((place, _)) => place) else middle_place }
 
 // A phone's wall is small, so it starts with the strongest lens.
-var steps = Ladder(first_place, if Window.size().0 < 700 { lens.strongest } else { 11.0 })
+var steps = Ladder(first_place(), if Window.size().0 < 700 { lens.strongest } else { 11.0 })
 var presses = gestures.Pointers.new()
 
 // Where the mouse is in the picture, for as long as it's the mouse that's steering.

@@ -1,4 +1,5 @@
 // The people who come into the shop, and what they say.
+import json { Json }
 import ./remark { Degree, Remark }
 import ./search { Answer }
 
@@ -10,6 +11,7 @@ pub table Customer | title: Str {
   birdie           | "Aunt Birdie"
   rafael           | "Rafael"
 }
+Customer is Json
 
 // They come in turn, and each wants a new pair every time.
 pub fn Customer.next(self) -> Customer { Customer.all[(Int(self) + 1) % Customer.all.size] }

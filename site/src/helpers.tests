@@ -1,4 +1,4 @@
-import test_tabs { BrowserTab, TestColor, css, open_tab, wait }
+import test_tabs { BrowserTab, TestColor, css, open_blank_tab, open_tab, wait }
 import ./fisheye { Mesh }
 import ./lens { Lens }
 import ./point { Point }
@@ -14,6 +14,30 @@ pub fn open_shop() -> BrowserTab {
   wait(200ms)
   tab
 }
+
+// The place that the counter calls "Shelf 3, place 7".
+pub fn at(shelf: Int, place: Int) -> Slot { (shelf - 1) * 100 + place - 1 }
+
+// What the browser keeps of a visit by Captain Pike.
+pub fn kept_visit(wanted: Int = 8488, refused: Str = "", id: Str = "first") -> Text {
+  `{"id":"ID","visitor":"pike","notes":{"wanted":WANTED,"refused":[REFUSED],"is_sold":false}}`
+    .replace("WANTED", "{wanted}")
+    .replace("REFUSED", refused)
+    .replace("ID", id)
+}
+
+// Opens the shop on a customer who wants shelf 85, place 89.
+pub fn open_known_search(width: Int = 1280, height: Int = 800) -> BrowserTab {
+  tab = open_blank_tab()
+  tab.store(:local, "search", kept_visit())
+  tab.resize(width, height)
+  tab.visit("/")
+  tab.set_frame_rate(2)
+  tab
+}
+
+// These leave that customer with 21 pairs that fit.
+pub const five_offers: List<Slot> = [at(51, 21), at(58, 18), at(90, 25), at(87, 41), at(88, 43)]
 
 // Long enough for the glass to come to rest.
 pub fn settle() { wait(1s) }
@@ -70,6 +94,13 @@ pub fn go_to(tab: BrowserTab, place: Slot) {
   press_arrows(tab, place / 100 - from / 100, "up", "down")
 }
 
+pub fn offer_each(tab: BrowserTab, places: [Slot]) {
+  for place in places {
+    go_to(tab, place)
+    tab.press("enter")
+  }
+}
+
 fn press_arrows(tab: BrowserTab, steps: Int, back: Str, forward: Str) {
   key = if steps < 0 { back } else { forward }
   for _ in 0..steps.abs() / 10 { tab.press("shift+{key}") }
@@ -77,6 +108,8 @@ fn press_arrows(tab: BrowserTab, steps: Int, back: Str, forward: Str) {
 }
 
 pub fn speech(tab: BrowserTab) -> Text { tab.texts(css(".bubble p")).join("") }
+
+pub fn tally(tab: BrowserTab) -> Text { tab.texts(css(".tally p")).join("") }
 
 // What was said of each refused pair, oldest first.
 pub fn remarks(tab: BrowserTab) -> List<Text> { tab.texts(css(".refusals .words")).reversed() }

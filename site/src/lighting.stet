@@ -12,9 +12,7 @@ const speed = 160.0
 // `reach` is how far the change that's under way has got.
 pub type Lighting { pub readonly looks: List<Look>, reach: F64 }
 
-pub fn Lighting.new() -> Lighting {
-  Lighting { looks: List.filled(slot_count, Look {}), reach: 0.0 }
-}
+pub fn Lighting.new(take looks: List<Look>) -> Lighting { Lighting { looks, reach: 0.0 } }
 
 // Brings the looks closer to those that are wanted, and returns the places that have changed.
 pub fn Lighting.spread(edit self, wanted: [Look], from: Point, seconds: F64) -> List<Slot> {

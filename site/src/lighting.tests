@@ -1,5 +1,5 @@
 test "each change starts again at the glass, and has crossed the wall within a second" {
-  var lamps = Lighting()
+  var lamps = Lighting(List.filled(slot_count, Look {}))
   for is_lit in [false, true] {
     wanted = List.filled(slot_count, Look { is_lit })
     changed = lamps.spread(wanted, slot.middle_of(0), 0.01)

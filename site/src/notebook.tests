@@ -2,14 +2,12 @@ import test_tabs { BrowserTab, css }
 import ./dyes
 import ./fisheye { Mesh }
 import ./helpers {
-  agrees, backdrop, color_at, make_sale, mesh_on, open_shop, remarks, settle, slot_in_hand,
+  agrees, backdrop, color_at, make_sale, mesh_on, open_shop, remarks, settle, slot_in_hand, tally,
 }
 import ./shoe { Trait }
 import ./wall { Wall }
 
 with test_tabs
-
-fn tally(tab: BrowserTab) -> Text { tab.texts(css(".tally p")).join("") }
 
 fn is_lit(tab: BrowserTab, shelves: Wall, focus: Int, place: Int) -> Bool {
   color_at(tab, backdrop(mesh_on(focus), place)) == dyes.of(shelves.at(place).color).niche

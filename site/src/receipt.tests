@@ -78,7 +78,9 @@ test "two tabs that are open together both get their sales into the book" {
   set_time_limit(3m)
   tabs = [open_shop(), open_shop()]
   for tab in tabs { tab.set_frame_rate(1) }
-  fewest = min(make_sale(tabs[0]).size, make_sale(tabs[1]).size)
+  first = make_sale(tabs[0])
+  tabs[1].click("Next customer")
+  fewest = min(first.size, make_sale(tabs[1]).size)
   settle()
   for tab in tabs {
     expect tab.texts(takings) == ["2 sold, the quickest in {fewest} offers"]

@@ -1,6 +1,10 @@
 import random
-import test_tabs { BrowserTab, css, role, wait }
-import ./helpers { agrees, canvas, open_shop, remarks, slot_in_hand }
+import test_tabs { BrowserTab, css, open_blank_tab, role, wait }
+import ./helpers {
+  agrees, at, backdrop, canvas, color_at, five_offers, kept_visit, make_sale, mesh_on, offer_each,
+  open_known_search, open_shop, place_in_hand, remarks, settle, slot_in_hand, speech, tally,
+}
+import ./point
 import ./slot { Slot }
 import ./wall { Wall }
 
@@ -60,4 +64,157 @@ test "wherever the reloads fall and whichever tab is used, each search goes on t
       expect tab.texts(css(".takings")) == ["{sales.size} sold, the quickest in {fewest} offers"]
     }
   }
+}
+
+const five_refusals: List<Text> = [
+  "5 a thinner sole",
+  "4 a much lower heel",
+  "3 much more closed in",
+  "2 much shorter on the leg",
+  "1 a much lower heel",
+]
+
+const one_sale = "1 sold, the quickest in 6 offers"
+
+fn refusals(tab: BrowserTab) -> List<Text> { tab.texts(css(".refusals li")) }
+fn takings(tab: BrowserTab) -> Text { tab.texts(css(".takings")).join("") }
+fn visitor(tab: BrowserTab) -> Text { tab.texts(css(".bubble h2")).join("") }
+
+fn is_fresh(tab: BrowserTab) -> Bool {
+  refusals(tab).is_empty() and tally(tab) == "10,000 pairs fit so far"
+}
+
+test "a search, its sale and the next customer each outlast a reload" {
+  set_time_limit(3m)
+  tab = open_known_search()
+  for i, count in ["5,365", "1,515", "1,034", "366", "21"] {
+    offer_each(tab, [five_offers[i]])
+    expect tally(tab) == "{count} pairs fit so far"
+  }
+
+  tab.reload()
+  expect visitor(tab) == "Captain Pike" and refusals(tab) == five_refusals
+  expect tally(tab) == "21 pairs fit so far" and place_in_hand(tab) == "Shelf 88, place 43"
+  offer_each(tab, [at(51, 21), at(85, 89)])
+
+  for _ in 0..2 { tab.reload() }
+  settle()
+  expect tab.has_text(css(".rating"), "found in 6 offers.") and takings(tab) == one_sale
+  expect place_in_hand(tab) == "Shelf 85, place 89"
+
+  tab.click("Serve the next")
+  tab.reload()
+  expect visitor(tab) == "Lulu Marchetti" and is_fresh(tab) and takings(tab) == one_sale
+  expect place_in_hand(tab) == "Shelf 51, place 51"
+}
+
+fn lights(tab: BrowserTab, focus: Slot) -> List<Text> {
+  mesh = mesh_on(focus)
+  List.filled_by(99, i => color_at(tab, backdrop(mesh, 99 * (i + 1))))
+}
+
+test "a page that's closed and opened again has the same lights from its first frame" {
+  set_time_limit(2m)
+  tab = open_known_search()
+  offer_each(tab, [at(51, 21)])
+  wait(2s)
+  before = lights(tab, at(51, 21))
+  tab.close()
+  expect lights(open_shop(), at(51, 21)) == before
+}
+
+test "two tabs share the offers and the sale, and each keeps its own glass" {
+  set_time_limit(2m)
+  tabs = [open_known_search(), open_shop()]
+  offer_each(tabs[0], five_offers[..3])
+  offer_each(tabs[1], five_offers[3..])
+  expect tabs.all(tab => refusals(tab) == five_refusals)
+  expect tabs.map(place_in_hand) == ["Shelf 90, place 25", "Shelf 88, place 43"]
+
+  for tab in tabs { offer_each(tab, [at(85, 89)]) }
+  expect tabs.map(takings) == [one_sale, one_sale]
+}
+
+test "if what's kept can't be a search, a new customer comes in and stays, and the book is intact" {
+  set_time_limit(3m)
+  pair = `{"height":1,"openness":2,"heel":3,"color":4,"sole":5,"toe":6}`
+  book = `{"sold":1,"fewest_offers":6,"latest":[PAIR]}`.replace("PAIR", pair)
+  damaged = [
+    kept_visit().first_bytes(40),
+    kept_visit(wanted: 10_000, refused: "7"),
+    kept_visit(refused: "7,-1"),
+    kept_visit(refused: "7,7"),
+    kept_visit(refused: "7,8488"),
+    kept_visit(refused: "7").replace("pike", "nobody"),
+  ]
+
+  for text in damaged {
+    tab = open_blank_tab()
+    tab.store(:local, "ledger", book)
+    tab.store(:local, "search", text)
+    tab.visit("/")
+    expect is_fresh(tab) and takings(tab) == one_sale and tab.stored(:local, "ledger") == book
+
+    kept = tab.stored(:local, "search")
+    tab.reload()
+    expect kept != text and tab.stored(:local, "search") == kept
+    tab.close()
+  }
+}
+
+test "a new customer also comes in if it's damaged while the page is open" {
+  set_time_limit(2m)
+  tab = open_known_search()
+  tab.press("enter")
+  tab.store(:local, "search", "?")
+  expect is_fresh(tab) and make_sale(tab).last() != at(85, 89)
+}
+
+test "a tab that has missed another's offer doesn't take it back" {
+  set_time_limit(2m)
+  tab = open_known_search()
+  tab.store(:local, "search", kept_visit(refused: "5020"), is_heard: false)
+  offer_each(tab, [at(58, 18)])
+  expect refusals(tab) == five_refusals[3..]
+}
+
+test "a tab that has missed a new customer neither wastes an offer on them nor sends them away" {
+  set_time_limit(2m)
+  tab = open_known_search()
+  button = each("Offer this pair", "Next customer")
+  if button == "Next customer" { offer_each(tab, [at(85, 89)]) }
+  next = kept_visit(wanted: 12, refused: "5020", id: "second")
+  tab.store(:local, "search", next, is_heard: false)
+  tab.click(button)
+  expect refusals(tab).size == 1 and tab.stored(:local, "search") == next
+}
+
+test "the wall shows another tab's search, even if it has as many refusals and the same lights" {
+  set_time_limit(2m)
+  tab = open_known_search()
+  tab.click("Dim the pairs that are ruled out")
+  shape = mesh_on(5050).outline(5151)
+  beside_digit = shape.middle().toward(shape.top_right, 0.6) + point.at(0.006, 0.0)
+  for refused in ["7", "5151"] {
+    tab.store(:local, "search", kept_visit(refused: refused, id: refused))
+    settle()
+    expect (color_at(tab, beside_digit) == "#9c2338") == (refused == "5151")
+  }
+}
+
+test "when nothing can be stored, the game plays on with no complaint before a sale" {
+  set_time_limit(2m)
+  tab = open_blank_tab()
+  tab.set_storage_full(true)
+  tab.visit("/")
+  tab.set_frame_rate(2)
+  tab.press("enter")
+  expect refusals(tab).size == 1 and not tab.screen().contains("save")
+
+  tab.reload()
+  expect is_fresh(tab)
+  offers = make_sale(tab).size
+  expect takings(tab) == "1 sold, the quickest in {offers} offers" and tab.screen().contains("save")
+  tab.click("Next customer")
+  expect is_fresh(tab) and speech(tab).contains("Show me any pair")
 }

@@ -7,9 +7,9 @@ import ./wall { Wall }
 
 pub data Refusal { place: Slot, said: Remark }
 
-// Only this file can read `wanted`, so nothing that's drawn can give it away.
+// `wanted` only leaves this file in the notes that are kept, so nothing that's drawn gives it away.
 pub type Search {
-  wall: Frozen<Wall>,
+  pub readonly wall: Frozen<Wall>,
   wanted: Slot,
   pub readonly refusals: List<Refusal>,
   pub readonly sold: Slot?,
@@ -153,7 +153,7 @@ pub fn Search.nearest_candidate(self, place: Slot) -> Slot {
 
 // What has to be kept of a search. The remarks follow from it.
 pub type Notes { wanted: Slot, refused: List<Slot>, is_sold: Bool }
-Notes is Json
+pub Notes is Json
 
 pub fn Search.notes(self) -> Notes {
   Notes {

@@ -1,4 +1,5 @@
 // The state of the shop: its wall, and the customer who's being served.
+import page
 import storage
 import ./customer { Customer }
 import ./kind
@@ -7,14 +8,24 @@ import ./lighting { Look }
 import ./search { Answer, Search }
 import ./shoe { Trait }
 import ./slot { Slot, slot_count }
+import ./visit { Visit }
 import ./wall { Wall }
 
+const visit_key = "search"
+
 pub var shelves = Frozen.of(Wall(wall.shop_seed))
-pub var visitor = Customer.all[Random.below(Customer.all.size)]
-pub var hunt = start_search(@shelves)
+
+// Every tab plays the visit that the browser keeps. This is its text as this tab last read or wrote
+// it. A storage.slot wouldn't do, since one stops hearing other tabs once a save has failed.
+var known_text = kept_text()
+var current = visit_in(@known_text)
+live other_tabs = storage.watch(visit_key, on.outside_change: catch_up())
+
+pub live visitor = @current.visitor
+pub live hunt = @current.hunt
 
 // The visitor's answer to the latest offer.
-pub var answer: Answer? = none
+pub var answer: Answer? = latest_answer()
 
 pub var is_dimming = true
 
@@ -45,8 +56,9 @@ pub fn toggle_trend(which: Trait) {
 pub fn set_dimming(is_on: Bool) { @is_dimming = is_on }
 
 pub fn offer(place: Slot) {
-  if greet.running { return }
-  @answer = @hunt.offer(place)
+  if greet.running or not catch_up() { return }
+  @answer = @current.hunt.offer(place)
+  keep_visit()
   if @answer != :bought { return }
   (pair, offers) = (@shelves.at(place), @hunt.offer_count())
   @saved_book.change(it => it.record(pair, offers))
@@ -64,11 +76,15 @@ pub fn start_search(take stocked: Frozen<Wall>) -> Search {
   Search(stocked, Random.below(slot_count))
 }
 
+fn welcome(who: Customer) -> Visit {
+  Visit { visitor: who, hunt: start_search(@shelves), id: page.uuid() }
+}
+
 pub fn serve_next() {
-  if not @is_sold { return }
-  @visitor = @visitor.next()
-  @hunt = start_search(@shelves)
+  if not catch_up() or not @is_sold { return }
+  @current = welcome(@visitor.next())
   @answer = none
+  keep_visit()
   Window.focus("wall")
   greet()
 }
@@ -78,4 +94,36 @@ action greet() {
   restart if running
 
   await sleep(400ms)
+}
+
+fn kept_text() -> Text { Storage.get(:local, visit_key) else "" }
+
+fn visit_in(text: Str) -> Visit {
+  Visit.from_text(@shelves, text) else welcome(Customer.all[Random.below(Customer.all.size)])
+}
+
+fn latest_answer() -> Answer? { @hunt.latest_offer().map(((_, said)) => said) }
+
+// Takes in what other tabs have done, and returns whether it's still the same visit. A tab can miss
+// their news, so it also calls this before each change of its own.
+fn catch_up() -> ignorable Bool {
+  (text, id) = (kept_text(), @current.id)
+  if text == @known_text { return true }
+  @known_text = text
+  @current = visit_in(text)
+  @answer = latest_answer()
+  keep_visit()
+  @current.id == id
+}
+
+// If the browser won't keep it, the visit goes on in this tab alone.
+fn keep_visit() {
+  if @current.is_kept_in(@known_text) { return }
+  text = @current.to_text()
+  if Storage.set(:local, visit_key, text) { @known_text = text }
+}
+
+task keep_first_visit {
+  catch_up()
+  keep_visit()
 }

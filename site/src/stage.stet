@@ -9,6 +9,7 @@ import ./lighting { Lighting, Look }
 import ./mark_art
 import ./mural { Mural }
 import ./point { Point }
+import ./search { Refusal }
 import ./shoe_art { Pen }
 import ./shop
 import ./slot { Slot }
@@ -37,12 +38,12 @@ pub view Stage() {
 }
 
 // The picture is only painted again when the lighting or one of these has changed.
-data Sight { size: Point, glass: Lens, held: Slot, is_moving: Bool, refusal_count: Int }
+data Sight { size: Point, glass: Lens, held: Slot, is_moving: Bool, refusals: List<Refusal> }
 
 fn animate(canvas: HTMLCanvasElement) {
   pen = canvas.get_context("2d", alpha: false) else return
   canvas.on_contextrestored(_ => @is_wiped = true)
-  var lamps = Lighting()
+  var lamps = Lighting(shop.looks)
   var picture = Mural(shop.shelves, lamps.looks, fit(canvas))
   var painted: Sight? = none, last_frame: F64? = none, seconds = 0.0
   loop {
@@ -78,7 +79,7 @@ fn look_at(canvas: HTMLCanvasElement) -> Sight {
     glass: clerk.glass,
     held: clerk.held,
     is_moving: clerk.is_moving,
-    refusal_count: shop.hunt.refusals.size,
+    refusals: shop.hunt.refusals,
   }
 }
 
