@@ -6,10 +6,28 @@ import ./shoe { Shoe }
 const window_size = 6
 
 // `fewest_offers` is the quickest sale so far, and `latest` has the newest pair first.
-pub data Ledger { sold: u32 = 0, fewest_offers: Int? = none, latest: List<Shoe> = [] }
+// `latest_visit` is the id of the visit that ended in that pair's sale.
+pub data Ledger { sold: u32 = 0, fewest_offers: Int? = none, latest: List<Shoe> = [], latest_visit: Text? = none }
 Ledger is Json
 
-pub fn Ledger.record(edit self, pair: Shoe, offers: Int) {
+// The search and the book are saved one after the other, so the book may be told of a sale again:
+// by a second tab in the same instant, or after a reload if only the book was saved.
+pub fn Ledger.record_once(edit self, visit_id: Str, pair: Shoe, offers: Int) {
+  claim @latest_visit == visit_id
+  claim if old @latest_visit == visit_id {
+    identical(self, old self)
+  } else {
+    @sold == min(old @sold + 1, u32.max_value())
+      and @fewest_offers == min(offers, (old @fewest_offers) else offers)
+      and @latest.first() == pair
+  }
+
+  if @latest_visit == visit_id { return }
+  @record(pair, offers)
+  @latest_visit = visit_id
+}
+
+fn Ledger.record(edit self, pair: Shoe, offers: Int) {
   claim @fewest_offers == min(offers, (old @fewest_offers) else offers)
   claim @latest.first() == pair and @latest.size <= window_size
 

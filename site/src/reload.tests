@@ -178,6 +178,44 @@ test "a tab that has missed another's offer doesn't take it back" {
   expect refusals(tab) == five_refusals[3..]
 }
 
+test "two tabs that save an offer each in the same instant end up with both" {
+  set_time_limit(2m)
+  tabs = [open_known_search(), open_shop()]
+  offer_each(tabs[0], [at(58, 18)])
+
+  // This is the save of a tab that hadn't yet heard of that offer.
+  tabs[0].store(:local, "search", kept_visit(refused: "5020"))
+  tabs[1].reload()
+  expect tabs.all(tab => refusals(tab) == five_refusals[3..])
+}
+
+test "a sale counts once, even if another tab saves over it or a reload finds it unsaved" {
+  set_time_limit(2m)
+  tab = open_known_search()
+  offer_each(tab, [at(85, 89)])
+  tab.store(:local, "search", kept_visit(refused: "5020"))
+  tab.reload()
+  expect tab.is_visible("Next customer") and refusals(tab).is_empty()
+
+  tab.store(:local, "search", kept_visit(), is_heard: false)
+  tab.reload()
+  expect is_fresh(tab)
+  offer_each(tab, [at(85, 89)])
+  expect tab.is_visible("Next customer") and takings(tab) == "1 sold, the quickest in 1 offer"
+}
+
+test "an offer that there was no room to keep reaches the other tabs once there is" {
+  set_time_limit(2m)
+  tabs = [open_known_search(), open_shop()]
+  tabs[0].set_storage_full(true)
+  offer_each(tabs[0], [at(58, 18)])
+  expect refusals(tabs[0]).size == 1 and is_fresh(tabs[1])
+
+  tabs[0].set_storage_full(false)
+  offer_each(tabs[1], [at(51, 21)])
+  expect tabs.all(tab => refusals(tab) == five_refusals[3..])
+}
+
 test "a tab that has missed a new customer neither wastes an offer on them nor sends them away" {
   set_time_limit(2m)
   tab = open_known_search()

@@ -151,6 +151,34 @@ pub fn Search.nearest_candidate(self, place: Slot) -> Slot {
   best else panic("the wanted pair fits every remark")
 }
 
+// This search, once it has heard how another tab left it. Two tabs can each miss an offer that the
+// other made, if they save in the same instant or a save fails. Any that a sale missed came too late.
+pub fn Search.merged_with(self, other: Search) -> Search {
+  claim result.wanted == other.wanted
+  claim if other.sold is not none { identical(result, other) }
+  claim if other.wanted == @wanted and other.sold is none {
+    if @sold is not none {
+      identical(result, self)
+    } else {
+      result.sold is none
+        and result.refusals[..other.refusals.size] == other.refusals
+        and every place: Slot {
+          result.has_refused(place) == (@has_refused(place) or other.has_refused(place))
+        }
+    }
+  }
+
+  if other.wanted != @wanted or other.sold is not none { return other }
+  if @sold is not none { return self }
+  var merged = other
+  for refusal in @refusals { _ = merged.offer(refusal.place) }
+  merged
+}
+
+spec fn Search.has_refused(self, place: Slot) -> Bool {
+  any refusal in @refusals { refusal.place == place }
+}
+
 // What has to be kept of a search. The remarks follow from it.
 pub type Notes { wanted: Slot, refused: List<Slot>, is_sold: Bool }
 pub Notes is Json

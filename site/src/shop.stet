@@ -60,8 +60,8 @@ pub fn offer(place: Slot) {
   @answer = @current.hunt.offer(place)
   keep_visit()
   if @answer != :bought { return }
-  (pair, offers) = (@shelves.at(place), @hunt.offer_count())
-  @saved_book.change(it => it.record(pair, offers))
+  (id, pair, offers) = (@current.id, @shelves.at(place), @hunt.offer_count())
+  @saved_book.change(it => it.record_once(id, pair, offers))
 }
 
 // Each customer's wish is drawn afresh, from every place on the wall. A claim in app.stet keeps any
@@ -110,7 +110,8 @@ fn catch_up() -> ignorable Bool {
   (text, id) = (kept_text(), @current.id)
   if text == @known_text { return true }
   @known_text = text
-  @current = visit_in(text)
+  kept = visit_in(text)
+  @current = if kept.id == id { Visit { ..kept, hunt: @hunt.merged_with(kept.hunt) } } else { kept }
   @answer = latest_answer()
   keep_visit()
   @current.id == id
