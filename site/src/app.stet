@@ -1,3 +1,4 @@
+import ./clerk
 import ./counter { Masthead, Refusals, Visitor }
 import ./gauges { Gauges }
 import ./in_hand { InHand }
@@ -12,10 +13,19 @@ import ./visit
 // No handler can choose what a customer wants. It's drawn, or read back from a visit's text.
 claim never uses search.Search.new except [shop.start_search, visit.Visit.from_text]
 
+// Every offer goes through the clerk, who remembers it as her choice.
+claim never uses shop.offer except [clerk.offer]
+
 view Page() {
-  <main class="shop dark" on.keydown={keys.press(event)} on.keydown.enter={keys.press_enter(event)}>
+  // In an upright window the counter has no box of its own, so the shop's bare cloth stands for it.
+  <main
+    class="shop dark"
+    on.keydown={keys.press(event)}
+    on.keydown.enter={keys.press_enter(event)}
+    on.pointerover={if event.target_is_self { clerk.reach_counter(event) }}
+  >
     <div class="cabinet"><Stage/></div>
-    <div class="counter">
+    <div class="counter" on.pointerenter={clerk.reach_counter(event)}>
       <Masthead/>
       <Visitor/>
       <InHand/>

@@ -18,6 +18,9 @@ var presses = gestures.Pointers.new()
 // Where the mouse is in the picture, for as long as it's the mouse that's steering.
 var mouse: Point? = none
 
+// Whether the mouse has come off the wall since it was last on the counter.
+var has_mouse_strayed = false
+
 // The glass may still be gliding, so a click goes by what was there when the button went down.
 var pressed_on: Slot? = none
 
@@ -33,6 +36,10 @@ tested claim if @mouse is some(spot) and @mesh.place_under(spot) is some(place) 
 pub fn roll_to(place: Slot) {
   @mouse = none
   @steps.roll_to(place)
+}
+
+pub fn offer(place: Slot) {
+  if shop.offer(place) { @steps.choose(place) }
 }
 
 pub fn advance(seconds: F64) {
@@ -93,7 +100,17 @@ pub fn release(event: PointerEvent) -> Slot? {
 
 pub fn cancel(event: PointerEvent) { @presses.cancel(event) }
 
-pub fn leave() { @mouse = none }
+pub fn leave(event: PointerEvent) {
+  @mouse = none
+  if is_mouse(event) { @has_mouse_strayed = true }
+}
+
+// The mouse tows the glass on its way to the counter, and this undoes that.
+pub fn reach_counter(event: PointerEvent) {
+  if not is_mouse(event) or not @has_mouse_strayed { return }
+  @has_mouse_strayed = false
+  @steps.roll_back()
+}
 
 pub fn turn_wheel(event: PointerEvent) {
   event.prevent_default()

@@ -18,10 +18,10 @@ pub view InHand() {
       if shop.is_sold {
         <button class="primary" on.click={shop.serve_next()}>"Next customer"</button>
       } else if clerk.is_using_mouse {
-        // The mouse would drag the glass away on its way to a button.
+        // The mouse would lose hold of this pair on its way to a button.
         <p class="prompt">"Click to offer this pair"</p>
       } else {
-        <button class="primary" on.click={shop.offer(clerk.held)}>"Offer this pair"</button>
+        <button class="primary" on.click={clerk.offer(clerk.held)}>"Offer this pair"</button>
       }
     </div>
   </section>

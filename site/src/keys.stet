@@ -33,7 +33,7 @@ pub fn press(event: KeyEvent) {
 pub fn press_enter(event: KeyEvent) {
   if not event.target_is_self { return }
   event.prevent_default()
-  if not event.repeat { shop.offer(clerk.held) }
+  if not event.repeat { clerk.offer(clerk.held) }
 }
 
 // The wall gets the focus, so that Enter then offers the pair and doesn't press some button.

@@ -11,19 +11,33 @@ const slack = 0.17
 const lag_seconds = 0.075
 
 // `glass` is the lens as it's drawn, and it glides toward `goal`. `held` is the pair that the clerk
-// has a hand on.
-pub type Ladder { pub readonly glass: Lens, goal: Lens, pub readonly held: Slot }
+// has a hand on, and `chosen` is the last that she meant to, and didn't just pass with the mouse.
+pub type Ladder { pub readonly glass: Lens, goal: Lens, pub readonly held: Slot, chosen: Slot }
 
 pub fn Ladder.new(place: Slot, power: F64) -> Ladder {
   glass = Lens { focus: slot.middle_of(place), power }
-  Ladder { glass, goal: glass, held: place }
+  Ladder { glass, goal: glass, held: place, chosen: place }
 }
 
-pub fn Ladder.hold(edit self, place: Slot) { @held = place }
+pub fn Ladder.hold(edit self, place: Slot) {
+  claim @chosen == old @chosen
+
+  @held = place
+}
+
+pub fn Ladder.choose(edit self, place: Slot) { @chosen = place }
 
 pub fn Ladder.roll_to(edit self, place: Slot) {
   @held = place
+  @chosen = place
   @goal.focus = slot.middle_of(place)
+}
+
+pub fn Ladder.roll_back(edit self) {
+  claim @held == old @chosen and @chosen == old @chosen
+  claim identical(@goal, Lens { focus: slot.middle_of(@chosen), power: old @goal.power })
+
+  @roll_to(@chosen)
 }
 
 // Stops at the edge of the wall.
@@ -33,6 +47,8 @@ pub fn Ladder.step(edit self, across: Int, down: Int) {
 
 // Moves the glass just far enough that this point of the picture is within the slack.
 pub fn Ladder.tow(edit self, pointer: Point) {
+  claim @chosen == old @chosen
+
   tether = @goal.center() - pointer
   if tether.length() <= slack { return }
   @goal.focus = @goal.focus_for(pointer + tether * (slack / tether.length()))
@@ -43,6 +59,7 @@ pub fn Ladder.slide(edit self, shift: Point) {
   @goal.focus = @goal.focus_for(@goal.center() + shift)
   @held =
     slot.nearest(@goal.focus.x.floor().to_int_clamped(), @goal.focus.y.floor().to_int_clamped())
+  @chosen = @held
 }
 
 pub fn Ladder.zoom(edit self, factor: F64) {

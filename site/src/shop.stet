@@ -55,11 +55,16 @@ pub fn toggle_trend(which: Trait) {
 
 pub fn set_dimming(is_on: Bool) { @is_dimming = is_on }
 
-pub fn offer(place: Slot) {
-  if greet.running or not catch_up() { return }
+// Returns false, and offers nothing, if the customer has only just come in.
+pub fn offer(place: Slot) -> Bool {
+  if greet.running or not catch_up() { return false }
   @answer = @current.hunt.offer(place)
   keep_visit()
-  if @answer != :bought { return }
+  if @answer == :bought { record_sale(place) }
+  true
+}
+
+fn record_sale(place: Slot) {
   (id, pair, offers) = (@current.id, @shelves.at(place), @hunt.offer_count())
   @saved_book.change(it => it.record_once(id, pair, offers))
 }

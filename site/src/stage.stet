@@ -29,9 +29,9 @@ pub view Stage() {
     on.pointerdown={clerk.press(event)}
     on.mousedown={clerk.count_click(event)}
     on.pointermove={clerk.move(event)}
-    on.pointerup={if clerk.release(event) is some(place) { shop.offer(place) }}
+    on.pointerup={if clerk.release(event) is some(place) { clerk.offer(place) }}
     on.pointercancel={clerk.cancel(event)}
-    on.pointerleave={clerk.leave()}
+    on.pointerleave={clerk.leave(event)}
     on.keydown.enter={keys.press_enter(event)}
     on.wheel={clerk.turn_wheel(event)}
   ></canvas>
