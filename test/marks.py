@@ -3,7 +3,7 @@ import json
 import re
 
 # Each frame begins with the page's only fillRect. A box is [left, top, right, bottom], in the page's
-# pixels. A word's plate is the last shape that was filled before it.
+# pixels. A word's plate is the last shape that was filled before it, and `held` is the white frame.
 NOTE_MARKS = """
   const pen = CanvasRenderingContext2D.prototype
   const watch = (name, note) => {
@@ -17,13 +17,19 @@ NOTE_MARKS = """
     .map(([x, y]) => pen.getTransform().transformPoint({ x, y }))
     .flatMap(({ x, y }) => [x / devicePixelRatio, y / devicePixelRatio])
 
-  let shape, filled
+  let shape, filled, corners
   watch('fillRect', () => { window.marks = { words: [], rings: [] } })
-  watch('beginPath', () => { shape = null })
+  watch('beginPath', () => { shape = null; corners = [] })
+  watch('lineTo', (_, x, y) => corners.push([x, y]))
   watch('roundRect', (pen, x, y, width, height) => { shape = boxOn(pen, x, y, x + width, y + height) })
   watch('arc', (pen, x, y, r) => { shape = boxOn(pen, x - r, y - r, x + r, y + r) })
   watch('fill', () => { filled = shape })
-  watch('stroke', pen => { if (pen.strokeStyle == '#ffe9a8') marks.rings.push(shape) })
+  watch('stroke', pen => {
+    if (pen.strokeStyle == '#ffe9a8') marks.rings.push(shape)
+    if (pen.strokeStyle != '#ffffff') return
+    const [xs, ys] = [0, 1].map(axis => corners.map(corner => corner[axis]))
+    marks.held = boxOn(pen, Math.min(...xs), Math.min(...ys), Math.max(...xs), Math.max(...ys))
+  })
   watch('fillText', (pen, text) => {
     if (pen.globalAlpha > 0) marks.words.push({ text, plate: filled })
   });
