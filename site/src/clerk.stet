@@ -9,7 +9,9 @@ import ./slot { Slot }
 
 const middle_place = 5050
 
-fn first_place() -> Slot { shop.hunt.latest_offer().map(((place, _)) => place) else middle_place }
+fn first_place() -> Slot {
+  shop.hunt.latest_offer().map(((place, _)) => place) else middle_place
+}
 
 // A phone's wall is small, so it starts with the strongest lens.
 var steps = Ladder(first_place(), if Window.size().0 < 700 { lens.strongest } else { 11.0 })

@@ -11,6 +11,7 @@ pub table Customer | title: Str {
   birdie           | "Aunt Birdie"
   rafael           | "Rafael"
 }
+
 Customer is Json
 
 // They come in turn, and each wants a new pair every time.

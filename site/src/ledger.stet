@@ -7,7 +7,13 @@ const window_size = 6
 
 // `fewest_offers` is the quickest sale so far, and `latest` has the newest pair first.
 // `latest_visit` is the id of the visit that ended in that pair's sale.
-pub data Ledger { sold: u32 = 0, fewest_offers: Int? = none, latest: List<Shoe> = [], latest_visit: Text? = none }
+pub data Ledger {
+  sold: u32 = 0,
+  fewest_offers: Int? = none,
+  latest: List<Shoe> = [],
+  latest_visit: Text? = none,
+}
+
 Ledger is Json
 
 // The search and the book are saved one after the other, so the book may be told of a sale again:

@@ -152,7 +152,8 @@ pub fn Search.nearest_candidate(self, place: Slot) -> Slot {
 }
 
 // This search, once it has heard how another tab left it. Two tabs can each miss an offer that the
-// other made, if they save in the same instant or a save fails. Any that a sale missed came too late.
+// other made, if they save in the same instant or a save fails. Any that a sale missed came too
+// late.
 pub fn Search.merged_with(self, other: Search) -> Search {
   claim result.wanted == other.wanted
   claim if other.sold is not none { identical(result, other) }
