@@ -13,10 +13,11 @@ SIGNS = ["RIDING BOOTS", "WORK BOOTS", "HEELED BOOTS", "GLADIATORS", "SANDALS", 
          "PLATFORMS", "PUMPS", "SNEAKERS", "FLATS", "ODD HYBRIDS"]
 
 
-def check_words(tab, marks):
+def check_words(tab, marks, faded=()):
+    """The signs that have `faded` away under the glass aren't painted."""
     tab.pass_frames()
     words = tab.value_of("words")
-    assert sorted(words) == sorted(SIGNS + marks), words
+    assert sorted(words) == sorted([sign for sign in SIGNS if sign not in faded] + marks), words
 
 
 def remark_in_row(tab, row):
@@ -25,9 +26,9 @@ def remark_in_row(tab, row):
 
 
 with open_shop(NOTE_WORDS) as tab:
-    check_words(tab, [])
+    check_words(tab, [], faded=["PUMPS"])
     tab.press("Enter")
-    check_words(tab, ["1", remark_in_row(tab, 0)])
+    check_words(tab, ["1", remark_in_row(tab, 0)], faded=["PUMPS"])
     tab.press("n")
     check_words(tab, ["1"])
     tab.press("Enter")
@@ -35,4 +36,4 @@ with open_shop(NOTE_WORDS) as tab:
 
     # The list has the newest first, so this goes back to the first pair.
     tab.value_of("document.querySelectorAll('.refusals button')[1].click()")
-    check_words(tab, ["1", "2", remark_in_row(tab, 1)])
+    check_words(tab, ["1", "2", remark_in_row(tab, 1)], faded=["PUMPS"])

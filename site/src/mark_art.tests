@@ -85,13 +85,11 @@ test "the last few pairs that fit each have a ring, and the rest of the wall is 
   seen = look_away_from(tab, shelves, fits[0])
   var ringed = 0
   for place in fits {
-    // Part of a ring may be off the canvas, or under a refused pair's number.
+    // Part of a ring may be off the canvas.
     middle = seen.middle_of(place)
     ways = compass().filter(way => {
       spot = middle + way * 8.0
-      0.0 < spot.x < seen.size.x
-        and 0.0 < spot.y < seen.size.y
-        and not is_within(seen, 14.0, spot, offered)
+      0.0 < spot.x < seen.size.x and 0.0 < spot.y < seen.size.y
     })
 
     expect ways.all(way => crosses_ring(tab, middle, way))
@@ -100,8 +98,12 @@ test "the last few pairs that fit each have a ring, and the rest of the wall is 
 
   expect ringed >= 5
   marked = fits + offered
+
+  // A number that's close to a ring may have moved aside.
+  crowded = offered.filter(place => is_within(seen, 25.0, seen.middle_of(place), fits))
   for place in seen.clear_places() {
-    if is_within(seen, 16.0, seen.middle_of(place), marked) { continue }
+    spot = seen.middle_of(place)
+    if is_within(seen, 16.0, spot, marked) or is_within(seen, 36.0, spot, crowded) { continue }
     expect is_dark(seen, place)
   }
 }

@@ -4,6 +4,7 @@ import ./clerk
 import ./keys
 import ./label_art
 import ./ladder_art
+import ./layout { Layout }
 import ./lens { Lens }
 import ./lighting { Lighting, Look }
 import ./mark_art
@@ -96,27 +97,40 @@ fn paint(pen: Pen, sight: Sight, picture: Mural, looks: [Look]) {
     is_moving,
   })
 
+  // Words and marks are sized in the page's pixels, so that they're as legible on any screen.
+  page_size = size / density()
+  marks = lay_out(pen, page_size)
+
+  pen.save()
+  in_page_pixels(pen, () => mark_art.mask_rings(pen, marks, page_size))
   ladder_art.paint_ladder(pen, glass.center().times(size), size)
+  pen.restore()
   ladder_art.paint_frame(pen, mesh.outline(held).scaled(size), size)
 
-  // Words and marks are sized in the page's pixels, so that they're as legible on any screen.
+  in_page_pixels(pen, () => {
+    label_art.paint_signs(pen, marks, page_size)
+    mark_art.paint_rings(pen, marks)
+    mark_art.paint_numbers(pen, marks)
+    label_art.paint_remark(pen, marks)
+  })
+}
+
+fn in_page_pixels(pen: Pen, draw: fn()) {
   pen.scale(density(), density())
-  annotate(pen, size / density())
+  draw()
   pen.reset_transform()
 }
 
-fn annotate(pen: Pen, size: Point) {
-  refusals = shop.hunt.refusals
-  label_art.paint_signs(pen, shop.signs, clerk.mesh, clerk.glass.center(), size)
-  if shop.is_dimming {
-    mark_art.paint_glints(pen, shop.candidates, clerk.mesh, size)
-  }
+// The pen is only for measuring words.
+fn lay_out(pen: Pen, size: Point) -> Layout {
+  (mesh, refusals) = (clerk.mesh, shop.hunt.refusals)
+  rings = if shop.is_dimming { mark_art.rings_for(shop.candidates, mesh, size) } else { [] }
+  remark = refusals.first_where(refusal => refusal.place == clerk.held).map(refusal => {
+    label_art.remark_label(pen, refusal.said.words(), mesh.outline(clerk.held).scaled(size), size)
+  })
 
-  mark_art.paint_refusals(pen, refusals, clerk.mesh, size)
-  if refusals.first_where(refusal => refusal.place == clerk.held) is some(refusal) {
-    shape = clerk.mesh.outline(refusal.place).scaled(size)
-    label_art.paint_remark(pen, refusal.said.words(), shape, size)
-  }
+  signs = label_art.sign_labels(pen, shop.signs, mesh, clerk.glass.center(), size)
+  Layout(rings, remark, mark_art.numbers_for(refusals, mesh, size), signs, size)
 }
 
 // Gives the canvas a pixel for each of the screen's, and returns its size in those.
