@@ -30,8 +30,11 @@ NOTE_MARKS = """
     const [xs, ys] = [0, 1].map(axis => corners.map(corner => corner[axis]))
     marks.held = boxOn(pen, Math.min(...xs), Math.min(...ys), Math.max(...xs), Math.max(...ys))
   })
-  watch('fillText', (pen, text) => {
-    if (pen.globalAlpha > 0) marks.words.push({ text, plate: filled })
+  watch('fillText', (pen, text, x, y, widest = Infinity) => {
+    const size = pen.measureText(text), squeeze = Math.min(1, widest / size.width)
+    const ink = boxOn(pen, x - size.actualBoundingBoxLeft * squeeze, y - size.actualBoundingBoxAscent,
+                      x + size.actualBoundingBoxRight * squeeze, y + size.actualBoundingBoxDescent)
+    marks.words.push({ text, ink, plate: filled, color: pen.fillStyle, opacity: pen.globalAlpha })
   });
 """
 

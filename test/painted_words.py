@@ -1,12 +1,26 @@
 #!/usr/bin/env -S python3 -B
 """The words on the canvas can't be read from its pixels, so this notes them as they're painted."""
-from chromium import open_shop
+import random
 
-# Each frame of the wall begins with the page's only fillRect.
-NOTE_WORDS = """
-  const pen = CanvasRenderingContext2D.prototype, { fillRect, fillText } = pen
-  pen.fillRect = function (...box) { window.words = []; fillRect.apply(this, box) }
-  pen.fillText = function (text, ...spot) { words.push(text); fillText.call(this, text, ...spot) }
+from chromium import open_shop
+from marks import FIVE_OFFERS, NOTE_MARKS, go_to, open_search, signs_in
+
+LOOK_CLOSELY = """
+  // The share of a word's box that's close to its color, in the finished picture.
+  window.shareInked = ({ ink, color }) => {
+    const [left, top, right, bottom] = ink.map(edge => Math.round(edge * devicePixelRatio))
+    const levels = wall.getContext('2d').getImageData(left, top, right - left, bottom - top).data
+    const greens = levels.filter((_, i) => i % 4 == 1), due = parseInt(color.slice(3, 5), 16)
+    return greens.filter(green => Math.abs(green - due) < 90).length / greens.length
+  }
+
+  // A press that's canceled takes hold of a pair, and neither offers it nor moves the glass.
+  window.holdPairUnder = ([left, top, right, bottom]) => {
+    const { x, y } = wall.getBoundingClientRect()
+    const spot = { clientX: x + (left + right) / 2, clientY: y + (top + bottom) / 2 }
+    for (const type of ['pointerdown', 'pointercancel'])
+      wall.dispatchEvent(new PointerEvent(type, { ...spot, pointerId: 1, pointerType: 'mouse', bubbles: true }))
+  };
 """
 
 SIGNS = ["RIDING BOOTS", "WORK BOOTS", "HEELED BOOTS", "GLADIATORS", "SANDALS", "DANCING SANDALS",
@@ -16,7 +30,7 @@ SIGNS = ["RIDING BOOTS", "WORK BOOTS", "HEELED BOOTS", "GLADIATORS", "SANDALS", 
 def check_words(tab, marks, faded=()):
     """The signs that have `faded` away under the glass aren't painted."""
     tab.pass_frames()
-    words = tab.value_of("words")
+    words = tab.value_of("marks.words.map(word => word.text)")
     assert sorted(words) == sorted([sign for sign in SIGNS if sign not in faded] + marks), words
 
 
@@ -25,7 +39,42 @@ def remark_in_row(tab, row):
     return "“" + tab.value_of(f"document.querySelectorAll('.refusals .words')[{row}].innerText") + "”"
 
 
-with open_shop(NOTE_WORDS) as tab:
+def holds(outer, inner):
+    return outer[0] <= inner[0] < inner[2] <= outer[2] and outer[1] <= inner[1] < inner[3] <= outer[3]
+
+
+def check_plates(tab, marks):
+    """Each sign's and remark's words show whole on their plate, and a remark is by the pair in hand."""
+    canvas = tab.value_of("[0, 0, wall.clientWidth, wall.clientHeight]")
+    remarks = [word for word in marks["words"] if word["text"].startswith("“")]
+    for word in signs_in(marks) + remarks:
+        assert holds(canvas, word["plate"]) and holds(word["plate"], word["ink"]), (word, canvas)
+        left, top, right, bottom = word["ink"]
+        assert bottom - top >= 5 and right - left >= 4 * len(word["text"]), word
+        assert word["opacity"] < 1 or 0.1 < tab.value_of(f"shareInked({word})") < 0.6, word
+
+    left, top, right, bottom = marks["held"]
+    for plate in [word["plate"] for word in remarks]:
+        is_above, is_below = abs(top - plate[3]) <= 10, abs(plate[1] - bottom) <= 10
+        assert plate[0] < (left + right) / 2 < plate[2] and (is_above or top <= 40 and is_below), plate
+    return [word["text"] for word in remarks]
+
+
+def check_regions(tab, marks):
+    for sign in signs_in(marks):
+        tab.value_of(f"holdPairUnder({sign['plate']})")
+        tab.pass_frames()
+        pair = tab.value_of("document.querySelector('.ticket h2').innerText")
+        assert pair.upper().endswith(sign["text"].removeprefix("ODD ")), (sign, pair)
+
+
+def offer(tab, shelf, place):
+    go_to(tab, shelf, place)
+    tab.press("Enter")
+    return go_to(tab, shelf, place)
+
+
+with open_shop(NOTE_MARKS + LOOK_CLOSELY) as tab:
     check_words(tab, [], faded=["PUMPS"])
     tab.press("Enter")
     check_words(tab, ["1", remark_in_row(tab, 0)], faded=["PUMPS"])
@@ -37,3 +86,18 @@ with open_shop(NOTE_WORDS) as tab:
     # The list has the newest first, so this goes back to the first pair.
     tab.value_of("document.querySelectorAll('.refusals button')[1].click()")
     check_words(tab, ["1", "2", remark_in_row(tab, 1)], faded=["PUMPS"])
+
+    open_search(tab, 1440, 900, [])
+    marks = offer(tab, 51, 21)
+    assert check_plates(tab, marks) == ["“a much lower heel”"]
+    assert "WORK BOOTS" in [sign["text"] for sign in signs_in(marks) if sign["opacity"] == 1]
+    check_regions(tab, marks)
+    assert check_plates(tab, offer(tab, 1, 1)) == [remark_in_row(tab, 0)]
+
+    draw = random.Random(1)
+    offers = FIVE_OFFERS + [(1, 1), (1, 100), (100, 100), (100, 1)]
+    for width, height, density in [(390, 800, 2), (1440, 900, 1)]:
+        open_search(tab, width, height, offers, density=density)
+        for place in draw.sample(offers, len(offers)) * 2:
+            assert len(check_plates(tab, go_to(tab, *place))) == 1
+            tab.press("-")
