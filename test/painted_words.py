@@ -101,3 +101,7 @@ with open_shop(NOTE_MARKS + LOOK_CLOSELY) as tab:
         for place in draw.sample(offers, len(offers)) * 2:
             assert len(check_plates(tab, go_to(tab, *place))) == 1
             tab.press("-")
+
+    # This window has the narrowest wall that's beside the counter.
+    open_search(tab, 601, 400, [(4, 31)], wanted=(4, 32))
+    assert check_plates(tab, go_to(tab, 4, 31)) == ["“slightly shorter on the leg”"]
