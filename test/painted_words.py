@@ -94,9 +94,10 @@ with open_shop(NOTE_MARKS + LOOK_CLOSELY) as tab:
     check_regions(tab, marks)
     assert check_plates(tab, offer(tab, 1, 1)) == [remark_in_row(tab, 0)]
 
+    # The first of these windows is a phone at twice the zoom.
     draw = random.Random(1)
     offers = FIVE_OFFERS + [(1, 1), (1, 100), (100, 100), (100, 1)]
-    for width, height, density in [(390, 800, 2), (1440, 900, 1)]:
+    for width, height, density in [(195, 400, 2), (390, 800, 2), (1440, 900, 1)]:
         open_search(tab, width, height, offers, density=density)
         for place in draw.sample(offers, len(offers)) * 2:
             assert len(check_plates(tab, go_to(tab, *place))) == 1
