@@ -9,6 +9,9 @@ import ./quad { Quad }
 import ./rect { Rect }
 import ./shoe_art { Pen, stroke }
 
+// A plate hangs this far in from the edges of the canvas.
+const margin = 2.0
+
 const remark_font = "italic 600 17px Georgia, 'Liberation Serif', serif"
 
 fn sign_height(size: Point) -> F64 {
@@ -43,8 +46,8 @@ pub fn remark_label(pen: Pen, words: Str, shape: Quad, size: Point) -> Label {
 
 // Fits a plate to the words, as close to `middle` as it can be without leaving the canvas.
 fn label_near(pen: Pen, words: Str, middle: Point, height: F64, size: Point) -> Label {
-  width = pen.measure_text(words).width + height * 0.8
-  Label { words, plate: Rect.near(middle, point.at(width, height), size, margin: 2.0) }
+  width = min(pen.measure_text(words).width + height * 0.8, size.x - 2.0 * margin)
+  Label { words, plate: Rect.near(middle, point.at(width, height), size, margin: margin) }
 }
 
 pub fn paint_signs(pen: Pen, marks: Layout, size: Point) {
@@ -69,6 +72,8 @@ fn paint_plate(pen: Pen, label: Label, paper: Str, ink: Str) {
   pen.fill_style = ink
   pen.text_align = :center
   pen.text_baseline = :middle
-  pen.fill_text(words, left + width / 2.0, top + height * 0.55)
+
+  // The last argument squeezes words that are too long for a narrow canvas.
+  pen.fill_text(words, left + width / 2.0, top + height * 0.55, width - height * 0.4)
   pen.global_alpha = 1
 }
