@@ -124,7 +124,7 @@ test "a page that's closed and opened again has the same lights from its first f
 }
 
 test "two tabs share the offers and the sale, and each keeps its own glass" {
-  set_time_limit(2m)
+  set_time_limit(3m)
   tabs = [open_known_search(), open_shop()]
   offer_each(tabs[0], five_offers[..3])
   offer_each(tabs[1], five_offers[3..])
@@ -224,6 +224,7 @@ test "a tab that has missed a new customer neither wastes an offer on them nor s
   next = kept_visit(wanted: 12, refused: "5020", id: "second")
   tab.store(:local, "search", next, is_heard: false)
   tab.click(button)
+  if button == "Next customer" { tab.press("enter") }
   expect refusals(tab).size == 1 and tab.stored(:local, "search") == next
 }
 

@@ -70,7 +70,7 @@ fn record_sale(place: Slot) {
 }
 
 // Each customer's wish is drawn afresh, from every place on the wall. A claim in app.stet keeps any
-// other code from starting a search.
+// other code from starting a search, except to resume one that was kept.
 pub fn start_search(take stocked: Frozen<Wall>) -> Search {
   claim before Search.new(searched, wanted) {
     identical(searched, stocked) and last Random.below(slot_count) returned wanted
@@ -86,10 +86,13 @@ fn welcome(who: Customer) -> Visit {
 }
 
 pub fn serve_next() {
-  if not catch_up() or not @is_sold { return }
-  @current = welcome(@visitor.next())
-  @answer = none
-  keep_visit()
+  if not @is_sold { return }
+  if catch_up() {
+    @current = welcome(@visitor.next())
+    @answer = none
+    keep_visit()
+  }
+
   Window.focus("wall")
   greet()
 }
