@@ -17,7 +17,7 @@ with open_shop(NOTE_MARKS) as tab:
     assert tab.value_of(REFUSAL_COUNT) == 9999
     go_to(tab, *places[-1])
     tab.press("Enter")
-    tab.wait_for(f"{TAKINGS} == '1 sold, the quickest in 10000 offers'")
+    tab.wait_for(f"{TAKINGS} == '1 sold, the quickest in 10,000 offers'")
 
 with open_shop(FORBID_STORAGE) as tab:
     offers = 0
