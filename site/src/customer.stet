@@ -2,6 +2,7 @@
 import json { Json }
 import ./remark { Degree, Remark }
 import ./search { Answer }
+import ./shoe { Trait }
 
 pub table Customer | title: Str {
   okafor           | "Mrs. Okafor"
@@ -16,6 +17,16 @@ Customer is Json
 
 // They come in turn, and each wants a new pair every time.
 pub fn Customer.next(self) -> Customer { Customer.all[(Int(self) + 1) % Customer.all.size] }
+
+// What each remembers of the wanted pair, during a day.
+pub table remembers(who: Customer) -> List<Trait> {
+  :okafor => [:openness, :heel, :color]
+  :pike   => [:height, :sole]
+  :lulu   => [:heel, :toe]
+  :sato   => [:color]
+  :birdie => [:height]
+  :rafael => []
+}
 
 table story(who: Customer) -> Str {
   :okafor => "I danced in them at my sister’s wedding, and I’ve thought of them ever since."

@@ -1,5 +1,6 @@
 // One customer's search for one pair.
 import json { Json }
+import ./memory { Memory }
 import ./remark { Remark }
 import ./shoe { Level, Trait }
 import ./slot { Slot, slot_count }
@@ -11,6 +12,7 @@ pub data Refusal { place: Slot, said: Remark }
 pub type Search {
   pub readonly wall: Frozen<Wall>,
   wanted: Slot,
+  pub readonly remembered: List<Trait>,
   pub readonly refusals: List<Refusal>,
   pub readonly sold: Slot?,
 }
@@ -30,15 +32,26 @@ pub type Search {
 pub fn Search.new(take shelves: Frozen<Wall>, wanted: Slot) -> Search {
   claim identical(result.wall, shelves) and result.wanted == wanted
   claim result.refusals.is_empty() and result.sold is none and result.offer_count() == 0
+  claim result.remembered.is_empty()
 
-  Search { wall: shelves, wanted, refusals: [], sold: none }
+  Search { wall: shelves, wanted, remembered: [], refusals: [], sold: none }
+}
+
+// The same search, by a customer who remembers these traits.
+pub fn Search.remembering(self, traits: [Trait]) -> Search { Search { ..self, remembered: traits } }
+
+pub fn Search.memories(self) -> List<Memory> {
+  claim result.map(recalled => recalled.about) == @remembered
+  claim every recalled in result { recalled.fits(@wall.at(@wanted)) }
+
+  @remembered.map(which => memory.of(@wall.at(@wanted), which))
 }
 
 pub type Answer = bought | refused(Remark) | seen_before(Remark) | already_served
 
 // Showing a pair for a second time costs nothing, and nor does an offer after the sale.
 pub fn Search.offer(edit self, place: Slot) -> Answer {
-  claim @wanted == old @wanted and identical(@wall, old @wall)
+  claim @wanted == old @wanted and identical(@wall, old @wall) and @remembered == old @remembered
   claim (result == :already_served) == (old @sold is not none)
   claim (result == :bought) == (old @sold is none and place == @wanted)
   claim match result {
@@ -84,7 +97,8 @@ pub fn Search.candidates(self) -> List<Bool> {
   claim every refusal in @refusals { not result[refusal.place] }
   claim every place: Slot {
     if result[place] {
-      every refusal in @refusals { refusal.said.fits(@wall.at(place)) }
+      (every refusal in @refusals { refusal.said.fits(@wall.at(place)) })
+        and every recalled in @memories() { recalled.fits(@wall.at(place)) }
     }
   }
 
@@ -93,24 +107,37 @@ pub fn Search.candidates(self) -> List<Bool> {
     if @sold is not none {
       result[place] == (place == @wanted)
     } else {
-      result[place] or any refusal in @refusals { not refusal.said.fits(@wall.at(place)) }
+      result[place]
+        or (any refusal in @refusals { not refusal.said.fits(@wall.at(place)) })
+        or any recalled in @memories() { not recalled.fits(@wall.at(place)) }
     }
   }
 
   if @sold is some(place) { return List.filled_by(slot_count, other => other == place) }
-  @wall.pairs.map(pair => @refusals.all(refusal => refusal.said.fits(pair)))
+  memories = @memories()
+  @wall.pairs.map(pair => {
+    memories.all(recalled => recalled.fits(pair))
+      and @refusals.all(refusal => refusal.said.fits(pair))
+  })
 }
 
-// Whether the remarks so far leave this level of a trait open.
+// Whether the memories and the remarks so far leave this level of a trait open.
 pub fn Search.allows(self, which: Trait, level: Level) -> Bool {
   claim if level == @wall.at(@wanted).level(which) { result }
 
-  // A level is closed just when a remark about this very trait has gone against it.
-  claim result != any refusal in @refusals {
+  // A level is closed just when a remark or a memory about this very trait has gone against it.
+  spec is_remarked = any refusal in @refusals {
     refusal.said.about == which and not refusal.said.allows(level)
   }
 
+  spec is_recalled = any recalled in @memories() {
+    recalled.about == which and not recalled.allows(level)
+  }
+
+  claim result != (is_remarked or is_recalled)
+
   @refusals.all(refusal => refusal.said.about != which or refusal.said.allows(level))
+    and @memories().all(recalled => recalled.about != which or recalled.allows(level))
 }
 
 // The closest pair to `place` that fits every remark. There's always one, since the wanted pair
@@ -197,7 +224,7 @@ pub fn Search.resume(take shelves: Frozen<Wall>, notes: Notes) -> Search? {
   claim (result is not none)
     == (notes.refused.all_distinct(place => place) and not notes.refused.has(notes.wanted))
   claim if result is some(resumed) {
-    identical(resumed.wall, shelves) and resumed.notes() == notes
+    identical(resumed.wall, shelves) and resumed.notes() == notes and resumed.remembered.is_empty()
   }
 
   var resumed = Search(shelves, notes.wanted)

@@ -87,3 +87,17 @@ test "no search has refused the wanted pair, or one pair twice" {
     expect Search.resume(numbered_wall(), notes) is none
   }
 }
+
+test "a memory rules out the other half of its trait, and changes no remark" {
+  // Height is on step 5 and the cut on step 6, so these are either side of the middle.
+  var search = Search(numbered_wall(), 4521).remembering([:height, :openness])
+  expect search.memories().map(it => it.words()) == ["on the low side", "on the open side"]
+  expect search.candidates().count(fits => fits) == 2500
+  expect shoe.levels.filter(level => search.allows(:height, level)) == [0, 1, 2, 3, 4]
+  expect shoe.levels.filter(level => search.allows(:openness, level)) == [5, 6, 7, 8, 9]
+  expect search.nearest_candidate(5521) == 4921
+
+  expect words_of(search.offer(4321)) == "more open"
+  expect words_of(search.offer(6521)) == "shorter on the leg"
+  expect search.candidates().count(fits => fits) == 400
+}

@@ -5,7 +5,7 @@ import ./search { Notes, Search }
 import ./wall { Wall }
 
 // The same customer may come in again for the same pair, so `id` tells one visit from another.
-pub data Visit { id: Text, visitor: Customer, hunt: Search }
+pub data Visit { id: Text, visitor: Customer, hunt: Search } where hunt.remembered.is_empty()
 
 data Kept { id: Text, visitor: Customer, notes: Notes }
 Kept is Json { is_saved = true }
