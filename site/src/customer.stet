@@ -28,6 +28,16 @@ pub table remembers(who: Customer) -> List<Trait> {
   :rafael => []
 }
 
+// The points that each comes in with, during a day.
+pub table patience(who: Customer) -> Int {
+  :okafor => 15
+  :pike   => 14
+  :lulu   => 13
+  :sato   => 12
+  :birdie => 11
+  :rafael => 10
+}
+
 table story(who: Customer) -> Str {
   :okafor => "I danced in them at my sister’s wedding, and I’ve thought of them ever since."
   :pike   => "They went over the side off Valparaíso. Finest pair I ever owned."

@@ -4,6 +4,7 @@ import ./lens { Lens }
 import ./point { Point }
 import ./shoe { Shoe }
 import ./slot { Slot }
+import ./wall { Wall }
 
 pub const canvas = css("#wall")
 
@@ -17,6 +18,25 @@ pub fn open_shop() -> BrowserTab {
 
 // The place that the counter calls "Shelf 3, place 7".
 pub fn at(shelf: Int, place: Int) -> Slot { (shelf - 1) * 100 + place - 1 }
+
+// A wall on which the pair at place 4821 has height 4, openness 8, heel 2 and color 1.
+pub fn numbered_wall() -> Frozen<Wall> {
+  pairs = List.filled_by(10_000, n => {
+    Shoe {
+      height: n / 1000,
+      openness: n / 100 % 10,
+      heel: n / 10 % 10,
+      color: n % 10,
+      sole: 0,
+      toe: 0,
+    }
+  })
+
+  Frozen.of(Wall.holding(pairs))
+}
+
+// What the six customers of the ticket's first day want.
+pub const wishes: List<Slot> = [at(85, 89), at(12, 70), at(70, 15), at(30, 30), at(45, 80), at(5, 5)]
 
 // What the browser keeps of a visit by Captain Pike.
 pub fn kept_visit(wanted: Int = 8488, refused: Str = "", id: Str = "first") -> Text {

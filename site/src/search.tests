@@ -1,20 +1,4 @@
-import ./shoe { Shoe }
-
-// A wall on which the pair at place 4821 has height 4, openness 8, heel 2 and color 1.
-fn numbered_wall() -> Frozen<Wall> {
-  pairs = List.filled_by(10_000, n => {
-    Shoe {
-      height: n / 1000,
-      openness: n / 100 % 10,
-      heel: n / 10 % 10,
-      color: n % 10,
-      sole: 0,
-      toe: 0,
-    }
-  })
-
-  Frozen.of(Wall.holding(pairs))
-}
+import ./helpers { numbered_wall }
 
 fn words_of(answer: Answer) -> Text {
   match answer {

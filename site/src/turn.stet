@@ -1,0 +1,106 @@
+// One customer's turn in a day: a search that costs patience, with a lamp that has to be paid for.
+import ./customer { Customer }
+import ./search { Answer, Search }
+import ./slot { Slot }
+
+const base_pay = 10
+const pay_per_point = 5
+
+// `lightings` is how often the lamp has been lit.
+pub type Turn {
+  pub readonly visitor: Customer,
+  pub readonly hunt: Search,
+  lightings: Size,
+  pub readonly is_lamp_lit: Bool,
+}
+  claim @hunt.remembered == customer.remembers(@visitor)
+  claim is_possible(@visitor, @hunt, @lightings, @is_lamp_lit)
+
+// Patience is never overspent. Only an offer puts the lamp out, so it's lit at most once for each,
+// and a lit lamp has left a point for the next.
+fn is_possible(visitor: Customer, hunt: Search, lightings: Size, is_lamp_lit: Bool) -> Bool {
+  (offers, patience) = (hunt.offer_count(), customer.patience(visitor))
+  if is_lamp_lit {
+    hunt.sold is none and 1 <= lightings <= offers + 1 and offers + lightings < patience
+  } else {
+    lightings <= offers and offers + lightings <= patience
+  }
+}
+
+pub fn Turn.new(visitor: Customer, hunt: Search) -> Turn {
+  require hunt.offer_count() == 0
+  claim result.visitor == visitor and result.spent() == 0 and not result.is_lamp_lit
+
+  Turn {
+    visitor,
+    hunt: hunt.remembering(customer.remembers(visitor)),
+    lightings: 0,
+    is_lamp_lit: false,
+  }
+}
+
+pub fn Turn.spent(self) -> Int { @hunt.offer_count() + @lightings }
+
+pub fn Turn.points_left(self) -> Int {
+  claim 0 <= result <= customer.patience(@visitor)
+  claim result + @spent() == customer.patience(@visitor)
+
+  customer.patience(@visitor) - @spent()
+}
+
+pub fn Turn.is_sold(self) -> Bool { @hunt.sold is not none }
+pub fn Turn.has_left(self) -> Bool { not @is_sold() and @points_left() == 0 }
+pub fn Turn.is_over(self) -> Bool { @is_sold() or @has_left() }
+
+pub fn Turn.pay(self) -> Int {
+  claim result == (if @hunt.sold is none { 0 } else { 10 + 5 * @points_left() })
+
+  // Nobody takes a pair for nothing, or pays more than a sale at the first offer would earn.
+  claim if @hunt.sold is not none { 10 <= result <= 80 }
+
+  if @is_sold() { base_pay + pay_per_point * @points_left() } else { 0 }
+}
+
+// Returns none if the customer has left.
+pub fn Turn.offer(edit self, place: Slot) -> Answer? {
+  claim (result is none) == (old @hunt.sold is none and old @points_left() == 0)
+  claim if result is some(:bought | :refused(_)) {
+    @spent() == old @spent() + 1 and not @is_lamp_lit and @visitor == old @visitor
+  } else {
+    identical(self, old self)
+  }
+
+  claim if old @is_over() { identical(self, old self) }
+
+  if @has_left() { return none }
+  answer = @hunt.offer(place)
+  if answer is :bought | :refused(_) { @is_lamp_lit = false }
+  answer
+}
+
+pub fn Turn.can_light_lamp(self) -> Bool {
+  not @is_lamp_lit and not @is_sold() and @points_left() > 1
+}
+
+pub fn Turn.light_lamp(edit self) {
+  claim identical(@hunt, old @hunt) and @visitor == old @visitor
+  claim if old @is_lamp_lit or old @hunt.sold is not none or old @points_left() <= 1 {
+    identical(self, old self)
+  } else {
+    @is_lamp_lit and @spent() == old @spent() + 1
+  }
+
+  // The lamp never drives a customer away.
+  claim @has_left() == old @has_left()
+
+  if not @can_light_lamp() { return }
+  @lightings += 1
+  @is_lamp_lit = true
+}
+
+// Whether the wall may mark the pairs that fit.
+pub fn Turn.shows_fits(self) -> Bool {
+  claim if @hunt.sold is none { result == @is_lamp_lit }
+
+  @is_lamp_lit or @is_sold()
+}

@@ -1,0 +1,65 @@
+import ./helpers { numbered_wall, wishes }
+import ./wall { Wall }
+
+fn turn_of(who: Customer, wanted: Slot) -> Turn { Turn(who, Search(numbered_wall(), wanted)) }
+
+test "each customer comes with their own patience, and their memory narrows the wall" {
+  shelves = Frozen.of(Wall(wall.shop_seed))
+  turns = List.filled_by(6, i => Turn(Customer.all[i], Search(shelves, wishes[i])))
+  expect turns.map(it => it.points_left()) == [15, 14, 13, 12, 11, 10]
+  expect turns.map(it => it.hunt.candidates().count(fits => fits))
+    == [921, 1462, 964, 5005, 5876, 10_000]
+}
+
+test "a sale with the last point pays 10, and a refusal with it sends the customer away" {
+  var served = turn_of(:rafael, 404)
+  for place in 0..9 { _ = served.offer(place) }
+  served.light_lamp()
+  expect served.points_left() == 1 and not served.is_lamp_lit
+
+  var refused = copy served
+  expect served.offer(404) == some(Answer.bought) and served.pay() == 10 and not served.has_left()
+  expect refused.offer(9) is some(:refused(_)) and refused.has_left()
+  expect refused.offer(404) is none and refused.pay() == 0
+}
+
+// Place 0 is the wanted one, and few places make repeats likely.
+type NearPlace = Int where 0 <= it <= 20
+type Move = lamp | offer(NearPlace)
+
+fn Turn.make(edit self, move: Move) {
+  match move {
+    :lamp => @light_lamp()
+    :offer(place) => _ = @offer(place)
+  }
+}
+
+// The ticket's rules, without the code that plays them.
+data Model { points: Int, shown: List<Int> = [], is_lit: Bool = false, pay: Int = 0 }
+
+fn Model.make(edit self, move: Move) {
+  if @pay > 0 or @points == 0 { return }
+  match move {
+    :lamp => if not @is_lit and @points > 1 { (@is_lit, @points) = (true, @points - 1) }
+    :offer(place) => if not @shown.has(place) {
+      @shown.push(place)
+      (@is_lit, @points) = (false, @points - 1)
+      if place == 0 { @pay = 10 + 5 * @points }
+    }
+  }
+}
+
+test "patience, the lamp and the pay agree with a plain model" (who: Customer, moves: List<Move>) {
+  var served = turn_of(who, 0), model = Model { points: 15 - Int(who) }
+
+  // The moves that are added use up any patience that's left.
+  for move in moves
+      + List<Move>.filled_by(30, i => if i % 2 == 0 { :lamp } else { :offer(i / 2 + 1) }) {
+    served.make(move)
+    model.make(move)
+    expect (served.points_left(), served.is_lamp_lit, served.pay())
+      == (model.points, model.is_lit, model.pay)
+  }
+
+  expect served.is_over() and served.has_left() == (model.pay == 0)
+}
