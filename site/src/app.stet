@@ -1,5 +1,6 @@
 import ./clerk
 import ./counter { Masthead, Refusals, Visitor }
+import ./day
 import ./gauges { Gauges }
 import ./in_hand { InHand }
 import ./keys
@@ -12,6 +13,9 @@ import ./visit
 
 // No handler can choose what a customer wants. It's drawn, or read back from a visit's text.
 claim never uses search.Search.new except [shop.start_search, visit.Visit.from_text]
+
+// A wanted pair is only told once it can no longer be offered.
+claim never uses search.Search.wish except [day.Day.summary]
 
 // Every offer goes through the clerk, who remembers it as her choice.
 claim never uses shop.offer except [clerk.offer]

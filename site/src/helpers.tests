@@ -36,7 +36,9 @@ pub fn numbered_wall() -> Frozen<Wall> {
 }
 
 // What the six customers of the ticket's first day want.
-pub const wishes: List<Slot> = [at(85, 89), at(12, 70), at(70, 15), at(30, 30), at(45, 80), at(5, 5)]
+pub const wishes: List<Slot> = [
+  at(85, 89), at(12, 70), at(70, 15), at(30, 30), at(45, 80), at(5, 5),
+]
 
 // What the browser keeps of a visit by Captain Pike.
 pub fn kept_visit(wanted: Int = 8488, refused: Str = "", id: Str = "first") -> Text {

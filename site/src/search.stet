@@ -8,7 +8,7 @@ import ./wall { Wall }
 
 pub data Refusal { place: Slot, said: Remark }
 
-// `wanted` only leaves this file in the notes that are kept, so nothing that's drawn gives it away.
+// `wanted` only leaves this file by `wish` and in the notes that are kept.
 pub type Search {
   pub readonly wall: Frozen<Wall>,
   wanted: Slot,
@@ -46,6 +46,9 @@ pub fn Search.memories(self) -> List<Memory> {
 
   @remembered.map(which => memory.of(@wall.at(@wanted), which))
 }
+
+// A claim in app.stet says who may ask, so nothing that's drawn gives it away during the search.
+pub fn Search.wish(self) -> Slot { @wanted }
 
 pub type Answer = bought | refused(Remark) | seen_before(Remark) | already_served
 

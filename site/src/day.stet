@@ -1,0 +1,105 @@
+// A day in the shop, in which each of the six customers has a turn.
+import ./customer { Customer }
+import ./search { Answer, Search }
+import ./slot { Slot }
+import ./turn { Turn }
+
+pub const turn_count = 6
+
+type Position = Int where 0 <= it < turn_count
+
+// Every wish is drawn as the day starts, so tabs can't disagree on what the next customer wants.
+// `serving` is the position of the latest customer to have come in.
+pub type Day {
+  pub readonly id: Text,
+  pub readonly turns: List<Turn>,
+  pub readonly serving: Position,
+  pub readonly is_closed: Bool,
+}
+  claim is_in_order(@turns, @serving)
+  claim every method { only_goes_on(old self, self) }
+
+// Each customer comes once, and not before the one ahead has bought or left.
+fn is_in_order(turns: [Turn], serving: Position) -> Bool {
+  turns.size == turn_count and every i in 0..turn_count {
+    turns[i].visitor == Customer.all[i]
+      and (i >= serving or turns[i].is_over())
+      and (i <= serving or turns[i].spent() == 0)
+  }
+}
+
+// No patience comes back, and nothing changes for a customer who has paid or left, or after
+// closing.
+spec fn only_goes_on(before: Day, after: Day) -> Bool {
+  (not before.is_closed or identical(after, before)) and every i in 0..turn_count {
+    after.turns[i].spent() >= before.turns[i].spent()
+      and (not before.turns[i].is_over() or identical(after.turns[i], before.turns[i]))
+  }
+}
+
+pub fn Day.new(id: Str, hunts: [Search]) -> Day {
+  require hunts.size == turn_count and hunts.all(hunt => hunt.offer_count() == 0)
+
+  turns = List.filled_by(turn_count, i => Turn(Customer.all[i], hunts[i]))
+  Day { id, turns, serving: 0, is_closed: false }
+}
+
+pub fn Day.current(self) -> read Turn { @turns[@serving] }
+
+pub fn Day.is_on_last_turn(self) -> Bool { @serving == turn_count - 1 }
+
+// Returns none if the customer has left or the shop has closed.
+pub fn Day.offer(edit self, place: Slot) -> Answer? {
+  // The takings change only at a sale, and then by that sale's pay.
+  claim @takings()
+    == old @takings()
+      + (if result is some(:bought) { 10 + 5 * @current().points_left() } else { 0 })
+
+  if @is_closed { return none }
+  @turns[@serving].offer(place)
+}
+
+pub fn Day.light_lamp(edit self) {
+  claim @takings() == old @takings()
+
+  if not @is_closed { @turns[@serving].light_lamp() }
+}
+
+// After the last customer, this closes the shop.
+pub fn Day.serve_next(edit self) {
+  claim identical(@turns, old @turns)
+
+  if @is_closed or not @current().is_over() { return }
+  if @is_on_last_turn() { @is_closed = true } else { @serving += 1 }
+}
+
+pub fn Day.close(edit self) {
+  claim @is_closed and identical(@turns, old @turns)
+
+  @is_closed = true
+}
+
+pub fn Day.takings(self) -> Int { @turns.sum(served => served.pay()) }
+
+pub type Outcome = sold | left | unfinished
+
+pub data Line { visitor: Customer, wanted: Slot, outcome: Outcome, spent: Int, pay: Int }
+
+// This gives the wanted pairs away, so it's empty until the shop has closed.
+pub fn Day.summary(self) -> List<Line> {
+  claim if not @is_closed { result.is_empty() }
+  claim if @is_closed {
+    result.map(line => line.visitor) == Customer.all and result.sum(line => line.pay) == @takings()
+  }
+
+  claim every line in result { (line.pay > 0) == (line.outcome == :sold) }
+
+  if not @is_closed { return [] }
+  @turns.map(served => Line {
+    visitor: served.visitor,
+    wanted: served.hunt.wish(),
+    outcome: if served.is_sold() { :sold } else if served.has_left() { :left } else { :unfinished },
+    spent: served.spent(),
+    pay: served.pay(),
+  })
+}
