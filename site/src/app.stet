@@ -11,8 +11,13 @@ import ./shop
 import ./stage { Stage }
 import ./visit
 
-// No handler can choose what a customer wants. It's drawn, or read back from a visit's text.
-claim never uses search.Search.new except [shop.start_search, visit.Visit.from_text]
+// No handler can choose what a customer wants. It's drawn, or read back from a visit's or a day's
+// text.
+claim never uses search.Search.new except [
+  shop.start_search,
+  visit.Visit.from_text,
+  day.Day.from_text,
+]
 
 // A wanted pair is only told once it can no longer be offered.
 claim never uses search.Search.wish except [day.Day.summary]

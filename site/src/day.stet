@@ -1,8 +1,10 @@
 // A day in the shop, in which each of the six customers has a turn.
+import json { Json }
 import ./customer { Customer }
 import ./search { Answer, Search }
 import ./slot { Slot }
 import ./turn { Turn }
+import ./wall { Wall }
 
 pub const turn_count = 6
 
@@ -102,4 +104,58 @@ pub fn Day.summary(self) -> List<Line> {
     spent: served.spent(),
     pay: served.pay(),
   })
+}
+
+fn Day.is_same_as(self, other: Day) -> Bool {
+  @id == other.id and every i in 0..turn_count { @turns[i].hunt.has_same_wish(other.turns[i].hunt) }
+}
+
+// This day, once it has heard how another tab left it. A different day takes its place.
+pub fn Day.merged_with(self, other: Day) -> Day {
+  claim if not @is_same_as(other) { identical(result, other) }
+  claim if @is_same_as(other) {
+    result.is_same_as(other)
+      and result.serving == max(@serving, other.serving)
+      and result.is_closed == (@is_closed or other.is_closed)
+      and every i in 0..turn_count {
+        result.turns[i].spent() >= max(@turns[i].spent(), other.turns[i].spent())
+          and result.turns[i].is_sold() == (@turns[i].is_sold() or other.turns[i].is_sold())
+      }
+  }
+
+  if not @is_same_as(other) { return other }
+  Day {
+    id: @id,
+    turns: List.filled_by(turn_count, i => @turns[i].merged_with(other.turns[i])),
+    serving: max(@serving, other.serving),
+    is_closed: @is_closed or other.is_closed,
+  }
+}
+
+// The pay and the takings aren't kept, since they follow from the turns.
+data Kept { id: Text, turns: List<turn.Notes>, serving: Position, is_closed: Bool }
+Kept is Json { is_saved = true }
+
+fn Day.kept(self) -> Kept {
+  Kept { id: @id, turns: @turns.map(it => it.notes()), serving: @serving, is_closed: @is_closed }
+}
+
+pub fn Day.to_text(self) -> Text { json.encode(@kept()) }
+
+pub fn Day.is_kept_in(self, text: Str) -> Bool { json.try_decode<Kept>(text) == @kept() }
+
+// Returns none if the text can't be read, or can't be a real day.
+pub fn Day.from_text(shelves: Frozen<Wall>, text: Str) -> Day? {
+  kept = try json.try_decode<Kept>(text)
+  if kept.turns.size != turn_count { return none }
+  var turns = List<Turn>()
+  for i, notes in kept.turns { turns.push(try Turn.resume(shelves, Customer.all[i], notes)) }
+  if not is_in_order(turns, kept.serving) { return none }
+  Day { id: kept.id, turns, serving: kept.serving, is_closed: kept.is_closed }
+}
+
+// Any day comes back from its text as it was.
+pub proof fn reads_back(shelves: Frozen<Wall>, written: Day) {
+  require every served in written.turns { identical(served.hunt.wall, shelves) }
+  claim Day.from_text(shelves, written.to_text()) == written
 }

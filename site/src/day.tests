@@ -1,4 +1,4 @@
-import ./helpers { numbered_wall }
+import ./helpers { first_places, kept_day, kept_turn, numbered_wall }
 
 // The customers want places 100 to 105, in order.
 fn new_day() -> Day {
@@ -39,4 +39,77 @@ test "after closing early, unfinished customers pay nothing and nothing more can
   expect today.offer(101) is none and today.takings() == 80
   expect today.summary().map(line => line.spent) == [1, 1, 0, 0, 0, 0]
   expect today.summary()[1..].all(line => line.outcome == :unfinished)
+}
+
+type Nearby = Int where 98 <= it <= 105
+type Step = offer(Nearby) | refuse(Position) | lamp | serve_next
+
+fn Day.after(self, steps: [Step]) -> Day {
+  var later = self
+  for step in steps {
+    match step {
+      :offer(place) => _ = later.offer(place)
+      :refuse(thirds) => later.refuse(3 * thirds)
+      :lamp => later.light_lamp()
+      :serve_next => later.serve_next()
+    }
+  }
+
+  later
+}
+
+test "any two copies of a day merge into one that both accept and that comes back from its text" (
+  own: List<Step>,
+  heard: List<Step>,
+  closes: Bool,
+) {
+  var first = new_day().after(own)
+  if closes { first.close() }
+  second = new_day().after(heard)
+  merged = first.merged_with(second)
+  expect second.merged_with(merged) == merged
+    and merged.is_closed == (first.is_closed or second.is_closed)
+  expect Day.from_text(merged.current().hunt.wall, merged.to_text()) == merged
+}
+
+test "text that no day could have left is refused, though the nearest real day isn't" {
+  shelves = numbered_wall()
+  sold = kept_turn(50, is_sold: true)
+  real_and_not = [
+    (kept_turn(50, refused: first_places(15)), kept_turn(50, refused: first_places(16))),
+    (
+      kept_turn(50, refused: first_places(14), is_sold: true),
+      kept_turn(50, refused: first_places(15), is_sold: true),
+    ),
+    (kept_turn(50, refused: [1], lightings: 1), kept_turn(50, refused: [1], lightings: 2)),
+    (kept_turn(50, refused: [1]), kept_turn(50, refused: [1], lightings: -1)),
+    (kept_turn(50, lightings: 1, is_lamp_lit: true), kept_turn(50, is_lamp_lit: true)),
+    (
+      kept_turn(50, refused: first_places(13), lightings: 1, is_lamp_lit: true),
+      kept_turn(50, refused: first_places(14), lightings: 1, is_lamp_lit: true),
+    ),
+    (
+      kept_turn(50, is_sold: true, lightings: 1),
+      kept_turn(50, is_sold: true, lightings: 1, is_lamp_lit: true),
+    ),
+    (kept_turn(50, refused: [1, 2]), kept_turn(50, refused: [1, 1])),
+    (kept_turn(50, refused: [49]), kept_turn(50, refused: [50])),
+  ]
+
+  for (real, damaged) in real_and_not {
+    expect Day.from_text(shelves, kept_day([real])) is not none
+    expect Day.from_text(shelves, kept_day([damaged])) is none
+  }
+
+  second = kept_day([sold, kept_turn(60, refused: [1])])
+  expect Day.from_text(shelves, second) is not none
+  out_of_order = [
+    second.replace(`"serving":1`, `"serving":0`),
+    second.replace(`"serving":1`, `"serving":2`),
+    second.replace(`"serving":1`, `"serving":6`),
+    second.replace("{sold},", ""),
+    second.replace(sold, "{sold},{sold}"),
+  ]
+
+  for text in out_of_order { expect Day.from_text(shelves, text) is none }
 }

@@ -48,6 +48,32 @@ pub fn kept_visit(wanted: Int = 8488, refused: Str = "", id: Str = "first") -> T
     .replace("ID", id)
 }
 
+// What the browser keeps of one customer's turn in a day.
+pub fn kept_turn(
+  wanted: Int,
+  refused: [Int] = [],
+  is_sold: Bool = false,
+  lightings: Int = 0,
+  is_lamp_lit: Bool = false,
+) -> Text {
+  places = refused.map(place => "{place}").join(",")
+  hunt = "\{\"wanted\":{wanted},\"refused\":[{places}],\"is_sold\":{is_sold}}"
+  "\{\"hunt\":{hunt},\"lightings\":{lightings},\"is_lamp_lit\":{is_lamp_lit}}"
+}
+
+// What it keeps of a day that has got to the last of these turns. The rest have their `wishes`.
+pub fn kept_day(begun: [Text] = [], is_closed: Bool = false, id: Str = "today") -> Text {
+  turns = begun + wishes[begun.size..].map(wanted => kept_turn(wanted))
+  `{"id":"ID","turns":[TURNS],"serving":SERVING,"is_closed":CLOSED}`
+    .replace("TURNS", turns.join(","))
+    .replace("SERVING", "{max(begun.size - 1, 0)}")
+    .replace("CLOSED", "{is_closed}")
+    .replace("ID", id)
+}
+
+// The first places on the top shelf, none of which is among the `wishes`.
+pub fn first_places(count: Int) -> List<Slot> { List<Slot>.filled_by(count, place => place) }
+
 // Opens the shop on a customer who wants shelf 85, place 89.
 pub fn open_known_search(width: Int = 1280, height: Int = 800) -> BrowserTab {
   tab = open_blank_tab()

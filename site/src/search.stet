@@ -206,6 +206,11 @@ pub fn Search.merged_with(self, other: Search) -> Search {
   merged
 }
 
+pub fn Search.has_same_wish(self, other: Search) -> Bool { @wanted == other.wanted }
+
+// For when the point that it took turns out to have been spent on the sale, in another tab.
+pub fn Search.drop_latest_refusal(edit self) { _ = @refusals.pop() }
+
 spec fn Search.has_refused(self, place: Slot) -> Bool {
   any refusal in @refusals { refusal.place == place }
 }

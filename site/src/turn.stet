@@ -1,7 +1,9 @@
 // One customer's turn in a day: a search that costs patience, with a lamp that has to be paid for.
+import json { Json }
 import ./customer { Customer }
 import ./search { Answer, Search }
 import ./slot { Slot }
+import ./wall { Wall }
 
 const base_pay = 10
 const pay_per_point = 5
@@ -103,4 +105,53 @@ pub fn Turn.shows_fits(self) -> Bool {
   claim if @hunt.sold is none { result == @is_lamp_lit }
 
   @is_lamp_lit or @is_sold()
+}
+
+// This turn, once it has heard how another tab left it. The copy that has spent more goes on with
+// the moves that it missed, for as long as there's patience. A sale is already in the book, so it
+// always stands.
+pub fn Turn.merged_with(self, other: Turn) -> Turn {
+  require @visitor == other.visitor and @hunt.has_same_wish(other.hunt)
+  claim result.visitor == @visitor and result.hunt.has_same_wish(@hunt)
+  claim result.is_sold() == (@is_sold() or other.is_sold())
+
+  // Neither tab gets patience back, and nothing is charged that neither of them spent.
+  claim max(@spent(), other.spent()) <= result.spent() <= @spent() + other.spent()
+  claim if identical(self, other) { identical(result, other) }
+
+  is_ahead = (@spent(), @is_sold()) > (other.spent(), other.is_sold())
+  if is_ahead { @with_moves_of(other) } else { other.with_moves_of(self) }
+}
+
+fn Turn.with_moves_of(self, behind: Turn) -> Turn {
+  if @is_sold() { return self }
+  if behind.hunt.sold is some(place) {
+    var hunt = copy @hunt
+    if @has_left() { hunt.drop_latest_refusal() }
+    _ = hunt.offer(place)
+    return Turn { ..self, hunt, is_lamp_lit: false }
+  }
+
+  var merged = self
+  for refusal in behind.hunt.refusals { _ = merged.offer(refusal.place) }
+  if behind.lightings > @lightings { merged.light_lamp() }
+  merged
+}
+
+// What has to be kept of a turn. The customer follows from its position in the day.
+pub type Notes { hunt: search.Notes, lightings: Size, is_lamp_lit: Bool }
+pub Notes is Json
+
+pub fn Turn.notes(self) -> Notes {
+  Notes { hunt: @hunt.notes(), lightings: @lightings, is_lamp_lit: @is_lamp_lit }
+}
+
+// Returns none if no turn of this customer's could have left these notes.
+pub fn Turn.resume(take shelves: Frozen<Wall>, visitor: Customer, notes: Notes) -> Turn? {
+  claim if result is some(resumed) { resumed.visitor == visitor and resumed.notes() == notes }
+
+  Notes { lightings, is_lamp_lit, .. } = notes
+  hunt = (try Search.resume(shelves, notes.hunt)).remembering(customer.remembers(visitor))
+  if not is_possible(visitor, hunt, lightings, is_lamp_lit) { return none }
+  Turn { visitor, hunt, lightings, is_lamp_lit }
 }

@@ -63,3 +63,56 @@ test "patience, the lamp and the pay agree with a plain model" (who: Customer, m
 
   expect served.is_over() and served.has_left() == (model.pay == 0)
 }
+
+fn Turn.after(self, moves: [Move]) -> Turn {
+  var later = self
+  for move in moves { later.make(move) }
+  later
+}
+
+fn with_points_left(points: Int) -> Turn {
+  turn_of(:rafael, 0).after(List<Move>.filled_by(10 - points, i => :offer(20 - i)))
+}
+
+// What one tab makes of the other's move, if each made one in the same instant.
+fn collide(points: Int, own: Move, heard: Move) -> Turn {
+  shared = with_points_left(points)
+  shared.after([own]).merged_with(shared.after([heard]))
+}
+
+test "two moves in the same instant both count, unless they're the same or one is the sale" {
+  expect collide(5, :offer(1), :offer(2)).points_left() == 3
+  expect collide(5, :lamp, :offer(2)).points_left() == 3
+  expect collide(5, :offer(1), :lamp).points_left() == 3
+  expect collide(5, :offer(1), :offer(1)).points_left() == 4
+  expect collide(5, :lamp, :lamp) == with_points_left(5).after([:lamp])
+  for move in [Move.lamp, Move.offer(1), Move.offer(0)] {
+    expect collide(5, move, :offer(0)).pay() == 30 and collide(5, :offer(0), move).pay() == 30
+  }
+}
+
+test "if two tabs spend the last point at once, only one counts, and that's the sale if either is" {
+  expect collide(1, :offer(1), :offer(2)) == with_points_left(1).after([:offer(2)])
+  expect collide(1, :offer(0), :offer(2)).pay() == 10
+  expect collide(1, :offer(2), :offer(0)).pay() == 10
+  expect collide(2, :lamp, :offer(2)) == with_points_left(2).after([:offer(2)])
+}
+
+test "points that a sale missed come off its pay" {
+  sold = with_points_left(10).after([:offer(0)])
+  expect with_points_left(4).merged_with(sold).pay() == 25
+  expect with_points_left(0).merged_with(sold).pay() == 10
+}
+
+test "two tabs that have drifted apart agree once each has heard the other" (
+  shared: List<Move>,
+  own: List<Move>,
+  heard: List<Move>,
+) {
+  start = turn_of(:okafor, 0).after(shared)
+  (first, second) = (start.after(own), start.after(heard))
+  merged = first.merged_with(second)
+  expect second.merged_with(merged) == merged
+  expect merged.points_left() <= min(first.points_left(), second.points_left())
+  expect Turn.resume(start.hunt.wall, :okafor, merged.notes()) == merged
+}
