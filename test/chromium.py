@@ -11,7 +11,7 @@ import threading
 import time
 
 NAMES = ["chrome-headless-shell", "chromium", "chromium-browser", "google-chrome"]
-KEY_CODES = {"Enter": 13, "n": 78, "+": 107, "-": 109}
+KEY_CODES = {"Enter": 13, "l": 76, "n": 78, "+": 107, "-": 109}
 
 # Every run gets the same customers, with the same wishes.
 FIX_RANDOM = """

@@ -41,12 +41,22 @@ NOTE_MARKS = """
 FIVE_OFFERS = [(51, 21), (58, 18), (90, 25), (87, 41), (88, 43)]
 
 
+def slot_of(shelf, place):
+    return (shelf - 1) * 100 + place - 1
+
+
+def notes_of(wanted, offers):
+    return {"wanted": slot_of(*wanted), "refused": [slot_of(*it) for it in offers], "is_sold": False}
+
+
 def open_search(tab, width, height, offers, wanted=(85, 89), density=1):
     """Opens the page again at this size, on a search in which these pairs have been refused."""
-    slots = [(shelf - 1) * 100 + place - 1 for shelf, place in [wanted, *offers]]
-    notes = {"wanted": slots[0], "refused": slots[1:], "is_sold": False}
-    kept = json.dumps({"id": "first", "visitor": "pike", "notes": notes})
-    tab.value_of(f"localStorage.search = {json.dumps(kept)}; window.isStale = true")
+    kept = {"id": "first", "visitor": "pike", "notes": notes_of(wanted, offers)}
+    open_kept(tab, width, height, kept, density)
+
+
+def open_kept(tab, width, height, kept, density=1):
+    tab.value_of(f"localStorage.search = {json.dumps(json.dumps(kept))}; window.isStale = true")
     tab.call("Emulation.setDeviceMetricsOverride",
              width=width, height=height, deviceScaleFactor=density, mobile=False)
     tab.call("Page.navigate", url=tab.value_of("location.href"))

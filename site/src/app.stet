@@ -1,6 +1,7 @@
 import ./clerk
 import ./counter { Masthead, Refusals, Visitor }
 import ./day
+import ./day_panel { DayPanel }
 import ./gauges { Gauges }
 import ./in_hand { InHand }
 import ./keys
@@ -37,6 +38,7 @@ view Page() {
     <div class="counter" on.pointerenter={clerk.reach_counter(event)}>
       <Masthead/>
       <Visitor/>
+      if shop.today is some(today) { <DayPanel today={today}/> }
       <InHand/>
       <Gauges/>
       <Tally/>

@@ -1,5 +1,6 @@
-.masthead { display: flex; align-items: center; justify-content: space-between; margin: 0 }
-h1 { color: var(--brass); font-size: 1.6rem }
+.masthead { display: grid; grid-template-columns: 1fr auto auto; gap: 0 0.2rem; align-items: center; margin: 0 }
+h1 { color: var(--brass); font-size: 1.4rem }
+.takings { grid-column: 1 / -1; margin-top: -0.25rem }
 
 /* The height allows for the longest speech, so that nothing below it jumps. */
 .visitor {
@@ -29,6 +30,8 @@ h1 { color: var(--brass); font-size: 1.6rem }
   rotate: 45deg;
 }
 
+.bubble h2 { display: flex; justify-content: space-between }
+.bubble small { color: inherit; font: inherit }
 .bubble p { margin: 0.2rem 0 0; font: 1.02rem/1.28 var(--font-heading) }
 .bubble strong { color: var(--red-ink) }
 

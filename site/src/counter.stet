@@ -1,5 +1,7 @@
 // The shop's name, the customer, and the pairs that have been refused.
 import ./customer
+import ./day
+import ./day_panel { DayButton }
 import ./help { Help }
 import ./keys
 import ./portrait { Portrait }
@@ -8,27 +10,33 @@ import ./showcase { Showcase }
 
 pub view Masthead() {
   <header class="masthead">
-    <div>
-      <h1>"Ten Thousand Shoes"</h1>
-      <p class="takings aside">
-        if shop.book.fewest_offers is some(fewest) {
-          "{shop.book.sold} sold, the quickest in {fewest.with_noun("offer", "offers")}"
-        } else {
-          "Glide along the wall, and find the one."
-        }
-      </p>
-    </div>
+    <h1>"Ten Thousand Shoes"</h1>
+    <DayButton/>
     <Help/>
+    <p class="takings aside">
+      if shop.book.fewest_offers is some(fewest) {
+        "{shop.book.sold} sold, the quickest in {fewest.with_noun("offer", "offers")}"
+      } else {
+        "Glide along the wall, and find the one."
+      }
+    </p>
   </header>
 }
 
 pub view Visitor() {
-  live speech = shop.visitor.speech(shop.answer, shop.hunt.refusals.size)
+  live speech = if shop.today is not none and shop.answer is none {
+    shop.visitor.recollection(shop.hunt.memories())
+  } else {
+    shop.visitor.speech(shop.answer, shop.hunt.refusals.size)
+  }
 
   <section class="visitor" aria-label="The customer">
     <Portrait who={shop.visitor} mood={customer.mood_after(shop.answer)}/>
     <div class="bubble">
-      <h2 class="caption">{shop.visitor.title}</h2>
+      <h2 class="caption">
+        {shop.visitor.title}
+        if shop.today is some(today) { <small>"{today.serving + 1} of {day.turn_count}"</small> }
+      </h2>
       <p role="status">{@speech.lead}<strong>{@speech.point}</strong></p>
     </div>
   </section>

@@ -1,5 +1,6 @@
 // The people who come into the shop, and what they say.
 import json { Json }
+import ./memory { Memory }
 import ./remark { Degree, Remark }
 import ./search { Answer }
 import ./shoe { Trait }
@@ -83,6 +84,19 @@ pub fn Customer.speech(self, answer: Answer?, turn: Size) -> Speech {
     some(:refused(said)) => refusal(exclamation(said.degree, turn % 3), said)
     some(:seen_before(said)) => refusal("You’ve shown me those.", said)
     some(:bought | :already_served) => Speech { lead: thanks(self) }
+  }
+}
+
+// What a customer opens with during a day.
+pub fn Customer.recollection(self, memories: [Memory]) -> Speech {
+  phrases = memories.map(recalled => "the {recalled.about.label.lower_ascii()} {recalled.words()}")
+  final = phrases.last()
+    else return Speech { lead: "{story(self)} ", point: "I remember nothing about them." }
+
+  others = phrases[..phrases.size - 1].join(", ")
+  Speech {
+    lead: "I remember ",
+    point: if others.is_empty() { "{final}." } else { "{others} and {final}." },
   }
 }
 

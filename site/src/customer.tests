@@ -21,3 +21,17 @@ test "a customer's face brightens as the offers get closer" {
 test "after the last customer, the first comes back" {
   expect Customer.okafor.next() == :pike and Customer.rafael.next() == :okafor
 }
+
+test "a day's customer opens with each thing that they remember" {
+  memories = [
+    Memory { about: :openness, is_upper: true },
+    Memory { about: :heel, is_upper: false },
+    Memory { about: :color, is_upper: true },
+  ]
+
+  expect [0, 1, 3].map(count => Customer.okafor.recollection(memories[..count]).point) == [
+    "I remember nothing about them.",
+    "the cut on the open side.",
+    "the cut on the open side, the heel on the flat side and the color on the dark side.",
+  ]
+}

@@ -84,7 +84,28 @@ pub fn open_known_search(width: Int = 1280, height: Int = 800) -> BrowserTab {
   tab
 }
 
-// These leave that customer with 21 pairs that fit.
+// Opens the shop on the first day of the ticket's cases, at the last of these turns.
+pub fn open_day(begun: [Text] = [], width: Int = 1280, height: Int = 800) -> BrowserTab {
+  tab = open_blank_tab()
+  tab.store(:local, "search", kept_day(begun))
+  tab.resize(width, height)
+  tab.visit("/")
+  tab.set_frame_rate(2)
+  tab
+}
+
+// That day's first customers, each of whom has bought at the first offer.
+pub fn quick_sales(count: Int) -> List<Text> {
+  wishes[..count].map(wanted => kept_turn(wanted, is_sold: true))
+}
+
+pub fn text_of(tab: BrowserTab, selector: Str) -> Text { tab.texts(css(selector)).join("") }
+
+pub fn points(tab: BrowserTab) -> Int? { text_of(tab, ".patience strong").to_int() }
+pub fn coins(tab: BrowserTab) -> Int? { text_of(tab, ".coins strong").to_int() }
+pub fn is_lamp_lit(tab: BrowserTab) -> Bool { tab.is_visible("The lamp is lit") }
+
+// These leave Captain Pike's ordinary search with 21 pairs that fit.
 pub const five_offers: List<Slot> = [at(51, 21), at(58, 18), at(90, 25), at(87, 41), at(88, 43)]
 
 // Long enough for the glass to come to rest.

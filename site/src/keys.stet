@@ -4,7 +4,12 @@ import ./clerk
 import ./shop
 import ./slot { Slot }
 
-pub type Order = step(across: Int, down: Int) | zoom(factor: F64) | find_fit | go_to(Slot)
+pub type Order =
+  | step(across: Int, down: Int)
+  | zoom(factor: F64)
+  | find_fit
+  | light_lamp
+  | go_to(Slot)
 
 pub const commands: List<Command<Order>> = [
   Command { id: :step(-1, 0), label: "One pair left", keys: "left" },
@@ -18,6 +23,7 @@ pub const commands: List<Command<Order>> = [
   Command { id: :zoom(1.25), label: "Stronger glass", keys: "plus" },
   Command { id: :zoom(0.8), label: "Weaker glass", keys: "-" },
   Command { id: :find_fit, label: "Nearest pair that fits", keys: "n" },
+  Command { id: :light_lamp, label: "Light the lamp", keys: "l" },
 ]
 
 // Most keyboards type + with Shift, which makes it another shortcut. The help lists it only once.
@@ -43,6 +49,7 @@ pub fn obey(order: Order) {
     :step(across, down) => clerk.step(across, down)
     :zoom(factor) => clerk.zoom(factor)
     :go_to(place) => clerk.roll_to(place)
-    :find_fit => clerk.roll_to(shop.hunt.nearest_candidate(clerk.held))
+    :find_fit => if shop.shows_fits { clerk.roll_to(shop.hunt.nearest_candidate(clerk.held)) }
+    :light_lamp => shop.light_lamp()
   }
 }

@@ -14,6 +14,19 @@ pub type Lighting { pub readonly looks: List<Look>, reach: F64 }
 
 pub fn Lighting.new(take looks: List<Look>) -> Lighting { Lighting { looks, reach: 0.0 } }
 
+// Ends all the dimming at once, and returns the places that have changed.
+pub fn Lighting.undim(edit self) -> List<Slot> {
+  claim every look in @looks { look.is_lit }
+
+  var changed = List<Slot>()
+  for place, edit look in @looks {
+    if not look.is_lit { changed.push(place) }
+    look.is_lit = true
+  }
+
+  changed
+}
+
 // Brings the looks closer to those that are wanted, and returns the places that have changed.
 pub fn Lighting.spread(edit self, wanted: [Look], from: Point, seconds: F64) -> List<Slot> {
   @reach += speed * seconds

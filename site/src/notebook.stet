@@ -10,15 +10,19 @@ pub view Tally() {
       <strong>{@count.with_commas()}</strong>
       if @count == 1 { " pair fits so far" } else { " pairs fit so far" }
     </p>
-    <button class="small" on.click={keys.obey(:find_fit)}>"Go to the nearest"</button>
-    <label>
-      <input
-        type="checkbox"
-        role="switch"
-        checked={shop.is_dimming}
-        on.change={shop.set_dimming(checked)}
-      />
-      "Dim the pairs that are ruled out"
-    </label>
+    <button class="small" disabled={not shop.shows_fits} on.click={keys.obey(:find_fit)}>
+      "Go to the nearest"
+    </button>
+    if shop.today is none {
+      <label>
+        <input
+          type="checkbox"
+          role="switch"
+          checked={shop.is_switch_on}
+          on.change={shop.set_dimming(checked)}
+        />
+        "Dim the pairs that are ruled out"
+      </label>
+    }
   </section>
 }

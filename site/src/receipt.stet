@@ -6,6 +6,7 @@ import ./portrait { Portrait }
 import ./shop
 import ./showcase { Showcase }
 import ./slot { Slot }
+import ./turn { Turn }
 
 pub view Receipt(place: Slot) {
   var is_open = false
@@ -27,7 +28,7 @@ pub view Receipt(place: Slot) {
         <Portrait who={shop.visitor} mood={:delighted}/>
         <p>"“{shop.visitor.speech(shop.answer, 0).lead}”"</p>
       </div>
-      <Rating offers={shop.hunt.offer_count()}/>
+      <Rating offers={shop.hunt.offer_count()} served={shop.today.map(today => today.current())}/>
       <EarlierSales/>
       <footer>
         <button on.click={@is_open = false}>"Look at the wall"</button>
@@ -37,14 +38,21 @@ pub view Receipt(place: Slot) {
   }
 }
 
-view Rating(offers: Int) {
-  (stars, title) = ledger.rating(offers)
+// `served` is the customer's turn, during a day.
+view Rating(offers: Int, served: Turn?) {
+  (stars, title) = ledger.rating(served.map(it => it.spent()) else offers)
 
   <div class="rating">
     <span class="stars" role="img" aria-label="{stars} of 3 stars">
       {"★".repeat(stars) + "☆".repeat(3 - stars)}
     </span>
     <p>"{title}: found in {offers.with_noun("offer", "offers")}."</p>
+    if served is some(paying) {
+      <p class="pay">
+        "{paying.spent().with_noun("point", "points")} spent. "
+        <strong>"{paying.visitor.title} pays {paying.pay()} coins."</strong>
+      </p>
+    }
   </div>
 }
 

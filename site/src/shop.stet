@@ -2,6 +2,8 @@
 import page
 import storage
 import ./customer { Customer }
+import ./day { Day, turn_count }
+import ./game { Game }
 import ./kind
 import ./ledger { Ledger }
 import ./lighting { Look }
@@ -11,23 +13,28 @@ import ./slot { Slot, slot_count }
 import ./visit { Visit }
 import ./wall { Wall }
 
-const visit_key = "search"
+const game_key = "search"
 
 pub var shelves = Frozen.of(Wall(wall.shop_seed))
 
-// Every tab plays the visit that the browser keeps. This is its text as this tab last read or wrote
+// Every tab plays the game that the browser keeps. This is its text as this tab last read or wrote
 // it. A storage.slot wouldn't do, since one stops hearing other tabs once a save has failed.
 var known_text = kept_text()
-var current = visit_in(@known_text)
-live other_tabs = storage.watch(visit_key, on.outside_change: catch_up())
+var current = game_in(@known_text)
+live other_tabs = storage.watch(game_key, on.outside_change: catch_up())
 
-pub live visitor = @current.visitor
-pub live hunt = @current.hunt
+pub live visitor = @current.visitor()
+pub live hunt = @current.hunt()
+pub live today: Day? = if @current is :day(working) { working } else { none }
+pub live can_start_day = @current.can_start_day()
 
 // The visitor's answer to the latest offer.
 pub var answer: Answer? = latest_answer()
 
-pub var is_dimming = true
+// During a day, the lamp takes the place of this switch.
+pub var is_switch_on = true
+pub live shows_fits = @current.shows_fits()
+pub live is_dimming = @shows_fits and (@is_switch_on or @today is not none)
 
 // The trait that the wall is showing a map of.
 pub var trend: Trait? = none
@@ -53,20 +60,26 @@ pub fn toggle_trend(which: Trait) {
   @trend = if @trend == which { none } else { which }
 }
 
-pub fn set_dimming(is_on: Bool) { @is_dimming = is_on }
+pub fn set_dimming(is_on: Bool) { @is_switch_on = is_on }
 
-// Returns false, and offers nothing, if the customer has only just come in.
+// Returns false, and offers nothing, if the customer has only just come in or has gone.
 pub fn offer(place: Slot) -> Bool {
   if greet.running or not catch_up() { return false }
-  @answer = @current.hunt.offer(place)
-  keep_visit()
+  @answer = @current.offer(place) else return false
+  keep_game()
   if @answer == :bought { record_sale(place) }
   true
 }
 
 fn record_sale(place: Slot) {
-  (id, pair, offers) = (@current.id, @shelves.at(place), @hunt.offer_count())
+  (id, pair, offers) = (@current.visit_id(), @shelves.at(place), @hunt.offer_count())
   @saved_book.change(it => it.record_once(id, pair, offers))
+}
+
+pub fn light_lamp() {
+  if not catch_up() { return }
+  if edit @current is :day(working) { working.light_lamp() }
+  keep_game()
 }
 
 // Each customer's wish is drawn afresh, from every place on the wall. A claim in app.stet keeps any
@@ -81,18 +94,33 @@ pub fn start_search(take stocked: Frozen<Wall>) -> Search {
   Search(stocked, Random.below(slot_count))
 }
 
-fn welcome(who: Customer) -> Visit {
-  Visit { visitor: who, hunt: start_search(@shelves), id: page.uuid() }
+fn welcome(who: Customer) -> Game {
+  :ordinary(Visit { visitor: who, hunt: start_search(@shelves), id: page.uuid() })
 }
 
 pub fn serve_next() {
   if not @is_sold { return }
   if catch_up() {
-    @current = welcome(@visitor.next())
-    @answer = none
-    keep_visit()
+    if edit @current is :day(working) {
+      working.serve_next()
+    } else {
+      @current = welcome(@visitor.next())
+    }
   }
 
+  show_in()
+}
+
+pub fn start_day() {
+  catch_up()
+  if not @can_start_day { return }
+  @current = :day(Day(page.uuid(), List.filled_by(turn_count, _ => start_search(@shelves))))
+  show_in()
+}
+
+fn show_in() {
+  @answer = latest_answer()
+  keep_game()
   Window.focus("wall")
   greet()
 }
@@ -104,10 +132,10 @@ action greet() {
   await sleep(400ms)
 }
 
-fn kept_text() -> Text { Storage.get(:local, visit_key) else "" }
+fn kept_text() -> Text { Storage.get(:local, game_key) else "" }
 
-fn visit_in(text: Str) -> Visit {
-  Visit.from_text(@shelves, text) else welcome(Customer.all[Random.below(Customer.all.size)])
+fn game_in(text: Str) -> Game {
+  Game.from_text(@shelves, text) else welcome(Customer.all[Random.below(Customer.all.size)])
 }
 
 fn latest_answer() -> Answer? { @hunt.latest_offer().map(((_, said)) => said) }
@@ -115,24 +143,23 @@ fn latest_answer() -> Answer? { @hunt.latest_offer().map(((_, said)) => said) }
 // Takes in what other tabs have done, and returns whether it's still the same visit. A tab can miss
 // their news, so it also calls this before each change of its own.
 fn catch_up() -> ignorable Bool {
-  (text, id) = (kept_text(), @current.id)
+  (text, id) = (kept_text(), @current.visit_id())
   if text == @known_text { return true }
   @known_text = text
-  kept = visit_in(text)
-  @current = if kept.id == id { Visit { ..kept, hunt: @hunt.merged_with(kept.hunt) } } else { kept }
+  @current = @current.merged_with(game_in(text))
   @answer = latest_answer()
-  keep_visit()
-  @current.id == id
+  keep_game()
+  @current.visit_id() == id
 }
 
-// If the browser won't keep it, the visit goes on in this tab alone.
-fn keep_visit() {
+// If the browser won't keep it, the game goes on in this tab alone.
+fn keep_game() {
   if @current.is_kept_in(@known_text) { return }
   text = @current.to_text()
-  if Storage.set(:local, visit_key, text) { @known_text = text }
+  if Storage.set(:local, game_key, text) { @known_text = text }
 }
 
-task keep_first_visit {
+task keep_first_game {
   catch_up()
-  keep_visit()
+  keep_game()
 }

@@ -49,7 +49,10 @@ fn animate(canvas: HTMLCanvasElement) {
   var painted: Sight? = none, last_frame: F64? = none, seconds = 0.0
   loop {
     clerk.advance(seconds)
-    relit = lamps.spread(shop.looks, clerk.glass.focus, seconds)
+
+    // With the lamp out, not even the last of the dimming may linger.
+    var relit = if shop.shows_fits { List<Slot>() } else { lamps.undim() }
+    relit += lamps.spread(shop.looks, clerk.glass.focus, seconds)
     picture.repaint(shop.shelves, lamps.looks, relit)
 
     sight = look_at(canvas)

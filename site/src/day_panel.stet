@@ -1,0 +1,47 @@
+// What the counter shows during a day.
+import icons { Icon }
+import ./customer
+import ./day { Day }
+import ./keys
+import ./shop
+
+pub view DayPanel(today: Day) {
+  live served = today.current()
+  live memories = @served.hunt.memories()
+
+  <section class="day-panel" aria-label="The day">
+    <div class="memory">
+      <h2>"Remembers"</h2>
+      if @memories.is_empty() { <span>"nothing"</span> }
+      for recalled in @memories key recalled.about {
+        <span>"{recalled.about.label} " <strong>{recalled.words()}</strong></span>
+      }
+    </div>
+    <p class="patience" class.short={@served.points_left() <= 3} aria-live="polite">
+      "Patience "
+      <span>
+        <strong>"{@served.points_left()}"</strong>
+        " of {customer.patience(@served.visitor)}"
+      </span>
+    </p>
+    <p class="coins">"Takings " <span><strong>"{today.takings()}"</strong> " coins"</span></p>
+    <button
+      class="lamp"
+      class.lit={@served.is_lamp_lit}
+      disabled={not @served.can_light_lamp()}
+      on.click={keys.obey(:light_lamp)}
+    >
+      <Icon name={icons.lamp}/>
+      if @served.is_lamp_lit { "The lamp is lit" } else { "Light the lamp" }
+    </button>
+  </section>
+}
+
+// The way into a day.
+pub view DayButton() {
+  if shop.today is none {
+    <button class="day-button" disabled={not shop.can_start_day} on.click={shop.start_day()}>
+      "Start a day"
+    </button>
+  }
+}

@@ -1,0 +1,95 @@
+// The ticket's cases, which follow one another from an empty sales book.
+import test_tabs { BrowserTab, css, wait }
+import ./helpers {
+  at, coins, first_places, is_lamp_lit, kept_day, offer_each, open_known_search, place_in_hand,
+  points, remarks, settle, speech, tally, text_of,
+}
+
+with test_tabs
+
+fn book(tab: BrowserTab) -> Text { text_of(tab, ".takings") }
+fn memories(tab: BrowserTab) -> List<Text> { tab.texts(css(".memory span")) }
+fn stars(tab: BrowserTab) -> Text { text_of(tab, ".stars") }
+
+// The steps that a gauge leaves open, counting from 1.
+fn open_steps(tab: BrowserTab, gauge: Str) -> List<Int> {
+  List
+    .filled_by(10, i => i + 1)
+    .filter(step => tab.count(css(".gauge-{gauge} .scale :nth-child({step}).ruled-out")) == 0)
+}
+
+// Sells this pair, and returns what the receipt says of the pay.
+fn sell(tab: BrowserTab, place: Slot) -> Text {
+  offer_each(tab, [place])
+  settle()
+  text_of(tab, ".pay")
+}
+
+fn serve_next(tab: BrowserTab) {
+  tab.click("Serve the next")
+  wait(500ms)
+}
+
+fn serve_okafor(tab: BrowserTab) {
+  expect speech(tab)
+    == "I remember the cut on the open side, the heel on the flat side and the color on the dark side."
+  expect points(tab) == 15 and coins(tab) == 0 and tally(tab) == "921 pairs fit so far"
+  expect ["openness", "color"].all(gauge => open_steps(tab, gauge) == [6, 7, 8, 9, 10])
+  expect open_steps(tab, "heel") == [1, 2, 3, 4, 5] and open_steps(tab, "toe").size == 10
+  tab.press("n")
+  expect place_in_hand(tab) == "Shelf 51, place 51" and points(tab) == 15
+  expect tab.is_disabled("Go to the nearest") and tab.count(css("[role=switch]")) == 0
+
+  offer_each(tab, [at(51, 21)])
+  expect remarks(tab) == ["a much lower heel"] and points(tab) == 14
+  for key in ["l", "l", "enter"] { tab.press(key) }
+  expect points(tab) == 13 and is_lamp_lit(tab) and tally(tab) == "921 pairs fit so far"
+  tab.press("n")
+  expect place_in_hand(tab) == "Shelf 58, place 18"
+  tab.press("enter")
+  expect remarks(tab)[1] == "much shorter on the leg" and points(tab) == 12
+  expect tally(tab) == "250 pairs fit so far" and not is_lamp_lit(tab)
+  expect memories(tab)
+    == ["Cut on the open side", "Heel on the flat side", "Color on the dark side"]
+  expect sell(tab, at(85, 89)) == "4 points spent. Mrs. Okafor pays 65 coins."
+  expect stars(tab) == "★★★" and book(tab) == "1 sold, the quickest in 3 offers"
+}
+
+fn serve_pike(tab: BrowserTab) {
+  expect memories(tab) == ["Height on the tall side", "Sole on the thick side"]
+  expect tally(tab) == "1,462 pairs fit so far"
+  expect sell(tab, at(12, 70)) == "1 point spent. Captain Pike pays 75 coins."
+  for _ in 0..2 { tab.reload() }
+  settle()
+  expect coins(tab) == 140 and book(tab).starts_with("2 sold")
+}
+
+fn serve_lulu(tab: BrowserTab) {
+  expect memories(tab) == ["Heel on the high side", "Toe on the round side"]
+  expect tally(tab) == "964 pairs fit so far"
+  for place in first_places(4) {
+    tab.click("Light the lamp")
+    offer_each(tab, [place])
+  }
+
+  expect points(tab) == 5
+  expect sell(tab, at(70, 15)) == "9 points spent. Lulu Marchetti pays 30 coins."
+  expect stars(tab) == "★★☆" and tab.has_text(css(".rating"), "found in 5 offers.")
+}
+
+test "two days in the shop go as the ticket's cases say" {
+  set_time_limit(5m)
+  tab = open_known_search()
+  tab.click("Start a day")
+
+  // Only the wishes that were drawn are changed.
+  expect text_of(tab, ".bubble h2").starts_with("Mrs. Okafor") and points(tab) == 15
+  tab.store(:local, "search", kept_day())
+  wait(500ms)
+
+  serve_okafor(tab)
+  serve_next(tab)
+  serve_pike(tab)
+  serve_next(tab)
+  serve_lulu(tab)
+}
