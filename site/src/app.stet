@@ -6,10 +6,11 @@ import ./gauges { Gauges }
 import ./in_hand { InHand }
 import ./keys
 import ./notebook { Tally }
-import ./receipt { Receipt }
+import ./receipt { Parting, Receipt }
 import ./search
 import ./shop
 import ./stage { Stage }
+import ./turn
 import ./visit
 
 // No handler can choose what a customer wants. It's drawn, or read back from a visit's or a day's
@@ -21,7 +22,7 @@ claim never uses search.Search.new except [
 ]
 
 // A wanted pair is only told once it can no longer be offered.
-claim never uses search.Search.wish except [day.Day.summary]
+claim never uses search.Search.wish except [day.Day.summary, turn.Turn.missed_pair]
 
 // Every offer goes through the clerk, who remembers it as her choice.
 claim never uses shop.offer except [clerk.offer]
@@ -45,5 +46,6 @@ view Page() {
       <Refusals/>
     </div>
     if shop.hunt.sold is some(place) { <Receipt place={place}/> }
+    if shop.missed_pair is some(place) { <Parting wanted={place}/> }
   </main>
 }

@@ -10,7 +10,7 @@ import ./slot { Slot }
 const middle_place = 5050
 
 fn first_place() -> Slot {
-  shop.hunt.latest_offer().map(((place, _)) => place) else middle_place
+  shop.missed_pair else shop.hunt.latest_offer().map(((place, _)) => place) else middle_place
 }
 
 // A phone's wall is small, so it starts with the strongest lens.
@@ -25,6 +25,9 @@ var has_mouse_strayed = false
 
 // The glass may still be gliding, so a click goes by what was there when the button went down.
 var pressed_on: Slot? = none
+
+// Whether the glass is on its way to a pair that was missed, and pays the mouse no heed.
+var is_revealing = false
 
 pub live glass = @steps.glass
 pub live held = @steps.held
@@ -42,6 +45,16 @@ pub fn roll_to(place: Slot) {
 
 pub fn offer(place: Slot) {
   if shop.offer(place) { @steps.choose(place) }
+}
+
+// A hand is never quite still after a click, and would tow the glass straight back.
+task reveal_missed_pair {
+  restart on shop.missed_pair
+
+  @is_revealing = shop.missed_pair is not none
+  roll_to(shop.missed_pair else return)
+  await sleep(1s)
+  @is_revealing = false
 }
 
 pub fn advance(seconds: F64) {
@@ -65,7 +78,7 @@ pub fn press(event: PointerEvent) {
   @presses.cancel(event)
   if event.button != 0 { return }
   @presses.press(event)
-  @mouse = if is_mouse(event) { spot_of(event) } else { none }
+  @mouse = if is_mouse(event) and not @is_revealing { spot_of(event) } else { none }
   @pressed_on = @mesh.place_under(spot_of(event))
   hold_pair_under_mouse()
 }
@@ -80,6 +93,7 @@ pub fn count_click(event: PointerEvent) {
 pub fn move(event: PointerEvent) {
   motion = @presses.move(event)
   if is_mouse(event) {
+    if @is_revealing { return }
     @mouse = spot_of(event)
     @steps.tow(spot_of(event))
     hold_pair_under_mouse()

@@ -26,6 +26,8 @@ pub view Masthead() {
 pub view Visitor() {
   live speech = if shop.today is not none and shop.answer is none {
     shop.visitor.recollection(shop.hunt.memories())
+  } else if shop.missed_pair is not none and shop.answer is some(:refused(said)) {
+    customer.parting(said)
   } else {
     shop.visitor.speech(shop.answer, shop.hunt.refusals.size)
   }

@@ -100,6 +100,9 @@ pub fn Customer.recollection(self, memories: [Memory]) -> Speech {
   }
 }
 
+// What a customer says of the pair that used up the last of their patience.
+pub fn parting(said: Remark) -> Speech { refusal("I’m out of patience.", said) }
+
 fn refusal(opening: Str, said: Remark) -> Speech {
   verb = if said.about is :heel | :sole | :toe { "had" } else { "were" }
   Speech { lead: "{opening} Mine {verb} ", point: "{said.words()}." }

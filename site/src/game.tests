@@ -1,8 +1,8 @@
 // The ticket's cases, which follow one another from an empty sales book.
 import test_tabs { BrowserTab, css, wait }
 import ./helpers {
-  at, coins, first_places, is_lamp_lit, kept_day, offer_each, open_known_search, place_in_hand,
-  points, remarks, settle, speech, tally, text_of,
+  at, coins, first_places, is_lamp_lit, kept_day, offer_each, open_known_search, open_shop,
+  place_in_hand, points, remarks, settle, speech, tally, text_of,
 }
 
 with test_tabs
@@ -77,6 +77,48 @@ fn serve_lulu(tab: BrowserTab) {
   expect stars(tab) == "★★☆" and tab.has_text(css(".rating"), "found in 5 offers.")
 }
 
+fn serve_sato(tab: BrowserTab) {
+  expect memories(tab) == ["Color on the pale side"] and tally(tab) == "5,005 pairs fit so far"
+  offer_each(tab, first_places(11))
+  tab.press("l")
+  expect points(tab) == 1 and not is_lamp_lit(tab) and tab.is_disabled("Light the lamp")
+
+  offer_each(tab, [at(1, 12)])
+  for is_reloaded in [false, true] {
+    if is_reloaded { tab.reload() }
+    for _ in 0..2 {
+      expect place_in_hand(tab) == "Shelf 30, place 30"
+      tab.press("enter")
+      settle()
+    }
+
+    expect text_of(tab, ".receipt h2") == "Professor Sato has left"
+    expect tab.texts(css(".compared small")) == ["Shelf 1, place 12", "Shelf 30, place 30"]
+    expect points(tab) == 0 and coins(tab) == 170 and book(tab).starts_with("3 sold")
+  }
+}
+
+fn serve_birdie(tab: BrowserTab) {
+  expect memories(tab) == ["Height on the low side"] and tally(tab) == "5,876 pairs fit so far"
+  offer_each(tab, first_places(9))
+  tabs = [tab, open_shop()]
+  tabs[1].set_frame_rate(1)
+  tabs[1].press("l")
+  tab.reload()
+  expect tabs.all(
+    it => points(it) == 1 and is_lamp_lit(it) and tally(it) == "3,207 pairs fit so far"
+  )
+
+  for it in tabs { offer_each(it, [at(45, 80)]) }
+  settle()
+  for it in tabs {
+    expect text_of(it, ".pay") == "11 points spent. Aunt Birdie pays 10 coins."
+    expect stars(it) == "★★☆" and coins(it) == 180 and book(it).starts_with("4 sold")
+  }
+
+  tabs[1].close()
+}
+
 test "two days in the shop go as the ticket's cases say" {
   set_time_limit(5m)
   tab = open_known_search()
@@ -92,4 +134,8 @@ test "two days in the shop go as the ticket's cases say" {
   serve_pike(tab)
   serve_next(tab)
   serve_lulu(tab)
+  serve_next(tab)
+  serve_sato(tab)
+  serve_next(tab)
+  serve_birdie(tab)
 }

@@ -15,7 +15,7 @@ pub view InHand() {
         {kind.describe(@pair)}
       </h2>
       <p class="place">{slot.address(clerk.held)}</p>
-      if shop.is_sold {
+      if shop.is_over {
         <button class="primary" on.click={shop.serve_next()}>"Next customer"</button>
       } else if clerk.is_using_mouse {
         // The mouse would lose hold of this pair on its way to a button.

@@ -2,7 +2,7 @@
 .receipt > :global(.showcase) { width: min(100%, 36dvh); margin-inline: auto }
 footer { justify-content: center }
 
-h2 { margin-bottom: 0.5rem }
+h2 { margin-bottom: 0.5rem; outline: none }
 
 .stamp {
   position: absolute;
@@ -30,6 +30,9 @@ h2 { margin-bottom: 0.5rem }
 
 .rating p { margin: 0 }
 .stars { color: #c98a14; font-size: 1.8rem; line-height: 1.1; letter-spacing: 0.1em }
+
+.compared { display: grid; grid-template-columns: 1fr 1fr; gap: 0.8rem }
+figure { display: grid; gap: 0.2rem; align-content: start; margin: 0 }
 
 .earlier { display: flex; flex-wrap: wrap; gap: 4px; justify-content: center }
 .earlier h3 { width: 100% }

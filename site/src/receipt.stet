@@ -1,4 +1,4 @@
-// What's shown when a pair has been sold.
+// What's shown when a search is over.
 import widgets/dialog
 import ./kind
 import ./ledger
@@ -9,10 +9,50 @@ import ./slot { Slot }
 import ./turn { Turn }
 
 pub view Receipt(place: Slot) {
-  var is_open = false
   live pair = shop.shelves.at(place)
 
-  // The lights go down on the wall first. The pause also keeps the second half of a double click
+  <Slip label="Receipt">
+    <p class="stamp">"Sold"</p>
+    <Showcase pair={@pair} width={560}/>
+    <h2>{kind.describe(@pair)}</h2>
+    <div class="thanks">
+      <Portrait who={shop.visitor} mood={:delighted}/>
+      <p>"“{shop.visitor.speech(shop.answer, 0).lead}”"</p>
+    </div>
+    <Rating offers={shop.hunt.offer_count()} served={shop.today.map(today => today.current())}/>
+    <EarlierSales/>
+  </Slip>
+}
+
+// What's shown instead when a customer has run out of patience.
+pub view Parting(wanted: Slot) {
+  latest = shop.hunt.refusals.last() else return
+
+  <Slip label="No sale">
+    <h2 tabindex="-1" autofocus>"{shop.visitor.title} has left"</h2>
+    <div class="compared">
+      <Exhibit caption="Last offered" place={latest.place}/>
+      <Exhibit caption="Wanted" place={wanted}/>
+    </div>
+    <p>"The last point went on a refusal, so there’s no pay."</p>
+  </Slip>
+}
+
+view Exhibit(caption: Str, place: Slot) {
+  live pair = shop.shelves.at(place)
+
+  <figure>
+    <figcaption class="caption">{caption}</figcaption>
+    <Showcase pair={@pair} width={336}/>
+    <strong>{kind.describe(@pair)}</strong>
+    <small>{slot.address(place)}</small>
+  </figure>
+}
+
+view Slip(label: Str, children: view()) {
+  var is_open = false
+
+  // The wall shows the wanted pair first. The pause also keeps the second half of a double click
   // from landing on a button here.
   task open_after_a_moment {
     await sleep(900ms)
@@ -20,19 +60,13 @@ pub view Receipt(place: Slot) {
   }
 
   if @is_open {
-    <dialog.Dialog class="receipt light" aria-label="Receipt" on.close={@is_open = false}>
-      <p class="stamp">"Sold"</p>
-      <Showcase pair={@pair} width={560}/>
-      <h2>{kind.describe(@pair)}</h2>
-      <div class="thanks">
-        <Portrait who={shop.visitor} mood={:delighted}/>
-        <p>"“{shop.visitor.speech(shop.answer, 0).lead}”"</p>
-      </div>
-      <Rating offers={shop.hunt.offer_count()} served={shop.today.map(today => today.current())}/>
-      <EarlierSales/>
+    <dialog.Dialog class="receipt light" aria-label={label} on.close={@is_open = false}>
+      children()
       <footer>
         <button on.click={@is_open = false}>"Look at the wall"</button>
-        <button class="primary" autofocus on.click={shop.serve_next()}>"Serve the next"</button>
+        <button class="primary" autofocus={shop.missed_pair is none} on.click={shop.serve_next()}>
+          "Serve the next"
+        </button>
       </footer>
     </dialog.Dialog>
   }

@@ -1,5 +1,10 @@
-import test_tabs { css, open_blank_tab, role }
-import ./helpers { canvas, make_sale, open_shop, remarks, settle, speech }
+import test_tabs { css, open_blank_tab, role, wait }
+import ./dyes
+import ./helpers {
+  at, canvas, color_at, first_places, kept_turn, make_sale, mesh_on, open_day, open_shop,
+  place_in_hand, point_mouse, points, remarks, settle, speech,
+}
+import ./point
 import ./wall { Wall }
 
 with test_tabs
@@ -93,4 +98,31 @@ test "a damaged sales book is started afresh" {
   tab.store(:local, "ledger", `{"sold":3,"fewest_offers":4,"latest":[{"height":99}]}`)
   tab.visit("/")
   expect tab.texts(takings) == ["Glide along the wall, and find the one."]
+}
+
+test "when a click sends the customer away, the glass gets to the wanted pair in every tab" {
+  set_time_limit(3m)
+  tabs = [open_day([kept_turn(at(85, 89), refused: first_places(14))]), open_shop()]
+  tab = tabs[0]
+  point_mouse(tab, mesh_on(13).outline(113).middle())
+  tab.pointer_down()
+  tab.pointer_up()
+
+  // The hand on the mouse isn't quite still.
+  point_mouse(tab, mesh_on(13).outline(114).middle())
+  expect speech(tab).starts_with("I’m out of patience.") and not tab.is_visible("Offer this pair")
+  wait(2s)
+  expect tabs.all(it => place_in_hand(it) == "Shelf 85, place 89")
+
+  shelves = Wall(wall.shop_seed)
+  niches = [113, at(85, 89)].map(place => dyes.of(shelves.at(place).color).niche)
+  shown =
+    [1, 2].map(i => color_at(tab, point.at(0.85, 0.3), target: css("figure:nth-child({i}) canvas")))
+  expect shown == niches and niches[0] != niches[1]
+
+  tab.click("Look at the wall")
+  point_mouse(tab, mesh_on(at(85, 89)).outline(at(85, 88)).middle())
+  expect place_in_hand(tab) == "Shelf 85, place 88"
+  tab.click("Next customer")
+  expect tabs.all(it => points(it) == 14 and not it.is_visible(role(:dialog)))
 }

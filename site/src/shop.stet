@@ -43,7 +43,14 @@ live saved_book = storage.slot("ledger", Ledger {})
 pub live book = @saved_book.value
 
 pub live signs = kind.signs(@shelves)
-pub live is_sold = @hunt.sold is not none
+
+pub live missed_pair: Slot? = if @today is some(working) {
+  working.current().missed_pair()
+} else {
+  none
+}
+
+pub live is_over = @hunt.sold is not none or @missed_pair is not none
 
 live fits = @hunt.candidates()
 pub live candidates = List<Slot>.filled_by(slot_count, place => place).filter(place => @fits[place])
@@ -99,7 +106,7 @@ fn welcome(who: Customer) -> Game {
 }
 
 pub fn serve_next() {
-  if not @is_sold { return }
+  if not @is_over { return }
   if catch_up() {
     if edit @current is :day(working) {
       working.serve_next()

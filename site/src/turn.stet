@@ -54,6 +54,13 @@ pub fn Turn.is_sold(self) -> Bool { @hunt.sold is not none }
 pub fn Turn.has_left(self) -> Bool { not @is_sold() and @points_left() == 0 }
 pub fn Turn.is_over(self) -> Bool { @is_sold() or @has_left() }
 
+// The pair that a customer who has left was after.
+pub fn Turn.missed_pair(self) -> Slot? {
+  claim (result is not none) == (@hunt.sold is none and @points_left() == 0)
+
+  if @has_left() { @hunt.wish() } else { none }
+}
+
 pub fn Turn.pay(self) -> Int {
   claim result == (if @hunt.sold is none { 0 } else { 10 + 5 * @points_left() })
 
