@@ -1,3 +1,4 @@
+import widgets/dialog
 import ./clerk
 import ./counter { Masthead, Refusals, Visitor }
 import ./day
@@ -10,6 +11,7 @@ import ./receipt { Parting, Receipt }
 import ./search
 import ./shop
 import ./stage { Stage }
+import ./summary { Summary }
 import ./turn
 import ./visit
 
@@ -26,6 +28,10 @@ claim never uses search.Search.wish except [day.Day.summary, turn.Turn.missed_pa
 
 // Every offer goes through the clerk, who remembers it as her choice.
 claim never uses shop.offer except [clerk.offer]
+
+// A day only ends early if the player has confirmed that.
+claim before shop.close_early(_) { dialog.confirm returned true }
+claim never uses day.Day.close except [shop.close_early]
 
 view Page() {
   // In an upright window the counter has no box of its own, so the shop's bare cloth stands for it.
@@ -45,7 +51,13 @@ view Page() {
       <Tally/>
       <Refusals/>
     </div>
-    if shop.hunt.sold is some(place) { <Receipt place={place}/> }
-    if shop.missed_pair is some(place) { <Parting wanted={place}/> }
+    if shop.today is some(today) and today.is_closed {
+      <Summary today={today}/>
+    } else if shop.hunt.sold is some(place) {
+      <Receipt place={place}/>
+    } else if shop.missed_pair is some(place) {
+      <Parting wanted={place}/>
+    }
+    <dialog.ConfirmDialog/>
   </main>
 }

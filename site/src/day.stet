@@ -1,4 +1,5 @@
 // A day in the shop, in which each of the six customers has a turn.
+import fields
 import json { Json }
 import ./customer { Customer }
 import ./search { Answer, Search }
@@ -86,6 +87,7 @@ pub fn Day.takings(self) -> Int { @turns.sum(served => served.pay()) }
 pub type Outcome = sold | left | unfinished
 
 pub data Line { visitor: Customer, wanted: Slot, outcome: Outcome, spent: Int, pay: Int }
+pub Line is fields.Fields
 
 // This gives the wanted pairs away, so it's empty until the shop has closed.
 pub fn Day.summary(self) -> List<Line> {

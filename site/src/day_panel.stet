@@ -1,5 +1,6 @@
 // What the counter shows during a day.
 import icons { Icon }
+import widgets/dialog
 import ./customer
 import ./day { Day }
 import ./keys
@@ -37,11 +38,34 @@ pub view DayPanel(today: Day) {
   </section>
 }
 
-// The way into a day.
+// The way into a day, or out of one.
 pub view DayButton() {
-  if shop.today is none {
+  if shop.today is some(today) {
+    if not today.is_closed { <CloseEarly key={today.id} id={today.id}/> }
+  } else {
     <button class="day-button" disabled={not shop.can_start_day} on.click={shop.start_day()}>
       "Start a day"
     </button>
   }
+}
+
+// If another tab ends the day meanwhile, this goes and takes its question with it.
+view CloseEarly(id: Str) {
+  var is_asking = false
+
+  task ask {
+    run while @is_asking
+
+    is_sure = await dialog.confirm(
+      "Close the shop early?",
+      detail: "Unfinished customers will pay nothing.",
+      accept: "Close now",
+      decline: "Stay open",
+    )
+
+    if is_sure { shop.close_early(id) } else { Window.focus("wall") }
+    @is_asking = false
+  }
+
+  <button class="day-button" on.click={@is_asking = true}>"Close early"</button>
 }

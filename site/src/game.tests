@@ -1,8 +1,10 @@
 // The ticket's cases, which follow one another from an empty sales book.
 import test_tabs { BrowserTab, css, wait }
+import ./dyes
 import ./helpers {
-  at, coins, first_places, is_lamp_lit, kept_day, offer_each, open_known_search, open_shop,
-  place_in_hand, points, remarks, settle, speech, tally, text_of,
+  at, backdrop, color_at, kept_turn, mesh_on, totals, wishes, coins, first_places, is_lamp_lit,
+  kept_day, offer_each, open_known_search, open_shop, place_in_hand, points, remarks, settle,
+  speech, tally, text_of,
 }
 
 with test_tabs
@@ -119,8 +121,56 @@ fn serve_birdie(tab: BrowserTab) {
   tabs[1].close()
 }
 
+fn column(tab: BrowserTab, number: Int) -> List<Text> {
+  tab.texts(css(".summary td:nth-child({number})"))
+}
+
+fn serve_rafael(tab: BrowserTab) {
+  expect memories(tab) == ["nothing"] and tally(tab) == "10,000 pairs fit so far"
+  offer_each(tab, [at(51, 51)])
+  expect sell(tab, at(5, 5)) == "2 points spent. Rafael pays 50 coins."
+  for _ in 0..2 { tab.press("enter") }
+  for is_reloaded in [false, true] {
+    if is_reloaded { tab.reload() }
+    expect column(tab, 2) == ["4", "1", "9", "12", "11", "2"]
+    expect column(tab, 3) == ["65", "75", "30", "0", "10", "50"]
+    expect totals(tab) == ["230 coins", "230 coins"] and book(tab).starts_with("5 sold")
+    for i, line in column(tab, 1) {
+      expect line.contains(Customer.all[i].title) and line.ends_with(slot.address(wishes[i]))
+    }
+  }
+}
+
+fn work_a_short_day(tab: BrowserTab) {
+  tab.click("Start another day")
+  expect points(tab) == 15 and coins(tab) == 0
+  tab.store(:local, "search", kept_day([kept_turn(at(51, 51))], id: "tomorrow"))
+  wait(500ms)
+  expect sell(tab, at(51, 51)) == "1 point spent. Mrs. Okafor pays 80 coins."
+  serve_next(tab)
+  tab.press("enter")
+  tab.click("Close early")
+  tab.click("Close now")
+  expect column(tab, 2) == ["1", "1", "0", "0", "0", "0"]
+  expect totals(tab) == ["80 coins", "230 coins"]
+
+  tab.click("Back to ordinary play")
+  wait(500ms)
+  tab.press("enter")
+  settle()
+  niche = dyes.of(Wall(wall.shop_seed).at(5050).color).niche
+  expect remarks(tab).size == 1 and color_at(tab, backdrop(mesh_on(5050), 5050)) != niche
+  expect points(tab) is none and tab.is_disabled("Start a day")
+  while not tab.is_visible("Next customer") {
+    expect tab.is_disabled("Start a day") and remarks(tab).size < 25
+    for key in ["n", "enter"] { tab.press(key) }
+  }
+
+  expect tab.is_enabled("Start a day")
+}
+
 test "two days in the shop go as the ticket's cases say" {
-  set_time_limit(5m)
+  set_time_limit(8m)
   tab = open_known_search()
   tab.click("Start a day")
 
@@ -138,4 +188,7 @@ test "two days in the shop go as the ticket's cases say" {
   serve_sato(tab)
   serve_next(tab)
   serve_birdie(tab)
+  serve_next(tab)
+  serve_rafael(tab)
+  work_a_short_day(tab)
 }

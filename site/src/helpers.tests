@@ -103,6 +103,10 @@ pub fn text_of(tab: BrowserTab, selector: Str) -> Text { tab.texts(css(selector)
 
 pub fn points(tab: BrowserTab) -> Int? { text_of(tab, ".patience strong").to_int() }
 pub fn coins(tab: BrowserTab) -> Int? { text_of(tab, ".coins strong").to_int() }
+
+// The summary's figures for the day and for the best day.
+pub fn totals(tab: BrowserTab) -> List<Text> { tab.texts(css(".totals dd")) }
+
 pub fn is_lamp_lit(tab: BrowserTab) -> Bool { tab.is_visible("The lamp is lit") }
 
 // These leave Captain Pike's ordinary search with 21 pairs that fit.

@@ -16,7 +16,9 @@ pub view InHand() {
       </h2>
       <p class="place">{slot.address(clerk.held)}</p>
       if shop.is_over {
-        <button class="primary" on.click={shop.serve_next()}>"Next customer"</button>
+        <button class="primary" on.click={shop.serve_next()}>
+          if shop.is_last_customer { "Close the shop" } else { "Next customer" }
+        </button>
       } else if clerk.is_using_mouse {
         // The mouse would lose hold of this pair on its way to a button.
         <p class="prompt">"Click to offer this pair"</p>

@@ -65,7 +65,7 @@ view Slip(label: Str, children: view()) {
       <footer>
         <button on.click={@is_open = false}>"Look at the wall"</button>
         <button class="primary" autofocus={shop.missed_pair is none} on.click={shop.serve_next()}>
-          "Serve the next"
+          if shop.is_last_customer { "Close the shop" } else { "Serve the next" }
         </button>
       </footer>
     </dialog.Dialog>

@@ -14,6 +14,7 @@ import ./visit { Visit }
 import ./wall { Wall }
 
 const game_key = "search"
+const best_day_key = "best_day"
 
 pub var shelves = Frozen.of(Wall(wall.shop_seed))
 
@@ -26,6 +27,8 @@ live other_tabs = storage.watch(game_key, on.outside_change: catch_up())
 pub live visitor = @current.visitor()
 pub live hunt = @current.hunt()
 pub live today: Day? = if @current is :day(working) { working } else { none }
+pub live is_closed = @today is some(working) and working.is_closed
+pub live is_last_customer = @today is some(working) and working.is_on_last_turn()
 pub live can_start_day = @current.can_start_day()
 
 // The visitor's answer to the latest offer.
@@ -41,6 +44,9 @@ pub var trend: Trait? = none
 
 live saved_book = storage.slot("ledger", Ledger {})
 pub live book = @saved_book.value
+
+// Only a summary shows this, so it's brought up to date whenever the shop is closed.
+pub var best_takings = 0
 
 pub live signs = kind.signs(@shelves)
 
@@ -125,6 +131,20 @@ pub fn start_day() {
   show_in()
 }
 
+// `id` is the day that the player was asked about.
+pub fn close_early(id: Str) {
+  catch_up()
+  if edit @current is :day(working) and working.id == id { working.close() }
+  keep_game()
+}
+
+pub fn leave_summary() {
+  catch_up()
+  if not @is_closed { return }
+  @current = welcome(@visitor.next())
+  show_in()
+}
+
 fn show_in() {
   @answer = latest_answer()
   keep_game()
@@ -161,9 +181,16 @@ fn catch_up() -> ignorable Bool {
 
 // If the browser won't keep it, the game goes on in this tab alone.
 fn keep_game() {
+  if @today is some(working) and working.is_closed { keep_best_day(working.takings()) }
   if @current.is_kept_in(@known_text) { return }
   text = @current.to_text()
   if Storage.set(:local, game_key, text) { @known_text = text }
+}
+
+fn keep_best_day(takings: Int) {
+  kept = Storage.get(:local, best_day_key)?.to_int() else 0
+  @best_takings = max(@best_takings, max(kept, takings))
+  if @best_takings > kept { _ = Storage.set(:local, best_day_key, "{@best_takings}") }
 }
 
 task keep_first_game {
