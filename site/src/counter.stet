@@ -20,6 +20,9 @@ pub view Masthead() {
         "Glide along the wall, and find the one."
       }
     </p>
+    if shop.is_unsaved {
+      <p class="unsaved" role="alert">"Can’t save the game. A reload would lose progress."</p>
+    }
   </header>
 }
 

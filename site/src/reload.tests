@@ -2,7 +2,8 @@ import random
 import test_tabs { BrowserTab, css, open_blank_tab, role, wait }
 import ./helpers {
   agrees, at, backdrop, canvas, color_at, five_offers, kept_visit, make_sale, mesh_on, offer_each,
-  open_known_search, open_shop, place_in_hand, remarks, settle, slot_in_hand, speech, tally,
+  open_day, points, open_known_search, open_shop, place_in_hand, remarks, settle, slot_in_hand,
+  speech, tally,
 }
 import ./point
 import ./slot { Slot }
@@ -241,19 +242,55 @@ test "the wall shows another tab's search, even if it has as many refusals and t
   }
 }
 
-test "when nothing can be stored, the game plays on with no complaint before a sale" {
+const warning = "Can’t save the game. A reload would lose progress."
+
+test "when nothing can be stored, the counter says so and the game plays on" {
   set_time_limit(2m)
   tab = open_blank_tab()
   tab.set_storage_full(true)
   tab.visit("/")
   tab.set_frame_rate(2)
   tab.press("enter")
-  expect refusals(tab).size == 1 and not tab.screen().contains("save")
+  expect refusals(tab).size == 1 and tab.is_visible(warning)
 
   tab.reload()
   expect is_fresh(tab)
   offers = make_sale(tab).size
-  expect takings(tab) == "1 sold, the quickest in {offers} offers" and tab.screen().contains("save")
+  expect takings(tab) == "1 sold, the quickest in {offers} offers" and tab.is_visible(warning)
   tab.click("Next customer")
   expect is_fresh(tab) and speech(tab).contains("Show me any pair")
+}
+
+test "the warning lasts until there's room, and then the day, the book and the best day are saved" {
+  set_time_limit(2m)
+  tab = open_day()
+  tab.press("enter")
+  expect not tab.is_visible(warning)
+
+  tab.set_storage_full(true)
+  offer_each(tab, [at(85, 89)])
+  for label in ["Close early", "Close now", "Start another day"] { tab.click(label) }
+  tab.press("l")
+  wait(5s)
+  expect tab.is_visible(warning)
+
+  tab.set_storage_full(false)
+  wait(2s)
+  expect not tab.is_visible(warning)
+  tab.reload()
+  expect points(tab) == 14 and takings(tab) == "1 sold, the quickest in 2 offers"
+  expect tab.stored(:local, "best_day") == "75"
+}
+
+test "a book that couldn't be saved never erases another tab's, and the warning stays" {
+  set_time_limit(2m)
+  tab = open_known_search()
+  tab.set_storage_full(true)
+  offer_each(tab, [at(85, 89)])
+  tab.set_storage_full(false)
+  tab.store(:local, "ledger", `{"sold":5,"fewest_offers":6,"latest":[]}`)
+  wait(2s)
+  expect tab.is_visible(warning)
+  tab.reload()
+  expect takings(tab) == "5 sold, the quickest in 6 offers" and not tab.is_visible(warning)
 }

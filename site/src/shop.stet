@@ -42,11 +42,14 @@ pub live is_dimming = @shows_fits and (@is_switch_on or @today is not none)
 // The trait that the wall is showing a map of.
 pub var trend: Trait? = none
 
-live saved_book = storage.slot("ledger", Ledger {})
+live saved_book = storage.slot("ledger", Ledger {}, shows_notice: false)
 pub live book = @saved_book.value
 
-// Only a summary shows this, so it's brought up to date whenever the shop is closed.
+// Only a summary shows this, and it's read again whenever the game is kept.
 pub var best_takings = 0
+
+var has_save_failed = false
+pub live is_unsaved = @has_save_failed or @saved_book.has_failed
 
 pub live signs = kind.signs(@shelves)
 
@@ -181,19 +184,35 @@ fn catch_up() -> ignorable Bool {
 
 // If the browser won't keep it, the game goes on in this tab alone.
 fn keep_game() {
-  if @today is some(working) and working.is_closed { keep_best_day(working.takings()) }
+  @has_save_failed = false
+  keep_best_day()
   if @current.is_kept_in(@known_text) { return }
   text = @current.to_text()
-  if Storage.set(:local, game_key, text) { @known_text = text }
+  if Storage.set(:local, game_key, text) { @known_text = text } else { @has_save_failed = true }
 }
 
-fn keep_best_day(takings: Int) {
+fn keep_best_day() {
   kept = Storage.get(:local, best_day_key)?.to_int() else 0
+  takings = if @today is some(working) and working.is_closed { working.takings() } else { 0 }
   @best_takings = max(@best_takings, max(kept, takings))
-  if @best_takings > kept { _ = Storage.set(:local, best_day_key, "{@best_takings}") }
+  if @best_takings > kept and not Storage.set(:local, best_day_key, "{@best_takings}") {
+    @has_save_failed = true
+  }
 }
 
 task keep_first_game {
   catch_up()
   keep_game()
+}
+
+// The counter's warning goes soon after there's room again, even if nothing is played.
+task keep_trying {
+  run while @is_unsaved
+
+  loop {
+    await sleep(2s)
+    catch_up()
+    keep_game()
+    if @saved_book.has_failed { @saved_book.change(_ => {}) }
+  }
 }
