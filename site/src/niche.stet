@@ -10,8 +10,10 @@ import ./shoe_art { Detail, Pen }
 // How far down a place the top of its plank is.
 pub const floor = 0.91
 
-// The wall behind a pair, with the shadow of the shelf above and the plank below.
-pub fn paint_back(pen: Pen, pair: Shoe, look: Look, shape: Quad) {
+// The wall behind a pair, with the shadow of the shelf above and the plank below. As `closeness`
+// goes from 0 to 1, the dimming moves from over the pair to here. It's a middle gray, which pale
+// and dark pairs both show against, and beside which any lit wall is bright.
+pub fn paint_back(pen: Pen, pair: Shoe, look: Look, shape: Quad, closeness: F64 = 0.0) {
   color: Str = if look.trend is some(level) {
     dyes.trend_color(level)
   } else {
@@ -19,6 +21,12 @@ pub fn paint_back(pen: Pen, pair: Shoe, look: Look, shape: Quad) {
   }
 
   fill_band(pen, shape, 0.0, 1.0, color)
+  if not look.is_lit and closeness > 0.0 {
+    // A map's colors are only darkened, since gray would hide them.
+    (shade, opacity) = if look.trend is none { ("#6c6874", 0.8) } else { ("#2a2433", 0.42) }
+    veil(pen, shape, shade, opacity * closeness)
+  }
+
   fill_band(pen, shape, 0.0, 0.1, "#3a1c0a1c")
   fill_band(pen, shape, floor, 1.0, "#7a4e2d")
 }
@@ -29,14 +37,14 @@ pub fn paint_shoes(pen: Pen, pair: Shoe, size: Point, detail: Detail) {
   shoe_art.paint_pair(pen, pair, foot, point.at(size.x * 0.97, size.y * 0.86), detail)
 }
 
-// A map's color and the dark both go over the pair, once that's painted. They thin as `closeness`
-// goes from 0 to 1, so that any pair can be studied under the glass.
+// A map's color and the dark both go over the pair, once that's painted. They thin to nothing as
+// `closeness` goes from 0 to 1, so that any pair can be studied under the glass.
 pub fn paint_veils(pen: Pen, look: Look, shape: Quad, closeness: F64) {
   if look.trend is some(level) {
     veil(pen, shape, dyes.trend_color(level), 0.7 * (1.0 - closeness))
   }
 
-  if not look.is_lit { veil(pen, shape, "#150c24", 0.68 - 0.18 * closeness) }
+  if not look.is_lit { veil(pen, shape, "#150c24", 0.68 * (1.0 - closeness)) }
 }
 
 fn veil(pen: Pen, shape: Quad, color: Str, opacity: F64) {

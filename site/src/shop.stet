@@ -213,6 +213,8 @@ task keep_trying {
     await sleep(2s)
     catch_up()
     keep_game()
-    if @saved_book.has_failed { @saved_book.change(_ => {}) }
+    if @saved_book.has_failed {
+      @saved_book.change(_ => {})
+    }
   }
 }

@@ -84,7 +84,7 @@ fn paint_place(pen: Pen, scene: Scene, place: Slot) {
   // The smallest of these are squashed as the mural's copies are, so that none jumps as it grows.
   trueness = min(1.0, (narrowest(shape) - smallest_painted) / (smallest_true - smallest_painted))
   room = scene.picture.tile.toward(pixels.size(), trueness)
-  niche.paint_back(pen, pair, scene.looks[place], pixels)
+  niche.paint_back(pen, pair, scene.looks[place], pixels, closeness: trueness)
   slant_onto(pen, pixels, room)
   if scene.is_moving and narrowest(shape) < smallest_sharp {
     scene.picture.copy_shoes(pen, place, room)

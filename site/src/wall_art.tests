@@ -1,8 +1,8 @@
 // Neighbors on the wall look alike, so a few pixels can't tell whether each pair is drawn in its
 // place. These read back thousands of places, and so cross the borders between colors many times.
-import test_tabs { wait }
+import test_tabs { TestColor, wait }
 import ./dyes
-import ./helpers { go_to, open_shop, settle }
+import ./helpers { at, go_to, offer_each, open_known_search, open_shop, settle }
 import ./ladder { Ladder }
 import ./picture { Picture }
 import ./shoe { Shoe }
@@ -118,4 +118,27 @@ test "while the glass is moving, the enlarged pairs are still in their own place
     leather = dyes.of(shelves.at(place).color).leather
     seen.shows(place, leather, [0.35, 0.28, 0.42, 0.48], [0.65, 0.72, 0.55, 0.8], leather_blur)
   }) is none
+}
+
+fn brightness(red: Int, green: Int, blue: Int) -> Int { (3 * red + 6 * green + blue) / 10 }
+
+test "under the glass, dimmed boots have their true leather, on a wall that's duller than any lit one" {
+  set_time_limit(3m)
+  tab = open_known_search()
+  shelves = Wall(wall.shop_seed)
+
+  // After these, the customer wants nothing tall.
+  offer_each(tab, [at(51, 21), at(58, 18)])
+  for color in [0, 4, 9] {
+    focus = shelves.pairs.find_where(pair => is_closed_boot(pair) and pair.color == color)
+      else panic("it's on the wall")
+    go_to(tab, focus)
+    wait(2s)
+    seen = Picture(tab, shelves, lens_on(focus, 11.0))
+    expect seen.shows(focus, dyes.of(color).leather, [0.32, 0.25, 0.4], [0.45, 0.35], 0)
+
+    // The darkest lit wall has 168, and black leather has 27.
+    TestColor { r, g, b, .. } = seen.color_in(focus, point.at(0.85, 0.3))
+    expect 110 <= brightness(r, g, b) <= 135
+  }
 }
