@@ -33,6 +33,28 @@ pub view Help() {
       <p>
         "An old hand’s tip: what isn’t mentioned can’t be further off than what is. The dimming doesn’t know that, but you do."
       </p>
+      <h3>"A day in the shop"</h3>
+      <p>
+        "“Start a day” before a customer’s first offer, or after their sale. Six customers come in turn, each with less patience than the last."
+      </p>
+      <ul>
+        <li>
+          <strong>"Memory."</strong>
+          " Most remember which half of certain traits the pair is in. That counts like a remark."
+        </li>
+        <li>
+          <strong>"The lamp."</strong>
+          " The dimming, the rings and “Go to the nearest” work only while it’s lit. Its button or L lights it, and each new refusal puts it out. The gauges, the count and the trends are always free."
+        </li>
+        <li>
+          <strong>"Patience."</strong>
+          " Each different pair that you offer costs a point, even the right one. So does the lamp, which can’t take the last point. If a refusal takes it, the customer leaves."
+        </li>
+        <li>
+          <strong>"Pay."</strong>
+          " A sale pays 10 coins, plus 5 for each point left, and the stars go by points spent. After the sixth customer, or if you “Close early”, you see the day’s takings beside your best."
+        </li>
+      </ul>
       <details>
         <summary>"Keys"</summary>
         <shortcuts.Sheet commands={keys.commands}/>

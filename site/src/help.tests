@@ -28,3 +28,12 @@ test "a double click on the button that closes the help doesn't offer the pair b
   expect not tab.is_visible(role(:dialog))
   expect remarks(tab).is_empty()
 }
+
+test "the help explains a day, and lists the lamp's key" {
+  set_time_limit(2m)
+  tab = open_shop()
+  tab.click("How to play")
+  tab.click(css("summary"))
+  expect tab.texts(css(".help ul strong")) == ["Memory.", "The lamp.", "Patience.", "Pay."]
+  expect tab.has_text(css(".shortcuts"), "Light the lamp")
+}
