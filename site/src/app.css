@@ -18,6 +18,11 @@
 
 .counter > :global(*) { flex-shrink: 0 }
 
+/* In a low window, each part of the counter tightens so that the latest refusals are in view. */
+@media (max-height: 820px) and (orientation: landscape) {
+  .counter { gap: 0.4rem; padding: 0.35rem 0.9rem }
+}
+
 /* In an upright window, the wall goes between the customer and the rest of the counter. */
 @media (max-aspect-ratio: 1 / 1), (max-width: 600px) {
   .shop { display: flex; flex-direction: column; gap: 0.6rem; height: auto; padding-block: 0.5rem }
@@ -25,4 +30,5 @@
   .counter > :global(*) { order: 2; width: min(100% - 1.5rem, 36rem); margin-inline: auto }
   .counter > :global(:is(.masthead, .visitor, .day-panel)) { order: 0 }
   .cabinet { order: 1; height: min(105vw, 56svh); padding: 5px }
+  .shop:has(:global(.day-panel)) .cabinet { height: min(105vw, 46svh) }
 }

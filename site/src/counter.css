@@ -1,7 +1,8 @@
 .masthead { display: grid; grid-template-columns: 1fr auto auto; gap: 0 0.2rem; align-items: center; margin: 0 }
 h1 { color: var(--brass); font-size: 1.4rem }
 .unsaved { grid-column: 1 / -1; margin: 0; color: #ff9a8d; font-size: 0.8rem; font-weight: 600 }
-.takings { grid-column: 1 / -1; margin-top: -0.25rem }
+.takings { grid-column: 1 / 3 }
+.masthead > :global(.icon) { grid-area: 1 / 3 / 3 }
 
 /* The height allows for the longest speech, so that nothing below it jumps. */
 .visitor {
@@ -52,6 +53,14 @@ h1 { color: var(--brass); font-size: 1.4rem }
 .refusals button:hover { background: var(--baize-light) }
 .number { color: var(--faded); text-align: center }
 .words { font: italic 1rem var(--font-heading) }
+
+@media (max-height: 820px) and (orientation: landscape) {
+  h1 { font-size: 1.3rem }
+  .visitor { grid-template-columns: 3.8rem 1fr; min-height: 6.1rem }
+  .bubble { padding: 0.4rem 0.7rem }
+  .bubble p { margin-top: 0.1rem; font-size: 0.92rem; line-height: 1.18 }
+  .refusals button { padding-block: 1px }
+}
 
 @media (max-aspect-ratio: 1 / 1), (max-width: 600px) {
   h1 { font-size: 1.3rem }

@@ -22,4 +22,4 @@ p strong { color: var(--brass); font: 1.3rem/1 var(--font-heading) }
 .lamp { min-height: 2.1rem; padding-inline: 0.6rem; background: var(--baize-light) }
 .lamp.lit { background: #ffe9a8; box-shadow: 0 0 12px #ffe9a888; color: var(--ink); opacity: 1 }
 
-.day-button { min-height: 1.9rem; padding: 0 0.6rem; background: var(--baize-light); font-size: 0.85rem }
+.day-button { min-height: 1.7rem; padding: 0 0.6rem; background: var(--baize-light); font-size: 0.85rem }

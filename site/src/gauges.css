@@ -27,3 +27,9 @@ button { min-height: 1.55rem; padding-block: 0 }
 .ruled-out { box-shadow: inset 0 0 0 1rem #1c2f29eb }
 .held::after { content: ""; width: 9px; height: 9px; border-radius: 50%; background: var(--baize) }
 .held.ruled-out::after { background: #ff7a6b }
+
+@media (max-height: 820px) and (orientation: landscape) {
+  .gauges { gap: 2px }
+  .aside { margin-top: 0 }
+  button { min-height: 1.35rem; line-height: 1.2 }
+}

@@ -11,3 +11,10 @@ button, .prompt { min-height: 2.4rem; margin: 0.3rem 0 0 }
   border-radius: var(--radius);
   color: var(--brass);
 }
+
+@media (max-height: 820px) and (orientation: landscape) {
+  .in-hand { grid-template-columns: 6.2rem 1fr }
+  .ticket { gap: 0.1rem }
+  h2 { font-size: 1.05rem }
+  button, .prompt { min-height: 2rem; margin-top: 0.1rem; padding-block: 0 }
+}

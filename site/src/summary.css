@@ -1,6 +1,6 @@
 .summary { width: min(30rem, 100vw - 1.5rem) }
-h2 { outline: none }
-.summary :global(:is(th, td)) { height: auto; padding: 0.2rem 0.4rem }
+h2 { margin-bottom: 0.5rem; outline: none }
+.summary :global(:is(th, td)) { height: auto; padding: 0.2rem 0.4rem; background: var(--paper) }
 
 .served { display: grid; grid-template-columns: 48px 1fr; gap: 0.6rem; align-items: center; line-height: 1.2 }
 .served small { display: block }

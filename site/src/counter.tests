@@ -1,0 +1,65 @@
+import test_tabs { BrowserTab, css }
+import ./helpers {
+  canvas, five_offers, kept_day, kept_turn, offer_each, open_day, open_known_search, quick_sales,
+  wishes,
+}
+
+with test_tabs
+
+fn is_in_view(tab: BrowserTab, target: Str, width: Int, height: Int) -> Bool {
+  box = tab.bounding_box(target)
+  box.height > 0.0
+    and 0.0 <= box.x <= F64(width) - box.width
+    and 0.0 <= box.y <= F64(height) - box.height
+}
+
+const top = css("h1")
+
+const latest_refusals: List<Text> = [
+  css(".refusals li:nth-child(1)"),
+  css(".refusals li:nth-child(2)"),
+]
+
+const day_parts: List<Text> = [css(".memory"), css(".patience"), css(".coins"), css(".lamp")]
+
+// Full storage adds a line to the counter, so these try with that.
+test "at 1366 by 650, the latest two refusals show without scrolling, and so do a day's parts" {
+  set_time_limit(3m)
+  is_day = each(false, true)
+  tab = if is_day {
+    open_day(width: 1366, height: 650)
+  } else {
+    open_known_search(width: 1366, height: 650)
+  }
+
+  tab.set_storage_full(true)
+  offer_each(tab, five_offers[..3])
+  tab.press("enter")
+  for target in [top] + latest_refusals { expect is_in_view(tab, target, 1366, 650) }
+  if is_day {
+    expect day_parts.all(target => is_in_view(tab, target, 1366, 650))
+  }
+}
+
+test "at 390 by 800, each customer's memory, the rest of the day and the wall are all in view" {
+  set_time_limit(3m)
+  tab = open_day(width: 390, height: 800)
+  for i, wanted in wishes {
+    tab.store(:local, "search", kept_day(quick_sales(i) + [kept_turn(wanted)]))
+    for target in [top, canvas, "Offer this pair"] + day_parts {
+      expect is_in_view(tab, target, 390, 800)
+    }
+
+    expect not tab.overflows_horizontally(css("html"))
+  }
+}
+
+test "the summary's buttons are in view at both sizes" {
+  set_time_limit(3m)
+  (width, height) = each((1366, 650), (390, 800))
+  tab = open_day(width: width, height: height)
+  tab.store(:local, "search", kept_day(quick_sales(2), is_closed: true))
+  for target in [css(".summary h2"), "Back to ordinary play", "Start another day"] {
+    expect is_in_view(tab, target, width, height)
+  }
+}
