@@ -160,4 +160,11 @@ pub fn Day.from_text(shelves: Frozen<Wall>, text: Str) -> Day? {
 pub proof fn reads_back(shelves: Frozen<Wall>, written: Day) {
   require every served in written.turns { identical(served.hunt.wall, shelves) }
   claim Day.from_text(shelves, written.to_text()) == written
+
+  prove json.try_decode<Kept>(written.to_text()) == written.kept()
+  prove every i in 0..turn_count {
+    Turn.resume(shelves, Customer.all[i], written.kept().turns[i]) == written.turns[i]
+  } by {
+    turn.resumes_as_it_was(written.turns[i])
+  }
 }

@@ -12,15 +12,19 @@ pub fn of(pair: Shoe, about: Trait) -> Memory {
   Memory { about, is_upper: pair.level(about) >= first_upper_level }
 }
 
+// The halves as people count the steps, from 1.
+spec fn is_meant(recalled: Memory, level: Level) -> Bool {
+  if recalled.is_upper { 6 <= level + 1 <= 10 } else { 1 <= level + 1 <= 5 }
+}
+
 pub fn Memory.allows(self, level: Level) -> Bool {
-  // People count the steps from 1.
-  claim result == (if @is_upper { 6 <= level + 1 <= 10 } else { 1 <= level + 1 <= 5 })
+  claim result == is_meant(self, level)
 
   (level >= first_upper_level) == @is_upper
 }
 
 pub fn Memory.fits(self, pair: Shoe) -> Bool {
-  claim result == @allows(pair.level(@about))
+  claim result == is_meant(self, pair.level(@about))
 
   @allows(pair.level(@about))
 }

@@ -131,6 +131,8 @@ pub fn Turn.merged_with(self, other: Turn) -> Turn {
 }
 
 fn Turn.with_moves_of(self, behind: Turn) -> Turn {
+  require @hunt.has_same_wish(behind.hunt)
+
   if @is_sold() { return self }
   if behind.hunt.sold is some(place) {
     var hunt = copy @hunt
@@ -161,4 +163,10 @@ pub fn Turn.resume(take shelves: Frozen<Wall>, visitor: Customer, notes: Notes) 
   hunt = (try Search.resume(shelves, notes.hunt)).remembering(customer.remembers(visitor))
   if not is_possible(visitor, hunt, lightings, is_lamp_lit) { return none }
   Turn { visitor, hunt, lightings, is_lamp_lit }
+}
+
+pub proof fn resumes_as_it_was(served: Turn) {
+  claim Turn.resume(served.hunt.wall, served.visitor, served.notes()) == served
+
+  search.resumes_as_it_was(served.hunt)
 }
