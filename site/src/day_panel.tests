@@ -108,3 +108,8 @@ test "a save from a tab that's behind gives back no patience, and pays for no sa
   offer_each(tabs[0], [at(85, 89)])
   expect tabs.all(tab => coins(tab) == 70 and text_of(tab, ".takings").starts_with("1 sold"))
 }
+
+test "nothing breaks under random clicks and keys during a day" {
+  set_time_limit(3m)
+  open_day([kept_turn(at(85, 89), refused: first_places(12))]).run_random_steps(25)
+}

@@ -66,10 +66,24 @@ pub live candidates = List<Slot>.filled_by(slot_count, place => place).filter(pl
 pub live looks = List.filled_by(slot_count, place => look_of(place))
 
 fn look_of(place: Slot) -> Look {
+  // While a search goes on with the lamp out, no place is dimmed.
+  claim if @today is some(working) and not working.current().is_sold() {
+    working.current().is_lamp_lit or result.is_lit
+  }
+
   Look {
     is_lit: @fits[place] or not @is_dimming,
     trend: @trend.map(which => @shelves.at(place).level(which)),
   }
+}
+
+// The places that may have rings.
+pub fn marked_places() -> List<Slot> {
+  claim if @today is some(working) and not working.current().is_sold() {
+    working.current().is_lamp_lit or result.is_empty()
+  }
+
+  if @is_dimming { @candidates } else { [] }
 }
 
 pub fn toggle_trend(which: Trait) {

@@ -127,7 +127,7 @@ fn in_page_pixels(pen: Pen, draw: fn()) {
 // The pen is only for measuring words.
 fn lay_out(pen: Pen, size: Point) -> Layout {
   (mesh, refusals) = (clerk.mesh, shop.hunt.refusals)
-  rings = if shop.is_dimming { mark_art.rings_for(shop.candidates, mesh, size) } else { [] }
+  rings = mark_art.rings_for(shop.marked_places(), mesh, size)
   remark = refusals.first_where(refusal => refusal.place == clerk.held).map(refusal => {
     label_art.remark_label(pen, refusal.said.words(), mesh.outline(clerk.held).scaled(size), size)
   })
