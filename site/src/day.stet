@@ -58,12 +58,14 @@ pub fn Day.offer(edit self, place: Slot) -> Answer? {
     == old @takings()
       + (if result is some(:bought) { 10 + 5 * @current().points_left() } else { 0 })
 
+  claim @is_closed == old @is_closed
+
   if @is_closed { return none }
   @turns[@serving].offer(place)
 }
 
 pub fn Day.light_lamp(edit self) {
-  claim @takings() == old @takings()
+  claim @takings() == old @takings() and @is_closed == old @is_closed
 
   if not @is_closed { @turns[@serving].light_lamp() }
 }
@@ -71,6 +73,7 @@ pub fn Day.light_lamp(edit self) {
 // After the last customer, this closes the shop.
 pub fn Day.serve_next(edit self) {
   claim identical(@turns, old @turns)
+  claim @is_closed == (old @is_closed or @turns.all(served => served.is_over()))
 
   if @is_closed or not @current().is_over() { return }
   if @is_on_last_turn() { @is_closed = true } else { @serving += 1 }
