@@ -40,8 +40,12 @@ spec fn only_goes_on(before: Day, after: Day) -> Bool {
   }
 }
 
+// A pair can only be sold once in a day, so no two customers of a new day want the same one.
 pub fn Day.new(id: Str, hunts: [Search]) -> Day {
   require hunts.size == turn_count and hunts.all(hunt => hunt.offer_count() == 0)
+  require every i in 0..turn_count {
+    every earlier in 0..i { not hunts[earlier].has_same_wish(hunts[i]) }
+  }
 
   turns = List.filled_by(turn_count, i => Turn(Customer.all[i], hunts[i]))
   Day { id, turns, serving: 0, is_closed: false }

@@ -1,4 +1,5 @@
 import ./helpers { first_places, kept_day, kept_turn, numbered_wall }
+import ./shop
 
 // The customers want places 100 to 105, in order.
 fn new_day() -> Day {
@@ -39,6 +40,16 @@ test "after closing early, unfinished customers pay nothing and nothing more can
   expect today.offer(101) is none and today.takings() == 80
   expect today.summary().map(line => line.spent) == [1, 1, 0, 0, 0, 0]
   expect today.summary()[1..].all(line => line.outcome == :unfinished)
+}
+
+// Left to chance, about seven of these days would have two customers who want the same pair.
+test "no two customers of a new day want the same pair" {
+  shelves = numbered_wall()
+  for _ in 0..5000 {
+    var today = shop.draw_day("today", shelves)
+    today.close()
+    expect Set.of(today.summary().map(line => line.wanted)).size == 6
+  }
 }
 
 type Nearby = Int where 98 <= it <= 105

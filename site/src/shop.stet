@@ -128,6 +128,17 @@ fn welcome(who: Customer) -> Game {
   :ordinary(Visit { visitor: who, hunt: start_search(@shelves), id: page.uuid() })
 }
 
+// A wish that an earlier customer has is drawn again, since that pair may have been sold by then.
+pub fn draw_day(id: Str, stocked: Frozen<Wall>) -> Day {
+  var hunts = List<Search>()
+  while hunts.size < turn_count {
+    drawn = start_search(stocked)
+    if not hunts.any(earlier => earlier.has_same_wish(drawn)) { hunts.push(drawn) }
+  }
+
+  Day(id, hunts)
+}
+
 pub fn serve_next() {
   if not @is_over { return }
   if catch_up() {
@@ -144,7 +155,7 @@ pub fn serve_next() {
 pub fn start_day() {
   catch_up()
   if not @can_start_day { return }
-  @current = :day(Day(page.uuid(), List.filled_by(turn_count, _ => start_search(@shelves))))
+  @current = :day(draw_day(page.uuid(), @shelves))
   show_in()
 }
 
