@@ -55,7 +55,22 @@ pub fn Day.current(self) -> read Turn { @turns[@serving] }
 
 pub fn Day.is_on_last_turn(self) -> Bool { @serving == turn_count - 1 }
 
-// Returns none if the customer has left or the shop has closed.
+// The places whose pairs have gone home with earlier customers. A day that was drawn before there
+// were gaps may have one wish twice. The wanted pair is always in stock, so its twin stands in.
+pub fn Day.gaps(self) -> List<Slot> {
+  if @is_closed { return [] }
+  @turns[..@serving]
+    .filter(earlier => not earlier.hunt.has_same_wish(@current().hunt))
+    .filter_map(earlier => earlier.hunt.sold)
+}
+
+// Returns none unless the place is empty.
+pub fn Day.buyer_of(self, place: Slot) -> Customer? {
+  if not @gaps().has(place) { return none }
+  @turns[..@serving].last_where(earlier => earlier.hunt.sold == place)?.visitor
+}
+
+// Returns none if the place is empty, the customer has left or the shop has closed.
 pub fn Day.offer(edit self, place: Slot) -> Answer? {
   // The takings change only at a sale, and then by that sale's pay.
   claim @takings()
@@ -64,7 +79,7 @@ pub fn Day.offer(edit self, place: Slot) -> Answer? {
 
   claim @is_closed == old @is_closed
 
-  if @is_closed { return none }
+  if @is_closed or @gaps().has(place) { return none }
   @turns[@serving].offer(place)
 }
 

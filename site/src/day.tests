@@ -1,4 +1,4 @@
-import ./helpers { first_places, kept_day, kept_turn, numbered_wall }
+import ./helpers { first_places, kept_day, kept_turn, numbered_wall, wishes }
 import ./shop
 
 // The customers want places 100 to 105, in order.
@@ -42,6 +42,48 @@ test "after closing early, unfinished customers pay nothing and nothing more can
   expect today.summary()[1..].all(line => line.outcome == :unfinished)
 }
 
+test "a sold pair's place is empty from the next customer until closing, and can't be offered" {
+  var today = new_day()
+  _ = today.offer(100)
+  expect today.gaps().is_empty()
+  today.serve_next()
+  expect today.gaps() == [100] and today.buyer_of(100) == Customer.okafor
+
+  today.light_lamp()
+  before = copy today
+  expect today.offer(100) is none and today == before
+
+  // Captain Pike leaves, and takes nothing.
+  today.refuse(13)
+  today.serve_next()
+  expect today.serving == 2 and today.gaps() == [100] and today.buyer_of(101) is none
+  expect today.offer(101) is some(:refused(_))
+
+  today.close()
+  expect today.gaps().is_empty() and today.buyer_of(100) is none
+}
+
+fn resumed_day(begun: [Text]) -> Day {
+  Day.from_text(numbered_wall(), kept_day(begun)) else panic("it's a real day")
+}
+
+test "in an older day, a pair that was sold is in stock just while another customer wants it" {
+  var today =
+    resumed_day([kept_turn(50, is_sold: true), kept_turn(60, is_sold: true), kept_turn(50)])
+  expect today.gaps() == [60] and today.offer(50) == some(Answer.bought)
+  today.serve_next()
+  expect Set.of(today.gaps()) == Set.of<Slot>([50, 60]) and today.buyer_of(50) == Customer.lulu
+}
+
+test "a refusal stands if its place turns out to be empty, but isn't said again" {
+  left = kept_turn(50, refused: first_places(15))
+  behind = resumed_day([left, kept_turn(wishes[1], refused: [50])])
+  var today = behind.merged_with(resumed_day([kept_turn(50, is_sold: true)]))
+  expect behind.gaps().is_empty() and today.gaps() == [50]
+  expect today.offer(50) is none and today.current().points_left() == 13
+  expect Day.from_text(numbered_wall(), today.to_text()) == today
+}
+
 // Left to chance, about seven of these days would have two customers who want the same pair.
 test "no two customers of a new day want the same pair" {
   shelves = numbered_wall()
@@ -67,6 +109,26 @@ fn Day.after(self, steps: [Step]) -> Day {
   }
 
   later
+}
+
+test "the gaps agree with a plain model of what has gone out of the door" (steps: List<Step>) {
+  var today = new_day(), gone = List<Slot>(), in_bag: Slot? = none
+
+  // The steps that are added finish the day.
+  for step in steps + List<Step>.filled_by(12, i => {
+    if i % 2 == 0 { :offer(100 + i / 2) } else { :serve_next }
+  }) {
+    before = copy today
+    today = today.after([step])
+    if step is :offer(place) {
+      if gone.has(place) { expect today == before }
+      if today.takings() > before.takings() { in_bag = place }
+    }
+
+    if step is :serve_next and in_bag.take() is some(place) { gone.push(place) }
+    if today.is_closed { gone.clear() }
+    expect today.gaps() == gone
+  }
 }
 
 test "any two copies of a day merge into one that both accept and that comes back from its text" (

@@ -80,7 +80,7 @@ fn serve_lulu(tab: BrowserTab) {
 }
 
 fn serve_sato(tab: BrowserTab) {
-  expect memories(tab) == ["Color on the pale side"] and tally(tab) == "5,005 pairs fit so far"
+  expect memories(tab) == ["Color on the pale side"] and tally(tab) == "5,004 pairs fit so far"
   offer_each(tab, first_places(11))
   tab.press("l")
   expect points(tab) == 1 and not is_lamp_lit(tab) and tab.is_disabled("Light the lamp")
@@ -101,7 +101,7 @@ fn serve_sato(tab: BrowserTab) {
 }
 
 fn serve_birdie(tab: BrowserTab) {
-  expect memories(tab) == ["Height on the low side"] and tally(tab) == "5,876 pairs fit so far"
+  expect memories(tab) == ["Height on the low side"] and tally(tab) == "5,874 pairs fit so far"
   offer_each(tab, first_places(9))
   tabs = [tab, open_shop()]
   tabs[1].set_frame_rate(1)
@@ -126,7 +126,7 @@ fn column(tab: BrowserTab, number: Int) -> List<Text> {
 }
 
 fn serve_rafael(tab: BrowserTab) {
-  expect memories(tab) == ["nothing"] and tally(tab) == "10,000 pairs fit so far"
+  expect memories(tab) == ["nothing"] and tally(tab) == "9,996 pairs fit so far"
   offer_each(tab, [at(51, 51)])
   expect sell(tab, at(5, 5)) == "2 points spent. Rafael pays 50 coins."
   for _ in 0..2 { tab.press("enter") }
@@ -148,7 +148,7 @@ fn work_a_short_day(tab: BrowserTab) {
   wait(500ms)
   expect sell(tab, at(51, 51)) == "1 point spent. Mrs. Okafor pays 80 coins."
   serve_next(tab)
-  tab.press("enter")
+  offer_each(tab, [at(51, 52)])
   tab.click("Close early")
   tab.click("Close now")
   expect column(tab, 2) == ["1", "1", "0", "0", "0", "0"]

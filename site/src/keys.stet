@@ -49,7 +49,9 @@ pub fn obey(order: Order) {
     :step(across, down) => clerk.step(across, down)
     :zoom(factor) => clerk.zoom(factor)
     :go_to(place) => clerk.roll_to(place)
-    :find_fit => if shop.shows_fits { clerk.roll_to(shop.hunt.nearest_candidate(clerk.held)) }
+    :find_fit => if shop.shows_fits {
+      clerk.roll_to(shop.hunt.nearest_candidate(clerk.held, shop.gaps))
+    }
     :light_lamp => shop.light_lamp()
   }
 }

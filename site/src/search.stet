@@ -93,10 +93,12 @@ pub fn Search.latest_offer(self) -> (Slot, Answer)? {
   (refusal.place, :refused(refusal.said))
 }
 
-// For each place, whether its pair could still be the one.
-pub fn Search.candidates(self) -> List<Bool> {
+// For each place, whether its pair could still be the one. `gaps` are the places that are empty.
+pub fn Search.candidates(self, gaps: [Slot]) -> List<Bool> {
+  require not gaps.has(@wanted)
   claim result.size == slot_count
   claim result[@wanted]
+  claim every gap in gaps { not result[gap] }
   claim every refusal in @refusals { not result[refusal.place] }
   claim every place: Slot {
     if result[place] {
@@ -105,12 +107,13 @@ pub fn Search.candidates(self) -> List<Bool> {
     }
   }
 
-  // Until the sale, a pair is only ruled out by something that was said. After it, one is left.
+  // Until the sale, a pair on the wall is only ruled out by what was said. After it, one is left.
   claim every place: Slot {
     if @sold is not none {
       result[place] == (place == @wanted)
     } else {
       result[place]
+        or gaps.has(place)
         or (any refusal in @refusals { not refusal.said.fits(@wall.at(place)) })
         or any recalled in @memories() { not recalled.fits(@wall.at(place)) }
     }
@@ -118,10 +121,13 @@ pub fn Search.candidates(self) -> List<Bool> {
 
   if @sold is some(place) { return List.filled_by(slot_count, other => other == place) }
   memories = @memories()
-  @wall.pairs.map(pair => {
+  var fits = @wall.pairs.map(pair => {
     memories.all(recalled => recalled.fits(pair))
       and @refusals.all(refusal => refusal.said.fits(pair))
   })
+
+  for gap in gaps { fits[gap] = false }
+  fits
 }
 
 // Whether the memories and the remarks so far leave this level of a trait open.
@@ -145,18 +151,19 @@ pub fn Search.allows(self, which: Trait, level: Level) -> Bool {
 
 // The closest pair to `place` that fits every remark. There's always one, since the wanted pair
 // does.
-pub fn Search.nearest_candidate(self, place: Slot) -> Slot {
-  claim @candidates()[result]
+pub fn Search.nearest_candidate(self, place: Slot, gaps: [Slot]) -> Slot {
+  require not gaps.has(@wanted)
+  claim @candidates(gaps)[result]
 
   // None that fits is closer. Of equally close ones it's the first on the wall, so the choice can't
   // hint at which is wanted.
   claim every other: Slot {
-    if @candidates()[other] {
+    if @candidates(gaps)[other] {
       (slot.distance_squared(place, result), result) <= (slot.distance_squared(place, other), other)
     }
   }
 
-  fits = @candidates()
+  fits = @candidates(gaps)
   var best: Slot? = none
   for other in 0..slot_count {
     // The best so far is the first of the closest, among the places that have been passed.

@@ -61,7 +61,9 @@ pub live missed_pair: Slot? = if @today is some(working) {
 
 pub live is_over = @hunt.sold is not none or @missed_pair is not none
 
-live fits = @hunt.candidates()
+pub live gaps: List<Slot> = if @today is some(working) { working.gaps() } else { [] }
+
+live fits = @hunt.candidates(@gaps)
 pub live candidates = List<Slot>.filled_by(slot_count, place => place).filter(place => @fits[place])
 pub live looks = List.filled_by(slot_count, place => look_of(place))
 
@@ -92,7 +94,8 @@ pub fn toggle_trend(which: Trait) {
 
 pub fn set_dimming(is_on: Bool) { @is_switch_on = is_on }
 
-// Returns false, and offers nothing, if the customer has only just come in or has gone.
+// Returns false, and offers nothing, if the place is empty, or the customer has only just come in or
+// has gone.
 pub fn offer(place: Slot) -> Bool {
   if greet.running or not catch_up() { return false }
   @answer = @current.offer(place) else return false

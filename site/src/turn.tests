@@ -7,7 +7,7 @@ test "each customer comes with their own patience, and their memory narrows the 
   shelves = Frozen.of(Wall(wall.shop_seed))
   turns = List.filled_by(6, i => Turn(Customer.all[i], Search(shelves, wishes[i])))
   expect turns.map(it => it.points_left()) == [15, 14, 13, 12, 11, 10]
-  expect turns.map(it => it.hunt.candidates().count(fits => fits))
+  expect turns.map(it => it.hunt.candidates([]).count(fits => fits))
     == [921, 1462, 964, 5005, 5876, 10_000]
 }
 
