@@ -31,6 +31,7 @@ var is_revealing = false
 
 pub live glass = @steps.glass
 pub live held = @steps.held
+pub live is_at_gap = shop.gaps.has(@held)
 pub live is_moving = @steps.is_moving()
 pub live mesh = Mesh(@glass)
 pub live is_using_mouse = @mouse is not none

@@ -152,6 +152,9 @@ pub fn color_at(tab: BrowserTab, spot: Point, target: Str = canvas) -> Text {
   "#{r.hex(2)}{g.hex(2)}{b.hex(2)}"
 }
 
+// The wall of an empty place.
+pub const bare_wood = "#452a17"
+
 pub fn place_in_hand(tab: BrowserTab) -> Text { tab.texts(css(".place")).join("") }
 
 // Reads "Shelf 3, place 7" back as a number.

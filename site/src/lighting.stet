@@ -4,7 +4,7 @@ import ./shoe { Level }
 import ./slot { Slot, slot_count }
 
 // While one trait is being mapped, `trend` is the pair's level in it.
-pub data Look { is_lit: Bool = true, trend: Level? = none }
+pub data Look { is_lit: Bool = true, trend: Level? = none, is_empty: Bool = false }
 
 // How fast a change spreads, in places a second.
 const speed = 160.0
@@ -33,7 +33,10 @@ pub fn Lighting.spread(edit self, wanted: [Look], from: Point, seconds: F64) -> 
   var changed = List<Slot>(), is_finished = true
   for place in 0..slot_count {
     if @looks[place] == wanted[place] { continue }
-    if (slot.middle_of(place) - from).length() <= @reach {
+
+    // Only light spreads. A pair goes from its place, or comes back, at once.
+    has_moved = @looks[place].is_empty != wanted[place].is_empty
+    if has_moved or (slot.middle_of(place) - from).length() <= @reach {
       @looks[place] = wanted[place]
       changed.push(place)
     } else {

@@ -8,3 +8,11 @@ test "each change starts again at the glass, and has crossed the wall within a s
     expect lamps.looks == wanted
   }
 }
+
+test "a pair goes from its place and comes back at once, however far that is from the glass" {
+  var lamps = Lighting(List.filled(slot_count, Look {}))
+  for is_empty in [true, false] {
+    wanted = List.filled_by(slot_count, place => Look { is_empty: is_empty and place == 9999 })
+    expect lamps.spread(wanted, slot.middle_of(0), 0.0) == [9999] and lamps.looks == wanted
+  }
+}

@@ -36,7 +36,11 @@ pub fn Mural.new(shelves: Wall, looks: [Look], shown: Point) -> Mural {
 
 pub fn Mural.repaint(self, shelves: Wall, looks: [Look], places: [Slot]) {
   claim before Mural.copy_shoes(_, _, copied) {
-    last move_to_tile(_, place) returned _ and copied == place
+    last move_to_tile(_, place) returned _ and copied == place and not looks[place].is_empty
+  }
+
+  claim before niche.paint_card(_, _) {
+    last move_to_tile(_, place) returned _ and looks[place].is_empty
   }
 
   // From far off, a pair is known by the color behind it and by its light.
@@ -52,6 +56,12 @@ pub fn Mural.repaint(self, shelves: Wall, looks: [Look], places: [Slot]) {
   shape = Quad.rectangle(@tile)
   for place in places {
     move_to_tile(@near, place, @tile)
+    if looks[place].is_empty {
+      niche.paint_bare(@near, shape)
+      niche.paint_card(@near, @tile)
+      continue
+    }
+
     niche.paint_back(@near, shelves.at(place), looks[place], shape)
     @copy_shoes(@near, place, @tile)
     niche.paint_veils(@near, looks[place], shape, 0.0)

@@ -27,8 +27,37 @@ pub fn paint_back(pen: Pen, pair: Shoe, look: Look, shape: Quad, closeness: F64 
     veil(pen, shape, shade, opacity * closeness)
   }
 
+  paint_shelf(pen, shape)
+}
+
+// An empty place is bare wood, which no pair has behind it.
+pub fn paint_bare(pen: Pen, shape: Quad) {
+  fill_band(pen, shape, 0.0, 1.0, "#452a17")
+  paint_shelf(pen, shape)
+}
+
+fn paint_shelf(pen: Pen, shape: Quad) {
   fill_band(pen, shape, 0.0, 0.1, "#3a1c0a1c")
   fill_band(pen, shape, floor, 1.0, "#7a4e2d")
+}
+
+// Stands a card in an empty place that runs from the origin to `size`.
+pub fn paint_card(pen: Pen, size: Point) {
+  // The card is drawn a hundred units wide, so that one font does for every size.
+  unit = min(size.x * 0.8, size.y * 1.2) / 100.0
+  pen.save()
+  pen.translate(size.x / 2.0, size.y * floor)
+  pen.scale(unit, unit)
+  pen.begin_path()
+  pen.round_rect(-50, -56, 100, 56, 4)
+  pen.fill_style = "#f7efdc"
+  pen.fill()
+  pen.font = "700 42px Georgia, 'Liberation Serif', serif"
+  pen.text_align = :center
+  pen.fill_style = "#9c2338"
+  pen.text_baseline = :middle
+  pen.fill_text("Sold", 0, -26, 90)
+  pen.restore()
 }
 
 // Paints the pair in a place that runs from the origin to `size`.

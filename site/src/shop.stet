@@ -73,6 +73,7 @@ fn look_of(place: Slot) -> Look {
     working.current().is_lamp_lit or result.is_lit
   }
 
+  if @gaps.has(place) { return Look { is_empty: true } }
   Look {
     is_lit: @fits[place] or not @is_dimming,
     trend: @trend.map(which => @shelves.at(place).level(which)),

@@ -128,7 +128,10 @@ fn in_page_pixels(pen: Pen, draw: fn()) {
 fn lay_out(pen: Pen, size: Point) -> Layout {
   (mesh, refusals) = (clerk.mesh, shop.hunt.refusals)
   rings = mark_art.rings_for(shop.marked_places(), mesh, size)
-  remark = refusals.first_where(refusal => refusal.place == clerk.held).map(refusal => {
+
+  // A pair may have been refused before its place was known to be empty.
+  refused = if clerk.is_at_gap { none } else { refusals.first_where(it => it.place == clerk.held) }
+  remark = refused.map(refusal => {
     label_art.remark_label(pen, refusal.said.words(), mesh.outline(clerk.held).scaled(size), size)
   })
 

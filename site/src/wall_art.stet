@@ -68,7 +68,10 @@ fn paint_place(pen: Pen, scene: Scene, place: Slot) {
   claim before Mesh.outline(_, outlined, size) { outlined == place and size == 1 }
   claim before niche.paint_shoes(_, painted) { painted == scene.shelves.at(place) }
   claim before Mural.copy_shoes(_, _, copied) { copied == place }
-  claim niche.paint_shoes called or Mural.copy_shoes called
+
+  // A place has its pair or else a card, and never both.
+  claim (niche.paint_shoes called or Mural.copy_shoes called) != scene.looks[place].is_empty
+  claim (niche.paint_card called) == scene.looks[place].is_empty
 
   // So are the color behind it and its light.
   claim before niche.paint_back(_, backed, look) {
@@ -84,6 +87,14 @@ fn paint_place(pen: Pen, scene: Scene, place: Slot) {
   // The smallest of these are squashed as the mural's copies are, so that none jumps as it grows.
   trueness = min(1.0, (narrowest(shape) - smallest_painted) / (smallest_true - smallest_painted))
   room = scene.picture.tile.toward(pixels.size(), trueness)
+  if scene.looks[place].is_empty {
+    niche.paint_bare(pen, pixels)
+    slant_onto(pen, pixels, room)
+    niche.paint_card(pen, room)
+    pen.reset_transform()
+    return
+  }
+
   niche.paint_back(pen, pair, scene.looks[place], pixels, closeness: trueness)
   slant_onto(pen, pixels, room)
   if scene.is_moving and narrowest(shape) < smallest_sharp {

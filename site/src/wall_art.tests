@@ -2,7 +2,10 @@
 // place. These read back thousands of places, and so cross the borders between colors many times.
 import test_tabs { TestColor, wait }
 import ./dyes
-import ./helpers { at, go_to, offer_each, open_known_search, open_shop, settle }
+import ./helpers {
+  at, bare_wood, go_to, kept_turn, offer_each, open_day, open_known_search, open_shop, quick_sales,
+  settle, wishes,
+}
 import ./ladder { Ladder }
 import ./picture { Picture }
 import ./shoe { Shoe }
@@ -118,6 +121,52 @@ test "while the glass is moving, the enlarged pairs are still in their own place
     leather = dyes.of(shelves.at(place).color).leather
     seen.shows(place, leather, [0.35, 0.28, 0.42, 0.48], [0.65, 0.72, 0.55, 0.8], leather_blur)
   }) is none
+}
+
+// The colors at twenty spots of a place.
+fn Picture.samples(self, place: Slot) -> List<TestColor> {
+  [0.25, 0.5, 0.7, 0.85].flat_map(down => {
+    [0.2, 0.35, 0.5, 0.65, 0.8].map(across => @color_in(place, point.at(across, down)))
+  })
+}
+
+test "only the sold places are bare, near the glass or far off, whatever the lamp and the map do" {
+  set_time_limit(3m)
+  tab = open_day(quick_sales(3) + [kept_turn(wishes[3])])
+  go_to(tab, wishes[0])
+  wait(2s)
+  shelves = Wall(wall.shop_seed)
+  seen = Picture(tab, shelves, lens_on(wishes[0], 11.0))
+  expect first_wrong(seen.clear_places(), place => {
+    wishes[..3].has(place) or seen.has_backdrop(place, dyes.of(shelves.at(place).color).niche)
+  }) is none
+
+  near = seen.samples(wishes[0])
+  for button in ["Heel", "Light the lamp", "Heel"] {
+    tab.click(button)
+    wait(2s)
+    expect seen.samples(wishes[0]) == near and seen.has_backdrop(wishes[0], bare_wood)
+  }
+}
+
+test "a gap that's small enough to be copied is bare too, until the shop closes" {
+  set_time_limit(3m)
+  tab = open_day(quick_sales(1) + [kept_turn(wishes[1])], width: 2400, height: 1800)
+  tab.set_frame_rate(1)
+  for _ in 0..6 { tab.press("-") }
+  wait(2s)
+  shelves = Wall(wall.shop_seed)
+  seen = Picture(tab, shelves, lens_on(5050, 3.0))
+  expect narrowest(seen.mesh.outline(wishes[0])) < smallest_painted
+  for button in ["Heel", "Light the lamp", "Close early"] {
+    expect seen.has_backdrop(wishes[0], bare_wood)
+    tab.click(button)
+    wait(2s)
+  }
+
+  for button in ["Close now", "Back to ordinary play", "Heel"] { tab.click(button) }
+  wait(2s)
+  expect seen.has_backdrop(wishes[0], dyes.of(shelves.at(wishes[0]).color).niche)
 }
 
 fn brightness(red: Int, green: Int, blue: Int) -> Int { (3 * red + 6 * green + blue) / 10 }
