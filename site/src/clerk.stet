@@ -4,6 +4,7 @@ import ./fisheye { Mesh }
 import ./ladder { Ladder }
 import ./lens
 import ./point { Point }
+import ./shoe { Shoe }
 import ./shop
 import ./slot { Slot }
 
@@ -32,6 +33,7 @@ var is_revealing = false
 pub live glass = @steps.glass
 pub live held = @steps.held
 pub live is_at_gap = shop.gaps.has(@held)
+pub live pair_in_hand: Shoe? = if @is_at_gap { none } else { shop.shelves.at(@held) }
 pub live is_moving = @steps.is_moving()
 pub live mesh = Mesh(@glass)
 pub live is_using_mouse = @mouse is not none

@@ -5,15 +5,14 @@ import ./shoe { Level, Trait, levels }
 import ./shop
 
 pub view Gauges() {
-  live pair = shop.shelves.at(clerk.held)
-
   <section class="gauges" aria-label="Traits">
-    for which in Trait.all { <Gauge which={which} level={@pair.level(which)}/> }
+    for which in Trait.all { <Gauge which={which} level={clerk.pair_in_hand?.level(which)}/> }
     <p class="aside">"The dot is the pair in hand. Press a trait to see its trend."</p>
   </section>
 }
 
-view Gauge(which: Trait, level: Level) {
+// `level` is none at an empty place.
+view Gauge(which: Trait, level: Level?) {
   live possible = levels.filter(step => shop.hunt.allows(which, step))
   live is_mapped = shop.trend == which
 
@@ -37,7 +36,9 @@ view Gauge(which: Trait, level: Level) {
 
 // People count the steps from 1. Each remark allows a run of levels, so those that are left have no
 // gaps.
-fn describe(which: Trait, level: Level, possible: [Level]) -> Text {
+fn describe(which: Trait, level: Level?, possible: [Level]) -> Text {
   (lowest, highest) = (possible[0] + 1, possible[possible.size - 1] + 1)
-  "{which.label} is {level + 1} of 10. The wanted pair’s is from {lowest} to {highest}."
+  range = "from {lowest} to {highest}"
+  held = level else return "The wanted pair’s {which.label.lower_ascii()} is {range}."
+  "{which.label} is {held + 1} of 10. The wanted pair’s is {range}."
 }

@@ -6,24 +6,27 @@ import ./showcase { Showcase }
 import ./slot
 
 pub view InHand() {
-  live pair = shop.shelves.at(clerk.held)
+  live buyer = shop.today?.buyer_of(clerk.held)
 
   <section class="in-hand" aria-label="The pair in hand">
-    <Showcase pair={@pair} width={288}/>
+    <Showcase pair={clerk.pair_in_hand} width={288}/>
     <div class="ticket">
       <h2 aria-live={if clerk.is_using_mouse { "off" } else { "polite" }}>
-        {kind.describe(@pair)}
+        if @buyer is some(buyer) { "Sold to {buyer.title}" }
+        if clerk.pair_in_hand is some(pair) { {kind.describe(pair)} }
       </h2>
       <p class="place">{slot.address(clerk.held)}</p>
       if shop.is_over {
         <button class="primary" on.click={shop.serve_next()}>
           if shop.is_last_customer { "Close the shop" } else { "Next customer" }
         </button>
-      } else if clerk.is_using_mouse {
+      } else if clerk.is_using_mouse and not clerk.is_at_gap {
         // The mouse would lose hold of this pair on its way to a button.
         <p class="prompt">"Click to offer this pair"</p>
       } else {
-        <button class="primary" on.click={clerk.offer(clerk.held)}>"Offer this pair"</button>
+        <button class="primary" disabled={clerk.is_at_gap} on.click={clerk.offer(clerk.held)}>
+          "Offer this pair"
+        </button>
       }
     </div>
   </section>
