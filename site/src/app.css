@@ -32,3 +32,8 @@
   .cabinet { order: 1; height: min(105vw, 56svh); padding: 5px }
   .shop:has(:global(.day-panel)) .cabinet { height: min(105vw, 46svh) }
 }
+
+/* During a day on a phone, the parts tighten so that all six gauges are in view. */
+@media (max-width: 600px) {
+  .shop:has(:global(.day-panel)) { gap: 0.3rem; padding-top: 0.25rem }
+}

@@ -68,3 +68,7 @@ h1 { color: var(--brass); font-size: 1.4rem }
   .bubble { padding: 0.5rem 0.7rem }
   .bubble p { font-size: 0.95rem; line-height: 1.2 }
 }
+
+@media (max-width: 600px) {
+  .visitor:has(+ :global(.day-panel)) { min-height: 5.5rem }
+}

@@ -1,8 +1,11 @@
 import test_tabs { BrowserTab, css }
 import ./helpers {
-  canvas, five_offers, kept_day, kept_turn, offer_each, open_day, open_known_search, quick_sales,
-  wishes,
+  canvas, five_offers, go_to, kept_day, kept_turn, offer_each, open_day, open_known_search,
+  quick_sales, wishes,
 }
+import ./kind
+import ./shoe { Trait }
+import ./wall { Wall }
 
 with test_tabs
 
@@ -12,6 +15,8 @@ fn is_in_view(tab: BrowserTab, target: Str, width: Int, height: Int) -> Bool {
     and 0.0 <= box.x <= F64(width) - box.width
     and 0.0 <= box.y <= F64(height) - box.height
 }
+
+const gauges: List<Text> = Trait.all.map(which => css(".gauge-{which.name}"))
 
 const top = css("h1")
 
@@ -41,16 +46,37 @@ test "at 1366 by 650, the latest two refusals show without scrolling, and so do 
   }
 }
 
-test "at 390 by 800, each customer's memory, the rest of the day and the wall are all in view" {
+fn check_phone(tab: BrowserTab) {
+  others = [top, css(".bubble"), canvas, css(".in-hand"), "Offer this pair"]
+  for target in others + day_parts + gauges { expect is_in_view(tab, target, 390, 800) }
+  expect not tab.overflows_horizontally(css("html"))
+  expect tab.bounding_box(canvas).height >= 358.0
+}
+
+test "at 390 by 800, each customer's words, the day, the wall and six gauges are all in view" {
   set_time_limit(3m)
   tab = open_day(width: 390, height: 800)
   for i, wanted in wishes {
     tab.store(:local, "search", kept_day(quick_sales(i) + [kept_turn(wanted)]))
-    for target in [top, canvas, "Offer this pair"] + day_parts {
-      expect is_in_view(tab, target, 390, 800)
-    }
+    check_phone(tab)
+  }
 
-    expect not tab.overflows_horizontally(css("html"))
+  go_to(tab, wishes[3])
+  check_phone(tab)
+}
+
+test "at 390 by 800, they stay in view with the longest memory, the longest name and a warning" {
+  set_time_limit(3m)
+  tab = open_day(width: 390, height: 800)
+  longest = Wall(wall.shop_seed).pairs
+    .find_where(pair => { kind.describe(pair) == "Tangerine dancing sandals" })
+
+  go_to(tab, longest else panic("it's on the wall"))
+  tab.set_storage_full(true)
+  for key in ["l", "enter", "enter"] {
+    tab.press(key)
+    expect tab.is_visible(css(".unsaved"))
+    check_phone(tab)
   }
 }
 

@@ -33,3 +33,18 @@ button { min-height: 1.55rem; padding-block: 0 }
   .aside { margin-top: 0 }
   button { min-height: 1.35rem; line-height: 1.2 }
 }
+
+/* During a day on a phone, they go two abreast, each with its words under the ends of its scale. */
+@media (max-width: 600px) {
+  :global(.day-panel) ~ .gauges {
+    grid-template-columns: 1fr 1fr;
+    gap: 4px 0.6rem;
+
+    .aside { grid-column: 1 / -1 }
+    .gauge { grid-template-columns: 3.3rem 1fr auto; gap: 0 0.25rem; font-size: 0.72rem; line-height: 1.2 }
+    button { grid-row: 1 / 3; align-self: stretch; padding-inline: 0 }
+    .scale { grid-area: 1 / 2 / 2 / 4; gap: 1px }
+    .low { text-align: start }
+    .held::after { width: 7px; height: 7px }
+  }
+}
