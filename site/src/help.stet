@@ -54,6 +54,10 @@ pub view Help() {
           <strong>"Pay."</strong>
           " A sale pays 10 coins, plus 5 for each point left, and the stars go by points spent. After the sixth customer, or if you “Close early”, you see the day’s takings beside your best."
         </li>
+        <li>
+          <strong>"Gaps."</strong>
+          " Once the next customer comes in, a sold pair’s place is empty, with a “Sold” card, until the shop closes. It can’t be offered, and never fits."
+        </li>
       </ul>
       <details>
         <summary>"Keys"</summary>

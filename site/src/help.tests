@@ -34,6 +34,6 @@ test "the help explains a day, and lists the lamp's key" {
   tab = open_shop()
   tab.click("How to play")
   tab.click(css("summary"))
-  expect tab.texts(css(".help ul strong")) == ["Memory.", "The lamp.", "Patience.", "Pay."]
+  expect tab.texts(css(".help ul strong")) == ["Memory.", "The lamp.", "Patience.", "Pay.", "Gaps."]
   expect tab.has_text(css(".shortcuts"), "Light the lamp")
 }
