@@ -23,6 +23,9 @@ claim never uses search.Search.new except [
   day.Day.from_text,
 ]
 
+// Every new day's customers want different pairs.
+claim never uses day.Day.new except [shop.draw_day]
+
 // A wanted pair is only told once it can no longer be offered.
 claim never uses search.Search.wish except [day.Day.summary, turn.Turn.missed_pair]
 

@@ -31,21 +31,30 @@ fn is_in_order(turns: [Turn], serving: Position) -> Bool {
   }
 }
 
-// No patience comes back, and nothing changes for a customer who has paid or left, or after
-// closing.
+// No patience comes back, no wish changes, and nothing changes for a customer who has paid or left,
+// or after closing.
 spec fn only_goes_on(before: Day, after: Day) -> Bool {
   (not before.is_closed or identical(after, before)) and every i in 0..turn_count {
     after.turns[i].spent() >= before.turns[i].spent()
+      and after.turns[i].hunt.has_same_wish(before.turns[i].hunt)
       and (not before.turns[i].is_over() or identical(after.turns[i], before.turns[i]))
+  }
+}
+
+pub spec fn Day.has_distinct_wishes(self) -> Bool {
+  every i in 0..turn_count {
+    every earlier in 0..i { not @turns[earlier].hunt.has_same_wish(@turns[i].hunt) }
   }
 }
 
 // A pair can only be sold once in a day, so no two customers of a new day want the same one.
 pub fn Day.new(id: Str, hunts: [Search]) -> Day {
   require hunts.size == turn_count and hunts.all(hunt => hunt.offer_count() == 0)
-  require every i in 0..turn_count {
+  proved require every i in 0..turn_count {
     every earlier in 0..i { not hunts[earlier].has_same_wish(hunts[i]) }
   }
+
+  claim result.has_distinct_wishes()
 
   turns = List.filled_by(turn_count, i => Turn(Customer.all[i], hunts[i]))
   Day { id, turns, serving: 0, is_closed: false }
@@ -55,9 +64,24 @@ pub fn Day.current(self) -> read Turn { @turns[@serving] }
 
 pub fn Day.is_on_last_turn(self) -> Bool { @serving == turn_count - 1 }
 
+pub spec fn Day.was_sold_earlier(self, place: Slot) -> Bool {
+  not @is_closed and any i in 0..@serving { @turns[i].hunt.sold == place }
+}
+
 // The places whose pairs have gone home with earlier customers. A day that was drawn before there
 // were gaps may have one wish twice. The wanted pair is always in stock, so its twin stands in.
 pub fn Day.gaps(self) -> List<Slot> {
+  claim every place: Slot {
+    result.has(place) == (@was_sold_earlier(place) and place != @current().hunt.wish())
+  }
+
+  claim if @has_distinct_wishes() {
+    every place: Slot { result.has(place) == @was_sold_earlier(place) }
+  }
+
+  // Nobody is sent looking for a pair that isn't there.
+  claim not result.has(@current().hunt.wish())
+
   if @is_closed { return [] }
   @turns[..@serving]
     .filter(earlier => not earlier.hunt.has_same_wish(@current().hunt))
@@ -66,6 +90,11 @@ pub fn Day.gaps(self) -> List<Slot> {
 
 // Returns none unless the place is empty.
 pub fn Day.buyer_of(self, place: Slot) -> Customer? {
+  claim (result is not none) == @gaps().has(place)
+  claim if result is some(buyer) {
+    any i in 0..@serving { @turns[i].visitor == buyer and @turns[i].hunt.sold == place }
+  }
+
   if not @gaps().has(place) { return none }
   @turns[..@serving].last_where(earlier => earlier.hunt.sold == place)?.visitor
 }
@@ -78,6 +107,15 @@ pub fn Day.offer(edit self, place: Slot) -> Answer? {
       + (if result is some(:bought) { 10 + 5 * @current().points_left() } else { 0 })
 
   claim @is_closed == old @is_closed
+
+  // An empty place costs no point, draws no remark and leaves the lamp alone.
+  claim if old @gaps().has(place) { result is none and identical(self, old self) }
+
+  // While the customer is there, any other place gets an answer, and the wanted pair is bought.
+  claim if not old @is_closed and not old @current().is_over() {
+    (result is none) == old @gaps().has(place)
+      and (result is some(:bought)) == (place == old @current().hunt.wish())
+  }
 
   if @is_closed or @gaps().has(place) { return none }
   @turns[@serving].offer(place)

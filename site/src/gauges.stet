@@ -6,7 +6,9 @@ import ./shop
 
 pub view Gauges() {
   <section class="gauges" aria-label="Traits">
-    for which in Trait.all { <Gauge which={which} level={clerk.pair_in_hand?.level(which)}/> }
+    for which in Trait.all {
+      <Gauge which={which} level={clerk.pair_in_hand?.level(which)}/>
+    }
     <p class="aside">"The dot is the pair in hand. Press a trait to see its trend."</p>
   </section>
 }

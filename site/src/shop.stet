@@ -64,14 +64,29 @@ pub live is_over = @hunt.sold is not none or @missed_pair is not none
 pub live gaps: List<Slot> = if @today is some(working) { working.gaps() } else { [] }
 
 live fits = @hunt.candidates(@gaps)
-pub live candidates = List<Slot>.filled_by(slot_count, place => place).filter(place => @fits[place])
+pub live candidates = places_that_fit(@fits)
 pub live looks = List.filled_by(slot_count, place => look_of(place))
+
+fn places_that_fit(fitting: [Bool]) -> List<Slot> {
+  claim every place in result { fitting[place] }
+
+  var places = List<Slot>()
+  for place in 0..slot_count {
+    if fitting[place] { places.push(place) }
+  }
+
+  places
+}
 
 fn look_of(place: Slot) -> Look {
   // While a search goes on with the lamp out, no place is dimmed.
   claim if @today is some(working) and not working.current().is_sold() {
     working.current().is_lamp_lit or result.is_lit
   }
+
+  // Just the gaps look empty, and no lamp or map changes how they look.
+  claim result.is_empty == (@today is some(working) and working.gaps().has(place))
+  claim if result.is_empty { result.is_lit and result.trend is none }
 
   if @gaps.has(place) { return Look { is_empty: true } }
   Look {
@@ -86,6 +101,8 @@ pub fn marked_places() -> List<Slot> {
     working.current().is_lamp_lit or result.is_empty()
   }
 
+  claim every place in result { not @gaps.has(place) }
+
   if @is_dimming { @candidates } else { [] }
 }
 
@@ -95,8 +112,8 @@ pub fn toggle_trend(which: Trait) {
 
 pub fn set_dimming(is_on: Bool) { @is_switch_on = is_on }
 
-// Returns false, and offers nothing, if the place is empty, or the customer has only just come in or
-// has gone.
+// Returns false, and offers nothing, if the place is empty, or the customer has only just come in
+// or has gone.
 pub fn offer(place: Slot) -> Bool {
   if greet.running or not catch_up() { return false }
   @answer = @current.offer(place) else return false
@@ -134,6 +151,8 @@ fn welcome(who: Customer) -> Game {
 
 // A wish that an earlier customer has is drawn again, since that pair may have been sold by then.
 pub fn draw_day(id: Str, stocked: Frozen<Wall>) -> Day {
+  claim result.has_distinct_wishes()
+
   var hunts = List<Search>()
   while hunts.size < turn_count {
     drawn = start_search(stocked)
