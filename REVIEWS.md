@@ -59,3 +59,65 @@ README.md names each of these, and each happens as it says.
 - The wall after the lamp goes out, which matches a fresh load in every pixel. Cards in all four
   corners on a phone. What has to be in view at both sizes, with the warning and without. Resizing,
   other screen densities, and memory after taking hold of every pair.
+
+## 2027-01-09, a second review, of commit 5378b31
+
+This one looks where the first didn't. The code is the same, so the first one's bugs still stand. All
+of this was seen in the built site, in Chromium, with touch and display settings emulated.
+
+### Bugs, worst first
+
+None loses saved work. The first costs a point, and the other two hide what the player needs to read.
+
+1. **After a scroll or a resize under a still mouse, a click offers a pair that the counter doesn't show.**
+   - Input: in a window of 960 by 1000, start a day in which Mrs. Okafor wants 85/89. Reach 85/89 by
+     the keys, and rest the mouse on it. Press Space or Page Down, as if to see the bottom of the
+     counter, which scrolls the page by 110 pixels. Click without moving the mouse.
+   - Right: the counter names the pair that a click would offer. Its prompt says so, and so does the
+     tested claim in clerk.stet.
+   - Seen: a second after the scroll, it still says "Navy flats", "Shelf 85, place 89" and "Click to
+     offer this pair". The click offers the tangerine sandals at 93/89, and her patience goes from 15
+     to 14. A resize does it too. With the mouse on 51/51, going from 1366 by 650 to 1366 by 768 leaves
+     51/51 on the counter, and a click offers 50/51.
+2. **In a high-contrast theme, all six gauges are blank.**
+   - Input: turn on forced colors, as a Windows contrast theme does, either dark or light. In a day
+     in which Captain Pike wants 12/70, offer him 70/30 and 32/82.
+   - Right: the gauges show the pair in hand and the steps that are left. README.md says that they
+     always work, and the ticket calls them the player's guide while the lamp is out.
+   - Seen: there's nothing between "low" and "tall", or on any other gauge: no steps and no dot. The
+     line below still says "The dot is the pair in hand". The rest of the counter can be read.
+3. **The warning before closing early is faint, and runs into its heading.**
+   - Input: start a day, and press "Close early", at 1366 by 650 or at 390 by 800. Everyone meets this.
+   - Right: "Unfinished customers will pay nothing." is as easy to read as the other dialogs' words.
+     It's the only warning before a step that can't be undone.
+   - Seen: it's pale gray on cream, at a contrast of 2.2 to 1, where 4.5 is the usual least. Its line
+     starts 8 pixels inside the heading's, so the tails of "Close the shop early?" touch its letters.
+
+### For the owner to decide
+
+Each of these is as README.md says or allows.
+
+- **A doubled Enter can waste a point, and the lamp with it.** Tab to "Light the lamp", and press Enter
+  twice, about 0.1 seconds apart. The second offers the pair in hand, so Captain Pike goes from 14 to 12
+  and the lamp is out again. Two on "Stay open" also make an offer. "Serve the next" guards against this.
+- **"More open" can lead from a low shoe to a boot.** README.md says that no test compares such cuts.
+  For 66/8, an ankle boot with slits, the low slip-on at 21/100 gets "much more open", though the boot
+  covers far more of the foot. The gauges are right, and the help doesn't say what the cut means.
+- **On a phone, the remark can hide rings.** At 390 by 800, with a customer who wants 76/41, refusals of
+  87/90, 51/38, 63/26, 35/24, 74/77 and 78/48 leave three rings wholly under it, until another pair is
+  in hand. Some ring was covered in 2 of 25 searches there, and in none of 24 at 1366 by 650.
+
+### What else was tried, with nothing wrong
+
+- About 1,400 random clicks, taps, keys and turns of the wheel, while the window changed between 200 by
+  200 and 2560 by 1300. The page raised no error, and the patience shown matched what was saved.
+- Pinching, a tap with two fingers, and dragging into each corner. Double clicks and taps on the last
+  point and on "Next customer". Taps outside a dialog, over the lamp and the offer button.
+- A receipt that opens over the help or over "Close early". Holding Enter through a sale, and the keys
+  after the focused button has gone.
+- Phones on their side and down to 320 pixels wide, dark mode, and a page served without HTTPS.
+- Two tabs that start a day, call the next customer or leave the summary in the same instant. They
+  always ended up agreeing. A frozen tab that woke after another's sale kept both sales in the book.
+- A book in its first format, which carries on, and one that's cut short, which is set aside.
+- The fisheye's formula, worked out separately for 196 lenses, folds no place. The known limit on the
+  heel, from 66/33 to 67/40, is as small as README.md says.
