@@ -206,6 +206,9 @@ pub fn Day.to_text(self) -> Text { json.encode(@kept()) }
 
 pub fn Day.is_kept_in(self, text: Str) -> Bool { json.try_decode<Kept>(text) == @kept() }
 
+// Whether the text is of this day, at any point in it.
+pub fn Day.is_named_in(self, text: Str) -> Bool { json.try_decode<Kept>(text)?.id == @id }
+
 // Returns none if the text can't be read, or can't be a real day.
 pub fn Day.from_text(shelves: Frozen<Wall>, text: Str) -> Day? {
   kept = try json.try_decode<Kept>(text)

@@ -1,6 +1,10 @@
 // What happens when the browser has room for some of what's kept, and not for a day.
-import test_tabs { BrowserTab, wait }
-import ./helpers { at, offer_each, open_known_search, open_shop, points, remarks, text_of }
+import random
+import test_tabs { BrowserTab, css, role, wait }
+import ./helpers {
+  at, canvas, kept_day, make_sale, offer_each, open_known_search, open_shop, points, remarks,
+  text_of,
+}
 
 with test_tabs
 
@@ -64,4 +68,66 @@ test "a day that can't be saved outlasts another tab's customer, who goes once t
 
   click_each(b, ["Close early", "Close now", "Back to ordinary play"])
   expect points(a) is none and visitor(a) == visitor(b)
+}
+
+// All that a tab shows of its day.
+fn day_shown(tab: BrowserTab) -> List<Text> {
+  tab.texts(css(".bubble, .day-panel, .tally p, .refusals li, .summary table"))
+}
+
+type Play = offer | sale | reload | damage | clearing
+
+fn play(tab: BrowserTab, what: Play) {
+  match what {
+    :offer => {
+      tab.press_in(canvas, "left")
+      tab.press("enter")
+    }
+    :sale => {
+      tab.focus(canvas)
+      _ = make_sale(tab)
+    }
+    :reload => tab.reload()
+    :damage => tab.store(:local, "search", "?")
+    :clearing => tab.store(:local, "search", none)
+  }
+
+  if tab.is_visible("Next customer") { click_each(tab, ["Next customer"]) }
+}
+
+test "no ordinary play changes a day that has yet to be saved, however it began or has gone" {
+  set_time_limit(4m)
+  (follows_a_day, is_closed) = (each(false, true), each(false, true))
+  var rng = random.new((if follows_a_day { 2 } else { 0 }) + (if is_closed { 1 } else { 0 }))
+  (a, b) = open_two_tabs()
+  if follows_a_day { a.store(:local, "search", kept_day(is_closed: true)) }
+  leave_room(a, if follows_a_day { 0 } else { 400 })
+  click_each(a, [if follows_a_day { "Start another day" } else { "Start a day" }])
+  for key in ["enter", "l"] { a.press(key) }
+  if is_closed { click_each(a, ["Close early", "Close now"]) }
+  shown = day_shown(a)
+
+  if follows_a_day { click_each(b, ["Back to ordinary play"]) }
+  var plays: List<Play> = Play.all
+  rng.shuffle(edit plays)
+  for what in plays {
+    play(b, what)
+    expect day_shown(a) == shown and is_warning(a) and points(b) is none
+  }
+
+  make_room(a)
+  wait(5s)
+  expect day_shown(a) == shown and day_shown(b) == shown and not is_warning(a)
+}
+
+test "of two days that have yet to be saved, the one that's saved first wins" {
+  set_time_limit(2m)
+  (a, b) = open_two_tabs()
+  leave_room(a, 400)
+  for tab in [a, b] { click_each(tab, ["Start a day"]) }
+  offer_each(a, [at(51, 51), at(51, 52)])
+  make_room(a)
+  b.press("l")
+  wait(5s)
+  expect [a, b].all(tab => points(tab) == 14 and remarks(tab).is_empty() and not is_warning(tab))
 }

@@ -58,8 +58,16 @@ pub fn Game.shows_fits(self) -> Bool {
   }
 }
 
-// This game, once it has heard what another tab has kept.
-pub fn Game.merged_with(self, kept: Game) -> Game {
+// This game, once it has heard what another tab has kept in place of `earlier_text`.
+pub fn Game.merged_with(self, kept: Game, earlier_text: Str) -> Game {
+  // Ordinary play changes nothing in a day that has yet to be saved, and follows one that has been.
+  claim if self is :day(own) and kept is :ordinary(_) {
+    if own.is_named_in(earlier_text) { identical(result, kept) } else { identical(result, self) }
+  }
+
+  // A tab in ordinary play joins any day.
+  claim if self is :ordinary(_) and kept is :day(_) { identical(result, kept) }
+
   if self is :day(own) and kept is :day(other) { return :day(own.merged_with(other)) }
   if self is :ordinary(own) and kept is :ordinary(other) and own.id == other.id {
     return :ordinary(Visit { ..other, hunt: own.hunt.merged_with(other.hunt) })

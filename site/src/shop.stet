@@ -223,8 +223,8 @@ fn latest_answer() -> Answer? { @hunt.latest_offer().map(((_, said)) => said) }
 fn catch_up() -> ignorable Bool {
   (text, id) = (kept_text(), @current.visit_id())
   if text == @known_text { return true }
+  @current = @current.merged_with(game_in(text), @known_text)
   @known_text = text
-  @current = @current.merged_with(game_in(text))
   @answer = latest_answer()
   keep_game()
   @current.visit_id() == id
