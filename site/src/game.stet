@@ -69,6 +69,7 @@ pub fn Game.merged_with(self, kept: Game, earlier_text: Str) -> Game {
   claim if self is :ordinary(_) and kept is :day(_) { identical(result, kept) }
 
   if self is :day(own) and kept is :day(other) { return :day(own.merged_with(other)) }
+  if self is :day(own) and not own.is_named_in(earlier_text) { return self }
   if self is :ordinary(own) and kept is :ordinary(other) and own.id == other.id {
     return :ordinary(Visit { ..other, hunt: own.hunt.merged_with(other.hunt) })
   }
