@@ -42,10 +42,13 @@ view Page() {
     class="shop dark"
     on.keydown={keys.press(event)}
     on.keydown.enter={keys.press_enter(event)}
+    on.pointerenter={clerk.track(event)}
+    on.pointermove={clerk.track(event)}
+    on.pointerleave={clerk.lose_track(event)}
     on.pointerover={if event.target_is_self { clerk.reach_counter(event) }}
   >
     <div class="cabinet"><Stage/></div>
-    <div class="counter" on.pointerenter={clerk.reach_counter(event)}>
+    <div class="counter" on.pointerover={clerk.reach_counter(event)}>
       <Masthead/>
       <Visitor/>
       if shop.today is some(today) { <DayPanel today={today}/> }

@@ -1,5 +1,7 @@
 // Where the clerk is on the wall, and the mouse, fingers and keys that move her.
+import browser
 import extra/gestures
+import page
 import ./fisheye { Mesh }
 import ./ladder { Ladder }
 import ./lens
@@ -18,10 +20,17 @@ fn first_place() -> Slot {
 var steps = Ladder(first_place(), if Window.size().0 < 700 { lens.strongest } else { 11.0 })
 var presses = gestures.Pointers.new()
 
-// Where the mouse is in the picture, for as long as it's the mouse that's steering.
+// Where the mouse is in the picture, for as long as it's on the wall and steering.
 var mouse: Point? = none
 
-// Whether the mouse has come off the wall since it was last on the counter.
+// Where it is in the window, on the wall or off it, until something else takes over the steering.
+// This is in the screen's pixels, which stay put when the browser zooms.
+var mouse_in_window: Point? = none
+
+// Where the wall was in the window, at the last frame.
+var wall_box: page.Rect? = none
+
+// Whether the mouse has been across the wall since it was last on the counter.
 var has_mouse_strayed = false
 
 // The glass may still be gliding, so a click goes by what was there when the button went down.
@@ -38,11 +47,16 @@ pub live is_moving = @steps.is_moving()
 pub live mesh = Mesh(@glass)
 pub live is_using_mouse = @mouse is not none
 
-// While the counter says "Click to offer this pair", it shows the pair that a click would offer.
-tested claim if @mouse is some(spot) and @mesh.place_under(spot) is some(place) { @held == place }
+// While the counter says "Click to offer this pair", the mouse is on the pair that it shows.
+tested claim if @mouse is some(spot) { @mesh.place_under(spot) == @held }
+
+fn ignore_resting_mouse() {
+  @mouse = none
+  @mouse_in_window = none
+}
 
 pub fn roll_to(place: Slot) {
-  @mouse = none
+  ignore_resting_mouse()
   @steps.roll_to(place)
 }
 
@@ -61,14 +75,34 @@ task reveal_missed_pair {
 }
 
 pub fn advance(seconds: F64) {
+  follow_wall()
   if not @is_moving { return }
   @steps.glide(seconds)
   hold_pair_under_mouse()
 }
 
+// The mouse sends no event when the wall scrolls, is resized or is pushed along under it.
+fn follow_wall() {
+  box = page.rect("#wall") else return
+  earlier = replace(edit @wall_box, box) else return
+  if box == earlier { return }
+  @mouse = spot_under_mouse(box)
+  hold_pair_under_mouse()
+
+  // A scroll may carry the whole wall past the mouse, with no event to say that it came or left.
+  if @is_using_mouse { @has_mouse_strayed = true }
+}
+
+// Returns none if the mouse is off the wall, or a dialog lies between them.
+fn spot_under_mouse(box: page.Rect) -> Point? {
+  Point { x, y } = (try @mouse_in_window) / window.device_pixel_ratio
+  if document.element_from_point(x, y)?.id != "wall" { return none }
+  point.at((x - box.x) / box.width, (y - box.y) / box.height)
+}
+
 fn hold_pair_under_mouse() {
   spot = @mouse else return
-  if @mesh.place_under(spot) is some(place) { @steps.hold(place) }
+  if @mesh.place_under(spot) is some(place) { @steps.hold(place) } else { @mouse = none }
 }
 
 fn spot_of(event: PointerEvent) -> Point { point.at(event.x / event.width, event.y / event.height) }
@@ -76,13 +110,28 @@ fn spot_of(event: PointerEvent) -> Point { point.at(event.x / event.width, event
 // Not every pen can hover, so a pen is treated as a finger.
 fn is_mouse(event: PointerEvent) -> Bool { not event.touch and not event.pen }
 
+// The whole page reports these two, since the wall may come under a mouse that's anywhere on it.
+pub fn track(event: PointerEvent) {
+  if not is_mouse(event) or @is_revealing { return }
+  @mouse_in_window = point.at(event.client_x, event.client_y) * window.device_pixel_ratio
+}
+
+pub fn lose_track(event: PointerEvent) {
+  if is_mouse(event) { ignore_resting_mouse() }
+}
+
 pub fn press(event: PointerEvent) {
   // The last press may never have ended, as when it opened a menu.
   @presses.cancel(event)
   if event.button != 0 { return }
   @presses.press(event)
-  @mouse = if is_mouse(event) and not @is_revealing { spot_of(event) } else { none }
-  @pressed_on = @mesh.place_under(spot_of(event))
+
+  // The wall may have moved since the last frame, and a click goes by what the counter shows.
+  is_prompted = is_mouse(event) and @is_using_mouse
+  @pressed_on = if is_prompted { @held } else { @mesh.place_under(spot_of(event)) }
+  if not is_mouse(event) or @is_revealing { return ignore_resting_mouse() }
+  track(event)
+  @mouse = spot_of(event)
   hold_pair_under_mouse()
 }
 
@@ -137,7 +186,7 @@ pub fn turn_wheel(event: PointerEvent) {
 }
 
 pub fn step(across: Int, down: Int) {
-  @mouse = none
+  ignore_resting_mouse()
   @steps.step(across, down)
 }
 
