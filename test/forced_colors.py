@@ -1,8 +1,10 @@
 #!/usr/bin/env -S python3 -B
 """In a high-contrast theme, the gauges can be read from a picture of the window."""
 import json
+import random
+import re
 from chromium import open_shop
-from marks import NOTE_MARKS, go_to, notes_of, open_kept
+from marks import NOTE_MARKS, go_to, notes_of, open_kept, open_search
 
 WISHES = [(85, 89), (12, 70), (70, 15), (30, 30), (45, 80), (5, 5)]
 
@@ -66,6 +68,29 @@ def steps(first, last):
     return list(range(first, last + 1))
 
 
+def spoken_gauges(tab):
+    """What `seen_gauges` should give, going by the words that a screen reader gets."""
+    gauges = []
+    for label in tab.value_of("[...document.querySelectorAll('.scale')].map(it => it.ariaLabel)"):
+        left = re.search(r"from (\d+) to (\d+)", label).groups()
+        gauges.append((steps(*map(int, left)), [int(dot) for dot in re.findall(r"(\d+) of 10", label)]))
+    return gauges
+
+
+def check_drawn_searches(tab, rng):
+    places = [(shelf, place) for shelf in range(1, 101) for place in range(1, 101)]
+    for width, height in [(1366, 650), (390, 1000), (rng.randint(700, 1600), rng.randint(850, 1000))]:
+        wanted, *offers = rng.sample(places, rng.randint(2, 9))
+        open_search(tab, width, height, offers, wanted)
+        for place in [wanted, *rng.sample(places, 2)]:
+            go_to(tab, *place)
+            tab.value_of("document.querySelector('.gauges').scrollIntoView({ block: 'nearest' })")
+            assert seen_gauges(tab) == spoken_gauges(tab), (width, wanted, offers, place)
+
+            # The next picture has this trait mapped.
+            tab.value_of(f"document.querySelectorAll('.gauge button')[{rng.randrange(6)}].click()")
+
+
 with open_shop(NOTE_MARKS) as tab:
     for scheme in ["dark", "light"]:
         force_colors(tab, scheme)
@@ -75,3 +100,8 @@ with open_shop(NOTE_MARKS) as tab:
                 (steps(6, 10), [3]), (steps(1, 10), [4]), (steps(1, 6), [3]),
                 (steps(1, 5), [9]), (steps(6, 10), [7]), (steps(1, 10), [4]),
             ], (scheme, width)
+
+        # An empty place has no dots.
+        go_to(tab, *WISHES[0])
+        assert seen_gauges(tab) == spoken_gauges(tab)
+        check_drawn_searches(tab, random.Random(scheme))
