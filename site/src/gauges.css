@@ -28,6 +28,19 @@ button { min-height: 1.55rem; padding-block: 0 }
 .held::after { content: ""; width: 9px; height: 9px; border-radius: 50%; background: var(--baize) }
 .held.ruled-out::after { background: #ff7a6b }
 
+/* A high-contrast theme would drop every background and shadow. So there a step that's left is
+   solid and one that's ruled out is hollow, in the theme's own two colors. */
+@media (forced-colors: active) {
+  .scale span { forced-color-adjust: none; border: 1px solid CanvasText; transition: none }
+  .scale span:not(.ruled-out) { box-shadow: inset 0 1rem CanvasText }
+  .ruled-out { box-shadow: inset 0 1rem Canvas }
+  .held::after { background: Canvas }
+  .held.ruled-out::after { background: CanvasText }
+
+  /* A strip of each step's own color is left, as the key to the map. */
+  .mapped .scale span:not(.ruled-out) { box-shadow: inset 0 calc(1rem - 4px) CanvasText }
+}
+
 @media (max-height: 820px) and (orientation: landscape) {
   .gauges { gap: 2px }
   .aside { margin-top: 0 }
