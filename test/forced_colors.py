@@ -4,9 +4,7 @@ import json
 import random
 import re
 from chromium import open_shop
-from marks import NOTE_MARKS, go_to, notes_of, open_kept, open_search
-
-WISHES = [(85, 89), (12, 70), (70, 15), (30, 30), (45, 80), (5, 5)]
+from marks import NOTE_MARKS, WISHES, go_to, new_day, open_kept, open_search
 
 # For each step of each gauge, this gives the colors of the gap before it, of its left edge, of its
 # inside and of its middle, where a dot would be.
@@ -55,9 +53,9 @@ def force_colors(tab, scheme):
 
 
 def open_pikes_turn(tab, width, height):
-    turns = [{"hunt": notes_of(wish, []), "lightings": 0, "is_lamp_lit": False} for wish in WISHES]
-    turns[0]["hunt"]["is_sold"] = True
-    open_kept(tab, width, height, {"id": "today", "turns": turns, "serving": 1, "is_closed": False})
+    day = {**new_day(), "serving": 1}
+    day["turns"][0]["hunt"]["is_sold"] = True
+    open_kept(tab, width, height, day)
     for place in [(70, 30), (32, 82)]:
         go_to(tab, *place)
         tab.press("Enter")

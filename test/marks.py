@@ -39,6 +39,7 @@ NOTE_MARKS = """
 """
 
 FIVE_OFFERS = [(51, 21), (58, 18), (90, 25), (87, 41), (88, 43)]
+WISHES = [(85, 89), (12, 70), (70, 15), (30, 30), (45, 80), (5, 5)]
 
 
 def slot_of(shelf, place):
@@ -47,6 +48,11 @@ def slot_of(shelf, place):
 
 def notes_of(wanted, offers):
     return {"wanted": slot_of(*wanted), "refused": [slot_of(*it) for it in offers], "is_sold": False}
+
+
+def new_day():
+    turns = [{"hunt": notes_of(wish, []), "lightings": 0, "is_lamp_lit": False} for wish in WISHES]
+    return {"id": "today", "turns": turns, "serving": 0, "is_closed": False}
 
 
 def open_search(tab, width, height, offers, wanted=(85, 89), density=1):
