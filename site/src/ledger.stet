@@ -16,11 +16,14 @@ pub data Ledger {
 
 Ledger is Json
 
+pub fn Ledger.has_sale(self, visit_id: Str) -> Bool { @latest_visit == visit_id }
+
 // The search and the book are saved one after the other, so the book may be told of a sale again:
 // by a second tab in the same instant, or after a reload if only the book was saved.
 pub fn Ledger.record_once(edit self, visit_id: Str, pair: Shoe, offers: Int) {
-  claim @latest_visit == visit_id
-  claim if old @latest_visit == visit_id {
+  // The book learns of this sale and of no other, and never forgets one.
+  claim every id: Text { @has_sale(id) == (id == visit_id or (old self).has_sale(id)) }
+  claim if (old self).has_sale(visit_id) {
     identical(self, old self)
   } else {
     @sold == min(old @sold + 1, u32.max_value())
@@ -28,7 +31,7 @@ pub fn Ledger.record_once(edit self, visit_id: Str, pair: Shoe, offers: Int) {
       and @latest.first() == pair
   }
 
-  if @latest_visit == visit_id { return }
+  if @has_sale(visit_id) { return }
   @record(pair, offers)
   @latest_visit = visit_id
 }

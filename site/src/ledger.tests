@@ -12,3 +12,20 @@ test "the book counts every sale, and keeps the quickest and the latest six" {
 test "three stars take seven offers or fewer, and two take eleven" {
   expect [1, 7, 8, 11, 12].map(offers => rating(offers).0) == [3, 3, 2, 2, 1]
 }
+
+type Sale = Int where 0 <= it < 20
+
+test "however sales are played again, the book is as if each had been made just the first time" (
+  sales: List<Sale>,
+) {
+  var book = Ledger {}, plain = Ledger {}
+  for i, sale in sales {
+    // There are two days of six customers, and then some ordinary ones.
+    visit_id = if sale < 12 { "day-{sale / 6}/{sale % 6}" } else { "visit-{sale}" }
+    (pair, offers) = (pair_of(i % 10), sales.size - i)
+    book.record_once(visit_id, pair, offers)
+    if not sales[..i].has(sale) { plain.record(pair, offers) }
+    expect book.sold == plain.sold and book.fewest_offers == plain.fewest_offers
+    expect book.latest == plain.latest
+  }
+}
