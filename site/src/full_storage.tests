@@ -2,8 +2,8 @@
 import random
 import test_tabs { BrowserTab, css, role, wait }
 import ./helpers {
-  at, canvas, kept_day, make_sale, offer_each, open_known_search, open_shop, points, remarks,
-  text_of,
+  at, canvas, kept_day, kept_visit, make_sale, offer_each, open_known_search, open_shop, points,
+  remarks, text_of,
 }
 
 with test_tabs
@@ -130,4 +130,18 @@ test "of two days that have yet to be saved, the one that's saved first wins" {
   b.press("l")
   wait(5s)
   expect [a, b].all(tab => points(tab) == 14 and remarks(tab).is_empty() and not is_warning(tab))
+}
+
+test "a reload that goes back past a later day's sale doesn't add an ordinary one to the book again" {
+  set_time_limit(2m)
+  tab = open_known_search()
+  offer_each(tab, [at(85, 89)])
+  tab.store(:local, "search", kept_day())
+  tab.press("enter")
+  expect book(tab).starts_with("2 sold")
+
+  tab.store(:local, "search", kept_visit(), is_heard: false)
+  tab.reload()
+  offer_each(tab, [at(85, 89)])
+  expect tab.is_visible("Next customer") and book(tab).starts_with("2 sold")
 }

@@ -6,17 +6,26 @@ import ./shoe { Shoe }
 const window_size = 6
 
 // `fewest_offers` is the quickest sale so far, and `latest` has the newest pair first.
-// `latest_visit` is the id of the visit that ended in that pair's sale.
+// `visits` has the id of each visit that ended in a sale, since a reload may go back to any of
+// them. A book from before that list named only its last, which is `last_unlisted_visit`.
 pub data Ledger {
   sold: u32 = 0,
   fewest_offers: Int? = none,
   latest: List<Shoe> = [],
-  latest_visit: Text? = none,
+  visits: List<Text> = [],
+  last_unlisted_visit: Text? = none,
 }
 
-Ledger is Json
+Ledger is Json { last_unlisted_visit as "latest_visit" }
 
-pub fn Ledger.has_sale(self, visit_id: Str) -> Bool { @latest_visit == visit_id }
+pub fn Ledger.has_sale(self, visit_id: Str) -> Bool {
+  @visits.has(visit_id) or (@last_unlisted_visit is some(last) and leads_up_to(visit_id, last))
+}
+
+// Whether it's that visit, or an earlier one of the same day. Their ids are "DAY/POSITION".
+fn leads_up_to(visit_id: Str, last: Str) -> Bool {
+  visit_id.cut('/').0 == last.cut('/').0 and visit_id <= last
+}
 
 // The search and the book are saved one after the other, so the book may be told of a sale again:
 // by a second tab in the same instant, or after a reload if only the book was saved.
@@ -33,7 +42,7 @@ pub fn Ledger.record_once(edit self, visit_id: Str, pair: Shoe, offers: Int) {
 
   if @has_sale(visit_id) { return }
   @record(pair, offers)
-  @latest_visit = visit_id
+  @visits.push(visit_id)
 }
 
 fn Ledger.record(edit self, pair: Shoe, offers: Int) {

@@ -29,3 +29,14 @@ test "however sales are played again, the book is as if each had been made just 
     expect book.latest == plain.latest
   }
 }
+
+test "an older book carries on, and knows its last sale and those before it in that day" {
+  text = `{"sold":8,"fewest_offers":3,"latest":[],"latest_visit":"today/1"}`
+  var book = json.try_decode<Ledger>(text) else panic("it's a real book")
+  steps = [("today/0", 8), ("today/2", 9), ("earlier/0", 10), ("visit", 11), ("today/1", 11)]
+  for (visit_id, sold) in steps {
+    book.record_once(visit_id, pair_of(0), 5)
+    book = json.try_decode<Ledger>(json.encode(book)) else panic("it reads back")
+    expect book.sold == sold and book.fewest_offers == 3
+  }
+}
