@@ -2,8 +2,8 @@
 import random
 import test_tabs { BrowserTab, css, role, wait }
 import ./helpers {
-  at, canvas, kept_day, kept_visit, make_sale, offer_each, open_known_search, open_shop, points,
-  remarks, text_of,
+  at, canvas, kept_day, speech, kept_visit, make_sale, offer_each, open_known_search, open_shop,
+  points, remarks, text_of,
 }
 
 with test_tabs
@@ -144,4 +144,25 @@ test "a reload that goes back past a later day's sale doesn't add an ordinary on
   tab.reload()
   offer_each(tab, [at(85, 89)])
   expect tab.is_visible("Next customer") and book(tab).starts_with("2 sold")
+}
+
+test "leaving a day that was never saved doesn't drop a search that another tab has under way" {
+  set_time_limit(2m)
+  (a, b) = open_two_tabs()
+  leave_room(a, 400)
+  click_each(a, ["Start a day"])
+  offer_each(b, [at(9, 9)])
+  click_each(a, ["Close early", "Close now", "Back to ordinary play"])
+  expect [a, b].all(tab => visitor(tab) == "Captain Pike" and remarks(tab).size == 1)
+  expect not is_warning(a)
+}
+
+test "nor does it bring back a customer whose sale couldn't be saved" {
+  set_time_limit(2m)
+  tab = open_known_search()
+  offer_each(tab, [at(51, 52)])
+  tab.set_storage_full(true)
+  offer_each(tab, [at(85, 89)])
+  click_each(tab, ["Start a day", "Close early", "Close now", "Back to ordinary play"])
+  expect speech(tab).contains("Show me any pair") and remarks(tab).is_empty()
 }

@@ -192,8 +192,16 @@ pub fn close_early(id: Str) {
 pub fn leave_summary() {
   catch_up()
   if not @is_closed { return }
-  @current = welcome(@visitor.next())
+  @current = search_elsewhere() else welcome(@visitor.next())
   show_in()
+}
+
+// If the day was never saved, another tab may have an ordinary search under way. One that's in the
+// book only looks so, because its sale wasn't saved.
+fn search_elsewhere() -> Game? {
+  kept = try Game.from_text(@shelves, @known_text)
+  is_under_way = kept is :ordinary(_) and not kept.can_start_day()
+  if is_under_way and not @book.has_sale(kept.visit_id()) { kept } else { none }
 }
 
 fn show_in() {
