@@ -152,6 +152,12 @@ pub fn color_at(tab: BrowserTab, spot: Point, target: Str = canvas) -> Text {
   "#{r.hex(2)}{g.hex(2)}{b.hex(2)}"
 }
 
+// The colors of places all over the wall, with the glass at rest on `focus`.
+pub fn lights(tab: BrowserTab, focus: Slot) -> List<Text> {
+  mesh = mesh_on(focus)
+  List.filled_by(99, i => color_at(tab, backdrop(mesh, 99 * (i + 1))))
+}
+
 // The wall of an empty place.
 pub const bare_wood = "#452a17"
 

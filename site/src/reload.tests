@@ -1,7 +1,7 @@
 import random
 import test_tabs { BrowserTab, css, open_blank_tab, role, wait }
 import ./helpers {
-  agrees, at, backdrop, canvas, color_at, five_offers, kept_visit, make_sale, mesh_on, offer_each,
+  agrees, at, canvas, lights, color_at, five_offers, kept_visit, make_sale, mesh_on, offer_each,
   open_day, points, open_known_search, open_shop, place_in_hand, remarks, settle, slot_in_hand,
   speech, tally,
 }
@@ -107,11 +107,6 @@ test "a search, its sale and the next customer each outlast a reload" {
   tab.reload()
   expect visitor(tab) == "Lulu Marchetti" and is_fresh(tab) and takings(tab) == one_sale
   expect place_in_hand(tab) == "Shelf 51, place 51"
-}
-
-fn lights(tab: BrowserTab, focus: Slot) -> List<Text> {
-  mesh = mesh_on(focus)
-  List.filled_by(99, i => color_at(tab, backdrop(mesh, 99 * (i + 1))))
 }
 
 test "a page that's closed and opened again has the same lights from its first frame" {
