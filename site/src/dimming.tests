@@ -1,7 +1,9 @@
 // The switch for the dimming, which the browser keeps.
-import test_tabs { BrowserTab, wait }
+import random
+import test_tabs { BrowserTab, css, wait }
 import ./helpers {
-  at, five_offers, lights, offer_each, open_known_search, open_shop, points, settle, tally,
+  at, five_offers, kept_day, kept_turn, kept_visit, lights, offer_each, open_known_search,
+  open_shop, points, settle, tally,
 }
 
 with test_tabs
@@ -43,4 +45,79 @@ test "the lamp takes the switch's place in a day, and the switch is still off af
 
   for label in ["Close early", "Close now", "Back to ordinary play"] { tab.click(label) }
   expect not tab.is_checked(switch)
+}
+
+type Step = flip | flip_in_other_tab | reload | lit_day
+
+test "whatever came before, the wall's next frame is undimmed if the switch was left off" {
+  set_time_limit(4m)
+  var rng = random.new(each(1, 2))
+  lit_turn = kept_turn(at(85, 89), refused: [5050], lightings: 1, is_lamp_lit: true)
+  (search, day) = (kept_visit(refused: "5050"), kept_day([lit_turn]))
+  (tab, other) = (open_known_search(), open_shop())
+  tab.set_frame_rate(10)
+  other.set_frame_rate(1)
+  tab.store(:local, "search", search)
+  settle()
+  dimmed = lights(tab, 5050)
+  tab.click(switch)
+  settle()
+  undimmed = lights(tab, 5050)
+  expect undimmed != dimmed
+
+  var is_on = false, steps: List<Step> = List.filled_by(12, i => Step.all[i % Step.all.size])
+  rng.shuffle(edit steps)
+  for step in steps {
+    match step {
+      :flip => tab.click(switch)
+      :flip_in_other_tab => other.click(switch)
+      :reload => tab.reload()
+      :lit_day => {
+        tab.store(:local, "search", day)
+        settle()
+        expect lights(tab, 5050) != undimmed
+        tab.store(:local, "search", search)
+      }
+    }
+
+    if step is :flip | :flip_in_other_tab { is_on = not is_on }
+    expect tab.is_checked(switch) == is_on and other.is_checked(switch) == is_on
+    if not is_on {
+      wait(100ms)
+      expect (step, lights(tab, 5050) == undimmed) == (step, true)
+    }
+
+    settle()
+    expect lights(tab, 5050) == (if is_on { dimmed } else { undimmed })
+  }
+}
+
+test "the switch is on if what's kept can't be read, and can then be turned off for good" {
+  set_time_limit(2m)
+  tab = open_known_search()
+  for text in ["", "?", "0", "null", `"false"`] {
+    tab.store(:local, "dimming", text)
+    tab.reload()
+    expect tab.is_checked(switch)
+  }
+
+  tab.click(switch)
+  tab.reload()
+  expect not tab.is_checked(switch)
+}
+
+test "a switch that can't be saved works under the warning, and is shared once there's room" {
+  set_time_limit(2m)
+  tabs = [open_known_search(), open_shop()]
+  tabs[1].set_frame_rate(1)
+  tabs[0].set_storage_full(true)
+  tabs[0].click(switch)
+  wait(3s)
+  expect not tabs[0].is_checked(switch) and tabs[0].is_visible(css(".unsaved"))
+
+  tabs[0].set_storage_full(false)
+  wait(2s)
+  expect tabs.all(tab => not tab.is_checked(switch) and not tab.is_visible(css(".unsaved")))
+  tabs[1].click(switch)
+  expect tabs.all(tab => tab.is_checked(switch))
 }
