@@ -35,7 +35,8 @@ pub live can_start_day = @current.can_start_day()
 pub var answer: Answer? = latest_answer()
 
 // During a day, the lamp takes the place of this switch.
-pub var is_switch_on = true
+live saved_switch = storage.slot("dimming", true, shows_notice: false)
+pub live is_switch_on = @saved_switch.value
 pub live shows_fits = @current.shows_fits()
 pub live is_dimming = @shows_fits and (@is_switch_on or @today is not none)
 
@@ -49,7 +50,7 @@ pub live book = @saved_book.value
 pub var best_takings = 0
 
 var has_save_failed = false
-pub live is_unsaved = @has_save_failed or @saved_book.has_failed
+pub live is_unsaved = @has_save_failed or @saved_book.has_failed or @saved_switch.has_failed
 
 pub live signs = kind.signs(@shelves)
 
@@ -84,6 +85,9 @@ fn look_of(place: Slot) -> Look {
     working.current().is_lamp_lit or result.is_lit
   }
 
+  // Nor is one in ordinary play with the switch off.
+  claim result.is_lit or @today is not none or @is_switch_on
+
   // Just the gaps look empty, and no lamp or map changes how they look.
   claim result.is_empty == (@today is some(working) and working.gaps().has(place))
   claim if result.is_empty { result.is_lit and result.trend is none }
@@ -101,6 +105,7 @@ pub fn marked_places() -> List<Slot> {
     working.current().is_lamp_lit or result.is_empty()
   }
 
+  claim if @today is none and not @is_switch_on { result.is_empty() }
   claim every place in result { not @gaps.has(place) }
 
   if @is_dimming { @candidates } else { [] }
@@ -110,7 +115,7 @@ pub fn toggle_trend(which: Trait) {
   @trend = if @trend == which { none } else { which }
 }
 
-pub fn set_dimming(is_on: Bool) { @is_switch_on = is_on }
+pub fn set_dimming(is_on: Bool) { @saved_switch.set(is_on) }
 
 // Returns false, and offers nothing, if the place is empty, or the customer has only just come in
 // or has gone.
@@ -272,5 +277,7 @@ task keep_trying {
     if @saved_book.has_failed {
       @saved_book.change(_ => {})
     }
+
+    if @saved_switch.has_failed { set_dimming(@is_switch_on) }
   }
 }

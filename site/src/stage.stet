@@ -50,8 +50,8 @@ fn animate(canvas: HTMLCanvasElement) {
   loop {
     clerk.advance(seconds)
 
-    // With the lamp out, not even the last of the dimming may linger.
-    var relit = if shop.shows_fits { List<Slot>() } else { lamps.undim() }
+    // With the lamp out or the switch off, not even the last of the dimming may linger.
+    var relit = if shop.is_dimming { List<Slot>() } else { lamps.undim() }
     relit += lamps.spread(shop.looks, clerk.glass.focus, seconds)
     picture.repaint(shop.shelves, lamps.looks, relit)
 
