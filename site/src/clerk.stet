@@ -1,7 +1,7 @@
 // Where the clerk is on the wall, and the mouse, fingers and keys that move her.
 import browser
-import extra/gestures
 import page
+import extra/gestures
 import ./fisheye { Mesh }
 import ./ladder { Ladder }
 import ./lens
