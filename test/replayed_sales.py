@@ -57,3 +57,15 @@ with open_shop(NOTE_MARKS + ";" + REFUSE_THE_GAME) as tab:
 
     serve(tab, WISHES[2])
     assert standing(tab) == (225, 9)
+
+    # This book nearly fills the storage, and the day's sales are the oldest in it.
+    tab.value_of("""{
+      const book = JSON.parse(localStorage.ledger)
+      while (book.visits.length < 125000) book.visits.push(crypto.randomUUID())
+      localStorage.ledger = JSON.stringify({ ...book, sold: 125000 })
+    }""")
+    reload(tab)
+    for wish in WISHES[:4]:
+        serve(tab, wish)
+    reload(tab)
+    assert standing(tab) == (0, 125001)
