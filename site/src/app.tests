@@ -1,6 +1,7 @@
 import test_tabs { css, open_blank_tab, role, wait }
 import ./helpers {
-  canvas, go_to, make_sale, mesh_on, open_shop, place_in_hand, point_mouse, remarks, settle, speech,
+  canvas, customer_name, go_to, make_sale, mesh_on, open_shop, place_in_hand, point_mouse, remarks,
+  settle, speech,
 }
 import ./point
 import ./shoe { Shoe }
@@ -30,14 +31,14 @@ test "every remark on the way to a sale was the biggest difference from the pair
   shelves = Wall(wall.shop_seed)
   for _ in 0..2 {
     expect remarks(tab).is_empty() and speech(tab).contains("Show me any pair")
-    visitor = tab.texts(css(".bubble h2"))
+    served = customer_name(tab)
     offered = make_sale(tab).map(place => shelves.at(place))
     bought = offered[offered.size - 1]
     expect offered.size > 2
     expect remarks(tab) == offered[..offered.size - 1].map(pair => expected_remark(pair, bought))
 
     tab.click("Next customer")
-    expect tab.texts(css(".bubble h2")) != visitor
+    expect customer_name(tab) != served
   }
 }
 

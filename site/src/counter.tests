@@ -1,6 +1,6 @@
 import test_tabs { BrowserTab, css }
 import ./helpers {
-  canvas, five_offers, go_to, kept_day, kept_turn, offer_each, open_day, open_known_search,
+  canvas, five_offers, go_to, is_warning, kept_day, kept_turn, kept_visit, offer_each, open_kept,
   quick_sales, wishes,
 }
 import ./kind
@@ -31,12 +31,7 @@ const day_parts: List<Text> = [css(".memory"), css(".patience"), css(".coins"), 
 test "at 1366 by 650, the latest two refusals show without scrolling, and so do a day's parts" {
   set_time_limit(3m)
   is_day = each(false, true)
-  tab = if is_day {
-    open_day(width: 1366, height: 650)
-  } else {
-    open_known_search(width: 1366, height: 650)
-  }
-
+  tab = open_kept(if is_day { kept_day() } else { kept_visit() }, width: 1366, height: 650)
   tab.set_storage_full(true)
   offer_each(tab, five_offers[..3])
   tab.press("enter")
@@ -55,7 +50,7 @@ fn check_phone(tab: BrowserTab) {
 
 test "at 390 by 800, each customer's words, the day, the wall and six gauges are all in view" {
   set_time_limit(3m)
-  tab = open_day(width: 390, height: 800)
+  tab = open_kept(kept_day(), width: 390, height: 800)
   for i, wanted in wishes {
     tab.store(:local, "search", kept_day(quick_sales(i) + [kept_turn(wanted)]))
     check_phone(tab)
@@ -67,7 +62,7 @@ test "at 390 by 800, each customer's words, the day, the wall and six gauges are
 
 test "at 390 by 800, they stay in view with the longest memory, the longest name and a warning" {
   set_time_limit(3m)
-  tab = open_day(width: 390, height: 800)
+  tab = open_kept(kept_day(), width: 390, height: 800)
   longest = Wall(wall.shop_seed).pairs
     .find_where(pair => { kind.describe(pair) == "Tangerine dancing sandals" })
 
@@ -75,7 +70,7 @@ test "at 390 by 800, they stay in view with the longest memory, the longest name
   tab.set_storage_full(true)
   for key in ["l", "enter", "enter"] {
     tab.press(key)
-    expect tab.is_visible(css(".unsaved"))
+    expect is_warning(tab)
     check_phone(tab)
   }
 }
@@ -83,7 +78,7 @@ test "at 390 by 800, they stay in view with the longest memory, the longest name
 test "the summary's buttons are in view at both sizes" {
   set_time_limit(3m)
   (width, height) = each((1366, 650), (390, 800))
-  tab = open_day(width: width, height: height)
+  tab = open_kept(kept_day(), width: width, height: height)
   tab.store(:local, "search", kept_day(quick_sales(2), is_closed: true))
   for target in [css(".summary h2"), "Back to ordinary play", "Start another day"] {
     expect is_in_view(tab, target, width, height)

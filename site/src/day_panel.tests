@@ -1,8 +1,8 @@
 import test_tabs { BrowserTab, css, wait }
 import ./dyes
 import ./helpers {
-  at, coins, first_places, is_lamp_lit, kept_day, kept_turn, kept_visit, mesh_on, offer_each,
-  open_day, open_known_search, open_shop, points, remarks, settle, slot_in_hand, text_of,
+  at, book, coins, first_places, is_lamp_lit, kept_day, kept_turn, kept_visit, mesh_on, offer_each,
+  open_kept, open_shop, points, remarks, settle, slot_in_hand,
 }
 import ./lens { Lens }
 import ./picture { Picture }
@@ -28,7 +28,7 @@ fn bright_and_dim(tab: BrowserTab, refused: [Slot]) -> (Int, Int) {
 
 test "the wall is only dimmed while the lamp is lit, and clears in the first frame after a refusal" {
   set_time_limit(3m)
-  tab = open_known_search()
+  tab = open_kept(kept_visit())
   if each(false, true) { tab.click("Dim the pairs that are ruled out") }
   tab.store(:local, "search", kept_day())
   settle()
@@ -48,7 +48,7 @@ test "the wall is only dimmed while the lamp is lit, and clears in the first fra
 
 test "a trend can be mapped for nothing while the lamp is out" {
   set_time_limit(2m)
-  tab = open_day()
+  tab = open_kept(kept_day())
   tab.click("Heel")
   settle()
   heel = Wall(wall.shop_seed).at(5050).heel
@@ -58,7 +58,7 @@ test "a trend can be mapped for nothing while the lamp is out" {
 
 test "a day can start before the first offer or after the sale, and each has new wishes" {
   set_time_limit(2m)
-  tab = open_known_search()
+  tab = open_kept(kept_visit())
   expect tab.is_enabled("Start a day")
   tab.press("l")
   tab.press("enter")
@@ -76,15 +76,15 @@ test "a day can start before the first offer or after the sale, and each has new
 
 test "a tab that has missed an offer doesn't start a day over it" {
   set_time_limit(2m)
-  tab = open_known_search()
-  tab.store(:local, "search", kept_visit(refused: "5020"), is_heard: false)
+  tab = open_kept(kept_visit())
+  tab.store(:local, "search", kept_visit(refused: [5020]), is_heard: false)
   tab.click("Start a day")
   expect points(tab) is none and remarks(tab).size == 1
 }
 
 test "a tab that has missed the last point but one can't light the lamp" {
   set_time_limit(2m)
-  tab = open_day([kept_turn(at(85, 89), refused: first_places(13))])
+  tab = open_kept(kept_day([kept_turn(at(85, 89), refused: first_places(13))]))
   tab.store(
     :local,
     "search",
@@ -97,7 +97,7 @@ test "a tab that has missed the last point but one can't light the lamp" {
 
 test "a save from a tab that's behind gives back no patience, and pays for no sale twice" {
   set_time_limit(2m)
-  tabs = [open_day(), open_shop()]
+  tabs = [open_kept(kept_day()), open_shop()]
   for key in ["enter", "l"] { tabs[0].press(key) }
   tabs[0].store(:local, "search", kept_day())
   tabs[1].reload()
@@ -106,10 +106,10 @@ test "a save from a tab that's behind gives back no patience, and pays for no sa
   offer_each(tabs[1], [at(85, 89)])
   tabs[0].store(:local, "search", kept_day())
   offer_each(tabs[0], [at(85, 89)])
-  expect tabs.all(tab => coins(tab) == 70 and text_of(tab, ".takings").starts_with("1 sold"))
+  expect tabs.all(tab => coins(tab) == 70 and book(tab).starts_with("1 sold"))
 }
 
 test "nothing breaks under random clicks and keys during a day" {
   set_time_limit(3m)
-  open_day([kept_turn(at(85, 89), refused: first_places(12))]).run_random_steps(25)
+  open_kept(kept_day([kept_turn(at(85, 89), refused: first_places(12))])).run_random_steps(25)
 }

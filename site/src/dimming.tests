@@ -2,7 +2,7 @@
 import random
 import test_tabs { BrowserTab, css, wait }
 import ./helpers {
-  at, five_offers, kept_day, kept_turn, kept_visit, lights, offer_each, open_known_search,
+  at, five_offers, is_warning, kept_day, kept_turn, kept_visit, lights, offer_each, open_kept,
   open_shop, points, settle, tally,
 }
 
@@ -12,7 +12,7 @@ const switch = "Dim the pairs that are ruled out"
 
 test "the switch stays off after a reload and in a second tab, which can turn it on for both" {
   set_time_limit(3m)
-  tab = open_known_search()
+  tab = open_kept(kept_visit())
   tab.click(switch)
   offer_each(tab, five_offers)
   wait(2s)
@@ -35,7 +35,7 @@ test "the switch stays off after a reload and in a second tab, which can turn it
 
 test "the lamp takes the switch's place in a day, and the switch is still off afterwards" {
   set_time_limit(2m)
-  tab = open_known_search()
+  tab = open_kept(kept_visit())
   for label in [switch, "Start a day"] { tab.click(label) }
   tab.reload()
   undimmed = lights(tab, 5050)
@@ -53,8 +53,8 @@ test "whatever came before, the wall's next frame is undimmed if the switch was 
   set_time_limit(4m)
   var rng = random.new(each(1, 2))
   lit_turn = kept_turn(at(85, 89), refused: [5050], lightings: 1, is_lamp_lit: true)
-  (search, day) = (kept_visit(refused: "5050"), kept_day([lit_turn]))
-  (tab, other) = (open_known_search(), open_shop())
+  (search, day) = (kept_visit(refused: [5050]), kept_day([lit_turn]))
+  (tab, other) = (open_kept(kept_visit()), open_shop())
   tab.set_frame_rate(10)
   other.set_frame_rate(1)
   tab.store(:local, "search", search)
@@ -94,7 +94,7 @@ test "whatever came before, the wall's next frame is undimmed if the switch was 
 
 test "the switch is on if what's kept can't be read, and can then be turned off for good" {
   set_time_limit(2m)
-  tab = open_known_search()
+  tab = open_kept(kept_visit())
   for text in ["", "?", "0", "null", `"false"`] {
     tab.store(:local, "dimming", text)
     tab.reload()
@@ -108,16 +108,16 @@ test "the switch is on if what's kept can't be read, and can then be turned off 
 
 test "a switch that can't be saved works under the warning, and is shared once there's room" {
   set_time_limit(2m)
-  tabs = [open_known_search(), open_shop()]
+  tabs = [open_kept(kept_visit()), open_shop()]
   tabs[1].set_frame_rate(1)
   tabs[0].set_storage_full(true)
   tabs[0].click(switch)
   wait(3s)
-  expect not tabs[0].is_checked(switch) and tabs[0].is_visible(css(".unsaved"))
+  expect not tabs[0].is_checked(switch) and is_warning(tabs[0])
 
   tabs[0].set_storage_full(false)
   wait(2s)
-  expect tabs.all(tab => not tab.is_checked(switch) and not tab.is_visible(css(".unsaved")))
+  expect tabs.all(tab => not tab.is_checked(switch) and not is_warning(tab))
   tabs[1].click(switch)
   expect tabs.all(tab => tab.is_checked(switch))
 }

@@ -2,8 +2,8 @@
 import random
 import test_tabs { BrowserTab, css, role, wait }
 import ./helpers {
-  at, canvas, kept_day, speech, kept_visit, make_sale, offer_each, open_known_search, open_shop,
-  points, remarks, text_of,
+  at, book, canvas, customer_name, is_warning, kept_day, kept_visit, make_sale, offer_each,
+  open_kept, open_shop, points, remarks, speech,
 }
 
 with test_tabs
@@ -19,15 +19,8 @@ fn leave_room(tab: BrowserTab, characters: Int) {
 
 fn make_room(tab: BrowserTab) { tab.store(:local, "filler", none) }
 
-fn is_warning(tab: BrowserTab) -> Bool {
-  tab.is_visible("Can’t save the game. A reload would lose progress.")
-}
-
-fn visitor(tab: BrowserTab) -> Text { text_of(tab, ".bubble h2") }
-fn book(tab: BrowserTab) -> Text { text_of(tab, ".takings") }
-
 fn open_two_tabs() -> (BrowserTab, BrowserTab) {
-  (first, second) = (open_known_search(), open_shop())
+  (first, second) = (open_kept(kept_visit()), open_shop())
   for tab in [first, second] { tab.set_frame_rate(1) }
   (first, second)
 }
@@ -38,7 +31,7 @@ fn click_each(tab: BrowserTab, labels: [Str]) {
 }
 
 fn has_okafor_at_13(tab: BrowserTab) -> Bool {
-  visitor(tab).starts_with("Mrs. Okafor") and remarks(tab).size == 2 and points(tab) == 13
+  customer_name(tab).starts_with("Mrs. Okafor") and remarks(tab).size == 2 and points(tab) == 13
 }
 
 test "a day that can't be saved outlasts another tab's customer, who goes once there's room" {
@@ -55,7 +48,7 @@ test "a day that can't be saved outlasts another tab's customer, who goes once t
   }
 
   b.click("Next customer")
-  expect has_okafor_at_13(a) and is_warning(a) and visitor(b) == "Lulu Marchetti"
+  expect has_okafor_at_13(a) and is_warning(a) and customer_name(b) == "Lulu Marchetti"
 
   make_room(a)
   wait(5s)
@@ -67,7 +60,7 @@ test "a day that can't be saved outlasts another tab's customer, who goes once t
   }
 
   click_each(b, ["Close early", "Close now", "Back to ordinary play"])
-  expect points(a) is none and visitor(a) == visitor(b)
+  expect points(a) is none and customer_name(a) == customer_name(b)
 }
 
 // All that a tab shows of its day.
@@ -134,7 +127,7 @@ test "of two days that have yet to be saved, the one that's saved first wins" {
 
 test "a reload that goes back past a later day's sale doesn't add an ordinary one to the book again" {
   set_time_limit(2m)
-  tab = open_known_search()
+  tab = open_kept(kept_visit())
   offer_each(tab, [at(85, 89)])
   tab.store(:local, "search", kept_day())
   tab.press("enter")
@@ -153,13 +146,13 @@ test "leaving a day that was never saved doesn't drop a search that another tab 
   click_each(a, ["Start a day"])
   offer_each(b, [at(9, 9)])
   click_each(a, ["Close early", "Close now", "Back to ordinary play"])
-  expect [a, b].all(tab => visitor(tab) == "Captain Pike" and remarks(tab).size == 1)
+  expect [a, b].all(tab => customer_name(tab) == "Captain Pike" and remarks(tab).size == 1)
   expect not is_warning(a)
 }
 
 test "nor does it bring back a customer whose sale couldn't be saved" {
   set_time_limit(2m)
-  tab = open_known_search()
+  tab = open_kept(kept_visit())
   offer_each(tab, [at(51, 52)])
   tab.set_storage_full(true)
   offer_each(tab, [at(85, 89)])

@@ -4,15 +4,15 @@ import test_tabs { BrowserTab, css, wait }
 import ./dyes
 import ./kind
 import ./helpers {
-  at, backdrop, color_at, kept_turn, mesh_on, totals, wishes, coins, first_places, is_lamp_lit,
-  bare_wood, go_to, make_sale, point_mouse, open_day, slot_in_hand, within, kept_day, offer_each,
-  open_known_search, open_shop, place_in_hand, points, remarks, settle, speech, tally, text_of,
+  at, backdrop, bare_wood, book, canvas, coins, color_at, customer_name, first_places, go_to,
+  is_lamp_lit, kept_day, kept_turn, kept_visit, make_sale, mesh_on, offer_each, open_kept,
+  open_shop, place_in_hand, point_mouse, points, remarks, settle, slot_in_hand, speech, tally,
+  text_of, totals, wishes, within,
 }
 import ./point
 
 with test_tabs
 
-fn book(tab: BrowserTab) -> Text { text_of(tab, ".takings") }
 fn memories(tab: BrowserTab) -> List<Text> { tab.texts(css(".memory span")) }
 fn stars(tab: BrowserTab) -> Text { text_of(tab, ".stars") }
 
@@ -174,11 +174,11 @@ fn work_a_short_day(tab: BrowserTab) {
 
 test "two days in the shop go as the ticket's cases say" {
   set_time_limit(8m)
-  tab = open_known_search()
+  tab = open_kept(kept_visit())
   tab.click("Start a day")
 
   // Only the wishes that were drawn are changed.
-  expect text_of(tab, ".bubble h2").starts_with("Mrs. Okafor") and points(tab) == 15
+  expect customer_name(tab).starts_with("Mrs. Okafor") and points(tab) == 15
   tab.store(:local, "search", kept_day())
   wait(500ms)
 
@@ -317,7 +317,7 @@ fn search_beside_a_gap(tab: BrowserTab, shelves: Wall) {
 // counter.tests has the fifth case's phone.
 test "sold pairs leave gaps as the ticket's cases say" {
   set_time_limit(8m)
-  (tab, shelves) = (open_day(), Wall(wall.shop_seed))
+  (tab, shelves) = (open_kept(kept_day()), Wall(wall.shop_seed))
   tab.set_frame_rate(1)
   leave_the_first_gap(tab, shelves)
   try_to_offer_the_gap(tab)

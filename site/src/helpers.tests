@@ -35,20 +35,23 @@ pub fn numbered_wall() -> Frozen<Wall> {
   Frozen.of(Wall.holding(pairs))
 }
 
-// What the six customers of the ticket's first day want.
+// What the six customers of `kept_day` want, in order.
 pub const wishes: List<Slot> = [
   at(85, 89), at(12, 70), at(70, 15), at(30, 30), at(45, 80), at(5, 5),
 ]
 
-// What the browser keeps of a visit by Captain Pike.
-pub fn kept_visit(wanted: Int = 8488, refused: Str = "", id: Str = "first") -> Text {
-  `{"id":"ID","visitor":"pike","notes":{"wanted":WANTED,"refused":[REFUSED],"is_sold":false}}`
-    .replace("WANTED", "{wanted}")
-    .replace("REFUSED", refused)
-    .replace("ID", id)
+// What the browser keeps of a search. These take any numbers, so that a test can damage a save.
+fn kept_search(wanted: Int, refused: [Int], is_sold: Bool) -> Text {
+  places = refused.map(place => "{place}").join(",")
+  "\{\"wanted\":{wanted},\"refused\":[{places}],\"is_sold\":{is_sold}}"
 }
 
-// What the browser keeps of one customer's turn in a day.
+// What it keeps of an ordinary visit by Captain Pike.
+pub fn kept_visit(wanted: Int = at(85, 89), refused: [Int] = [], id: Str = "first") -> Text {
+  "\{\"id\":\"{id}\",\"visitor\":\"pike\",\"notes\":{kept_search(wanted, refused, false)}}"
+}
+
+// What it keeps of one customer's turn in a day.
 pub fn kept_turn(
   wanted: Int,
   refused: [Int] = [],
@@ -56,9 +59,8 @@ pub fn kept_turn(
   lightings: Int = 0,
   is_lamp_lit: Bool = false,
 ) -> Text {
-  places = refused.map(place => "{place}").join(",")
-  hunt = "\{\"wanted\":{wanted},\"refused\":[{places}],\"is_sold\":{is_sold}}"
-  "\{\"hunt\":{hunt},\"lightings\":{lightings},\"is_lamp_lit\":{is_lamp_lit}}"
+  search = kept_search(wanted, refused, is_sold)
+  "\{\"hunt\":{search},\"lightings\":{lightings},\"is_lamp_lit\":{is_lamp_lit}}"
 }
 
 // What it keeps of a day that has got to the last of these turns. The rest have their `wishes`.
@@ -74,32 +76,32 @@ pub fn kept_day(begun: [Text] = [], is_closed: Bool = false, id: Str = "today") 
 // The first places on the top shelf, none of which is among the `wishes`.
 pub fn first_places(count: Int) -> List<Slot> { List<Slot>.filled_by(count, place => place) }
 
-// Opens the shop on a customer who wants shelf 85, place 89.
-pub fn open_known_search(width: Int = 1280, height: Int = 800) -> BrowserTab {
+// Opens the shop in a browser that has kept this game.
+pub fn open_kept(game: Str, width: Int = 1280, height: Int = 800) -> BrowserTab {
   tab = open_blank_tab()
-  tab.store(:local, "search", kept_visit())
+  tab.store(:local, "search", game)
   tab.resize(width, height)
   tab.visit("/")
   tab.set_frame_rate(2)
   tab
 }
 
-// Opens the shop on the first day of the ticket's cases, at the last of these turns.
-pub fn open_day(begun: [Text] = [], width: Int = 1280, height: Int = 800) -> BrowserTab {
-  tab = open_blank_tab()
-  tab.store(:local, "search", kept_day(begun))
-  tab.resize(width, height)
-  tab.visit("/")
-  tab.set_frame_rate(2)
-  tab
-}
-
-// That day's first customers, each of whom has bought at the first offer.
+// The first customers of `kept_day`, each of whom has bought at the first offer.
 pub fn quick_sales(count: Int) -> List<Text> {
   wishes[..count].map(wanted => kept_turn(wanted, is_sold: true))
 }
 
 pub fn text_of(tab: BrowserTab, selector: Str) -> Text { tab.texts(css(selector)).join("") }
+
+// The sales book's line, under the shop's name.
+pub fn book(tab: BrowserTab) -> Text { text_of(tab, ".takings") }
+
+pub fn is_warning(tab: BrowserTab) -> Bool {
+  tab.is_visible("Can’t save the game. A reload would lose progress.")
+}
+
+// During a day, this goes on to say which of the six the customer is.
+pub fn customer_name(tab: BrowserTab) -> Text { text_of(tab, ".bubble h2") }
 
 pub fn points(tab: BrowserTab) -> Int? { text_of(tab, ".patience strong").to_int() }
 pub fn coins(tab: BrowserTab) -> Int? { text_of(tab, ".coins strong").to_int() }
@@ -152,6 +154,13 @@ pub fn color_at(tab: BrowserTab, spot: Point, target: Str = canvas) -> Text {
   "#{r.hex(2)}{g.hex(2)}{b.hex(2)}"
 }
 
+// Whether the place has a refusal's number, going by the red beside its digit.
+pub fn has_number(tab: BrowserTab, mesh: Mesh, place: Slot) -> Bool {
+  shape = mesh.outline(place)
+  beside_digit = shape.middle().toward(shape.top_right, 0.6) + point.at(0.006, 0.0)
+  color_at(tab, beside_digit) == "#9c2338"
+}
+
 // The colors of places all over the wall, with the glass at rest on `focus`.
 pub fn lights(tab: BrowserTab, focus: Slot) -> List<Text> {
   mesh = mesh_on(focus)
@@ -161,7 +170,7 @@ pub fn lights(tab: BrowserTab, focus: Slot) -> List<Text> {
 // The wall of an empty place.
 pub const bare_wood = "#452a17"
 
-pub fn place_in_hand(tab: BrowserTab) -> Text { tab.texts(css(".place")).join("") }
+pub fn place_in_hand(tab: BrowserTab) -> Text { text_of(tab, ".place") }
 
 // Reads "Shelf 3, place 7" back as a number.
 pub fn slot_in_hand(tab: BrowserTab) -> Int {
@@ -189,9 +198,9 @@ fn press_arrows(tab: BrowserTab, steps: Int, back: Str, forward: Str) {
   for _ in 0..steps.abs() % 10 { tab.press(key) }
 }
 
-pub fn speech(tab: BrowserTab) -> Text { tab.texts(css(".bubble p")).join("") }
+pub fn speech(tab: BrowserTab) -> Text { text_of(tab, ".bubble p") }
 
-pub fn tally(tab: BrowserTab) -> Text { tab.texts(css(".tally p")).join("") }
+pub fn tally(tab: BrowserTab) -> Text { text_of(tab, ".tally p") }
 
 // What was said of each refused pair, oldest first.
 pub fn remarks(tab: BrowserTab) -> List<Text> { tab.texts(css(".refusals .words")).reversed() }

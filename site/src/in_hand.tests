@@ -1,7 +1,7 @@
 import test_tabs { css }
 import ./helpers {
   at, backdrop, bare_wood, color_at, first_places, go_to, is_lamp_lit, kept_day, kept_turn, mesh_on,
-  open_day, place_in_hand, point_mouse, points, quick_sales, remarks, settle, speech, text_of,
+  open_kept, place_in_hand, point_mouse, points, quick_sales, remarks, settle, speech, text_of,
   wishes,
 }
 import ./point
@@ -10,7 +10,7 @@ with test_tabs
 
 test "at an empty place the counter names the buyer, and has no pair to show or offer" {
   set_time_limit(2m)
-  tab = open_day(quick_sales(2) + [kept_turn(wishes[2])])
+  tab = open_kept(kept_day(quick_sales(2) + [kept_turn(wishes[2])]))
   for (place, buyer) in [(at(12, 70), "Captain Pike"), (at(85, 89), "Mrs. Okafor")] {
     go_to(tab, place)
     expect text_of(tab, ".ticket h2") == "Sold to {buyer}" and tab.is_disabled("Offer this pair")
@@ -30,7 +30,7 @@ test "at an empty place the counter names the buyer, and has no pair to show or 
 
 test "at an empty place, a customer who has bought can still be followed by the next" {
   set_time_limit(2m)
-  tab = open_day(quick_sales(2))
+  tab = open_kept(kept_day(quick_sales(2)))
   settle()
   tab.click("Look at the wall")
   go_to(tab, at(85, 89))
@@ -42,7 +42,7 @@ test "at an empty place, a customer who has bought can still be followed by the 
 test "a tab that has missed a sale spends nothing on the place that it emptied" {
   set_time_limit(2m)
   pike = kept_turn(wishes[1], lightings: 1, is_lamp_lit: true)
-  tab = open_day([kept_turn(wishes[0], refused: first_places(15)), pike])
+  tab = open_kept(kept_day([kept_turn(wishes[0], refused: first_places(15)), pike]))
   go_to(tab, wishes[0])
   expect tab.is_enabled("Offer this pair")
   tab.store(:local, "search", kept_day(quick_sales(1) + [pike]), is_heard: false)
@@ -53,7 +53,7 @@ test "a tab that has missed a sale spends nothing on the place that it emptied" 
 
 test "a day from before the gaps goes on, though its customer has refused a pair that was sold" {
   set_time_limit(2m)
-  tab = open_day(quick_sales(1) + [kept_turn(wishes[1], refused: [wishes[0]])])
+  tab = open_kept(kept_day(quick_sales(1) + [kept_turn(wishes[1], refused: [wishes[0]])]))
   said = speech(tab)
   tab.press("enter")
   expect place_in_hand(tab) == "Shelf 85, place 89" and tab.is_disabled("Offer this pair")

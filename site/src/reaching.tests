@@ -2,8 +2,8 @@
 import random
 import test_tabs { BrowserTab, css }
 import ./helpers {
-  at, canvas, mesh_on, offer_each, open_known_search, place_in_hand, point_mouse, remarks, settle,
-  slot_in_hand,
+  at, canvas, kept_visit, mesh_on, offer_each, open_kept, place_in_hand, point_mouse, remarks,
+  settle, slot_in_hand,
 }
 import ./point { Point }
 
@@ -16,7 +16,7 @@ fn pass_over(tab: BrowserTab, spot: Point) {
 
 test "after the mouse has crossed the wall, the nearest pair is measured from the last offer" {
   set_time_limit(2m)
-  tab = open_known_search(width: 1440, height: 900)
+  tab = open_kept(kept_visit(), width: 1440, height: 900)
   offer_each(tab, [at(51, 21)])
   pass_over(tab, point.at(0.99, 0.5))
   expect place_in_hand(tab) == "Shelf 51, place 100"
@@ -73,7 +73,7 @@ test "however a pair was chosen, any path of the mouse to any part of the counte
 
   // In an upright window, the counter is above and below the wall.
   width = each(1100, 600)
-  tab = open_known_search(width: width, height: 900)
+  tab = open_kept(kept_visit(), width: width, height: 900)
   var rng = random.new(width)
   parts = ["h1", ".bubble", ".place", ".gauges", ".tally p"]
   for how in Choice.all {
@@ -89,7 +89,7 @@ test "however a pair was chosen, any path of the mouse to any part of the counte
 
 test "the glass goes back too, at its new strength, to the pair that the page opened on" {
   set_time_limit(2m)
-  tab = open_known_search()
+  tab = open_kept(kept_visit())
   offer_each(tab, [at(51, 21)])
   tab.reload()
   pass_over(tab, point.at(0.9, 0.1))
@@ -102,7 +102,7 @@ test "the glass goes back too, at its new strength, to the pair that the page op
 
 test "in an upright window, the bare cloth beside the counter's parts is the counter too" {
   set_time_limit(2m)
-  tab = open_known_search(width: 800, height: 900)
+  tab = open_kept(kept_visit(), width: 800, height: 900)
   pass_over(tab, point.at(0.1, 0.1))
   tab.point_at(css(".shop"), 20.0, 60.0)
   expect place_in_hand(tab) == "Shelf 51, place 51"
@@ -110,7 +110,7 @@ test "in an upright window, the bare cloth beside the counter's parts is the cou
 
 test "a mouse that's dragged onto the counter and let go there takes the glass back" {
   set_time_limit(2m)
-  tab = open_known_search()
+  tab = open_kept(kept_visit())
   pass_over(tab, point.at(0.8, 0.5))
   tab.pointer_down()
   pass_over(tab, point.at(1.2, 0.5))
@@ -121,7 +121,7 @@ test "a mouse that's dragged onto the counter and let go there takes the glass b
 
 test "the glass stays if the mouse only leaves the wall, even when a finger touches the counter" {
   set_time_limit(2m)
-  tab = open_known_search()
+  tab = open_kept(kept_visit())
   pass_over(tab, point.at(0.1, 0.1))
   passed = place_in_hand(tab)
   tab.point_at(css(".cabinet"), 1.0, 1.0)

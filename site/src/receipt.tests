@@ -1,15 +1,13 @@
 import test_tabs { css, open_blank_tab, role, wait }
 import ./dyes
 import ./helpers {
-  at, canvas, color_at, first_places, kept_turn, make_sale, mesh_on, open_day, open_shop,
-  place_in_hand, point_mouse, points, remarks, settle, speech,
+  at, book, canvas, color_at, first_places, kept_day, kept_turn, make_sale, mesh_on, open_kept,
+  open_shop, place_in_hand, point_mouse, points, remarks, settle, speech,
 }
 import ./point
 import ./wall { Wall }
 
 with test_tabs
-
-const takings = css(".takings")
 
 test "the receipt has the pair and the number of offers, and the book outlasts a reload" {
   set_time_limit(2m)
@@ -28,7 +26,7 @@ test "the receipt has the pair and the number of offers, and the book outlasts a
   expect tab.count(css(".earlier .showcase")) == 2
 
   tab.reload()
-  expect tab.texts(takings) == ["2 sold, the quickest in {min(first.size, second.size)} offers"]
+  expect book(tab) == "2 sold, the quickest in {min(first.size, second.size)} offers"
 }
 
 test "a sale counts once, however often the pair is offered, and its receipt can be put away" {
@@ -42,7 +40,7 @@ test "a sale counts once, however often the pair is offered, and its receipt can
   tab.press_in(canvas, "enter")
   settle()
   expect not tab.is_visible(role(:dialog))
-  expect tab.texts(takings) == ["1 sold, the quickest in {offers} offers"]
+  expect book(tab) == "1 sold, the quickest in {offers} offers"
 }
 
 test "a receipt doesn't turn up after the next customer has come in" {
@@ -88,7 +86,7 @@ test "two tabs that are open together both get their sales into the book" {
   fewest = min(first.size, make_sale(tabs[1]).size)
   settle()
   for tab in tabs {
-    expect tab.texts(takings) == ["2 sold, the quickest in {fewest} offers"]
+    expect book(tab) == "2 sold, the quickest in {fewest} offers"
   }
 }
 
@@ -97,12 +95,12 @@ test "a damaged sales book is started afresh" {
   tab = open_blank_tab()
   tab.store(:local, "ledger", `{"sold":3,"fewest_offers":4,"latest":[{"height":99}]}`)
   tab.visit("/")
-  expect tab.texts(takings) == ["Glide along the wall, and find the one."]
+  expect book(tab) == "Glide along the wall, and find the one."
 }
 
 test "when a click sends the customer away, the glass gets to the wanted pair in every tab" {
   set_time_limit(3m)
-  tabs = [open_day([kept_turn(at(85, 89), refused: first_places(14))]), open_shop()]
+  tabs = [open_kept(kept_day([kept_turn(at(85, 89), refused: first_places(14))])), open_shop()]
   tab = tabs[0]
   point_mouse(tab, mesh_on(13).outline(113).middle())
   tab.pointer_down()

@@ -1,9 +1,9 @@
 import random
 import test_tabs { BrowserTab, css, open_blank_tab, role, wait }
 import ./helpers {
-  agrees, at, canvas, lights, color_at, five_offers, kept_visit, make_sale, mesh_on, offer_each,
-  open_day, points, open_known_search, open_shop, place_in_hand, remarks, settle, slot_in_hand,
-  speech, tally,
+  agrees, at, book, canvas, customer_name, five_offers, has_number, is_warning, kept_day,
+  kept_visit, lights, make_sale, mesh_on, offer_each, open_kept, open_shop, place_in_hand, points,
+  remarks, settle, slot_in_hand, speech, tally,
 }
 import ./point
 import ./slot { Slot }
@@ -62,7 +62,7 @@ test "wherever the reloads fall and whichever tab is used, each search goes on t
     expect standing(other) == standing(tab) and slot_in_hand(other) == other_place
     expect remarks(tab).size == offered.size - (if is_over { 1 } else { 0 })
     if sales.min() is some(fewest) {
-      expect tab.texts(css(".takings")) == ["{sales.size} sold, the quickest in {fewest} offers"]
+      expect book(tab) == "{sales.size} sold, the quickest in {fewest} offers"
     }
   }
 }
@@ -78,8 +78,6 @@ const five_refusals: List<Text> = [
 const one_sale = "1 sold, the quickest in 6 offers"
 
 fn refusals(tab: BrowserTab) -> List<Text> { tab.texts(css(".refusals li")) }
-fn takings(tab: BrowserTab) -> Text { tab.texts(css(".takings")).join("") }
-fn visitor(tab: BrowserTab) -> Text { tab.texts(css(".bubble h2")).join("") }
 
 fn is_fresh(tab: BrowserTab) -> Bool {
   refusals(tab).is_empty() and tally(tab) == "10,000 pairs fit so far"
@@ -87,31 +85,31 @@ fn is_fresh(tab: BrowserTab) -> Bool {
 
 test "a search, its sale and the next customer each outlast a reload" {
   set_time_limit(3m)
-  tab = open_known_search()
+  tab = open_kept(kept_visit())
   for i, count in ["5,365", "1,515", "1,034", "366", "21"] {
     offer_each(tab, [five_offers[i]])
     expect tally(tab) == "{count} pairs fit so far"
   }
 
   tab.reload()
-  expect visitor(tab) == "Captain Pike" and refusals(tab) == five_refusals
+  expect customer_name(tab) == "Captain Pike" and refusals(tab) == five_refusals
   expect tally(tab) == "21 pairs fit so far" and place_in_hand(tab) == "Shelf 88, place 43"
   offer_each(tab, [at(51, 21), at(85, 89)])
 
   for _ in 0..2 { tab.reload() }
   settle()
-  expect tab.has_text(css(".rating"), "found in 6 offers.") and takings(tab) == one_sale
+  expect tab.has_text(css(".rating"), "found in 6 offers.") and book(tab) == one_sale
   expect place_in_hand(tab) == "Shelf 85, place 89"
 
   tab.click("Serve the next")
   tab.reload()
-  expect visitor(tab) == "Lulu Marchetti" and is_fresh(tab) and takings(tab) == one_sale
+  expect customer_name(tab) == "Lulu Marchetti" and is_fresh(tab) and book(tab) == one_sale
   expect place_in_hand(tab) == "Shelf 51, place 51"
 }
 
 test "a page that's closed and opened again has the same lights from its first frame" {
   set_time_limit(2m)
-  tab = open_known_search()
+  tab = open_kept(kept_visit())
   offer_each(tab, [at(51, 21)])
   wait(2s)
   before = lights(tab, at(51, 21))
@@ -121,35 +119,35 @@ test "a page that's closed and opened again has the same lights from its first f
 
 test "two tabs share the offers and the sale, and each keeps its own glass" {
   set_time_limit(3m)
-  tabs = [open_known_search(), open_shop()]
+  tabs = [open_kept(kept_visit()), open_shop()]
   offer_each(tabs[0], five_offers[..3])
   offer_each(tabs[1], five_offers[3..])
   expect tabs.all(tab => refusals(tab) == five_refusals)
   expect tabs.map(place_in_hand) == ["Shelf 90, place 25", "Shelf 88, place 43"]
 
   for tab in tabs { offer_each(tab, [at(85, 89)]) }
-  expect tabs.map(takings) == [one_sale, one_sale]
+  expect tabs.map(book) == [one_sale, one_sale]
 }
 
 test "if what's kept can't be a search, a new customer comes in and stays, and the book is intact" {
   set_time_limit(3m)
   pair = `{"height":1,"openness":2,"heel":3,"color":4,"sole":5,"toe":6}`
-  book = `{"sold":1,"fewest_offers":6,"latest":[PAIR]}`.replace("PAIR", pair)
+  ledger = `{"sold":1,"fewest_offers":6,"latest":[PAIR]}`.replace("PAIR", pair)
   damaged = [
     kept_visit().first_bytes(40),
-    kept_visit(wanted: 10_000, refused: "7"),
-    kept_visit(refused: "7,-1"),
-    kept_visit(refused: "7,7"),
-    kept_visit(refused: "7,8488"),
-    kept_visit(refused: "7").replace("pike", "nobody"),
+    kept_visit(wanted: 10_000, refused: [7]),
+    kept_visit(refused: [7, -1]),
+    kept_visit(refused: [7, 7]),
+    kept_visit(refused: [7, 8488]),
+    kept_visit(refused: [7]).replace("pike", "nobody"),
   ]
 
   for text in damaged {
     tab = open_blank_tab()
-    tab.store(:local, "ledger", book)
+    tab.store(:local, "ledger", ledger)
     tab.store(:local, "search", text)
     tab.visit("/")
-    expect is_fresh(tab) and takings(tab) == one_sale and tab.stored(:local, "ledger") == book
+    expect is_fresh(tab) and book(tab) == one_sale and tab.stored(:local, "ledger") == ledger
 
     kept = tab.stored(:local, "search")
     tab.reload()
@@ -160,7 +158,7 @@ test "if what's kept can't be a search, a new customer comes in and stays, and t
 
 test "a new customer also comes in if it's damaged while the page is open" {
   set_time_limit(2m)
-  tab = open_known_search()
+  tab = open_kept(kept_visit())
   tab.press("enter")
   tab.store(:local, "search", "?")
   expect is_fresh(tab) and make_sale(tab).last() != at(85, 89)
@@ -168,28 +166,28 @@ test "a new customer also comes in if it's damaged while the page is open" {
 
 test "a tab that has missed another's offer doesn't take it back" {
   set_time_limit(2m)
-  tab = open_known_search()
-  tab.store(:local, "search", kept_visit(refused: "5020"), is_heard: false)
+  tab = open_kept(kept_visit())
+  tab.store(:local, "search", kept_visit(refused: [5020]), is_heard: false)
   offer_each(tab, [at(58, 18)])
   expect refusals(tab) == five_refusals[3..]
 }
 
 test "two tabs that save an offer each in the same instant end up with both" {
   set_time_limit(2m)
-  tabs = [open_known_search(), open_shop()]
+  tabs = [open_kept(kept_visit()), open_shop()]
   offer_each(tabs[0], [at(58, 18)])
 
   // This is the save of a tab that hadn't yet heard of that offer.
-  tabs[0].store(:local, "search", kept_visit(refused: "5020"))
+  tabs[0].store(:local, "search", kept_visit(refused: [5020]))
   tabs[1].reload()
   expect tabs.all(tab => refusals(tab) == five_refusals[3..])
 }
 
 test "a sale counts once, even if another tab saves over it or a reload finds it unsaved" {
   set_time_limit(2m)
-  tab = open_known_search()
+  tab = open_kept(kept_visit())
   offer_each(tab, [at(85, 89)])
-  tab.store(:local, "search", kept_visit(refused: "5020"))
+  tab.store(:local, "search", kept_visit(refused: [5020]))
   tab.reload()
   expect tab.is_visible("Next customer") and refusals(tab).is_empty()
 
@@ -197,12 +195,12 @@ test "a sale counts once, even if another tab saves over it or a reload finds it
   tab.reload()
   expect is_fresh(tab)
   offer_each(tab, [at(85, 89)])
-  expect tab.is_visible("Next customer") and takings(tab) == "1 sold, the quickest in 1 offer"
+  expect tab.is_visible("Next customer") and book(tab) == "1 sold, the quickest in 1 offer"
 }
 
 test "an offer that there was no room to keep reaches the other tabs once there is" {
   set_time_limit(2m)
-  tabs = [open_known_search(), open_shop()]
+  tabs = [open_kept(kept_visit()), open_shop()]
   tabs[0].set_storage_full(true)
   offer_each(tabs[0], [at(58, 18)])
   expect refusals(tabs[0]).size == 1 and is_fresh(tabs[1])
@@ -214,10 +212,10 @@ test "an offer that there was no room to keep reaches the other tabs once there 
 
 test "a tab that has missed a new customer neither wastes an offer on them nor sends them away" {
   set_time_limit(2m)
-  tab = open_known_search()
+  tab = open_kept(kept_visit())
   button = each("Offer this pair", "Next customer")
   if button == "Next customer" { offer_each(tab, [at(85, 89)]) }
-  next = kept_visit(wanted: 12, refused: "5020", id: "second")
+  next = kept_visit(wanted: 12, refused: [5020], id: "second")
   tab.store(:local, "search", next, is_heard: false)
   tab.click(button)
   if button == "Next customer" { tab.press("enter") }
@@ -226,18 +224,14 @@ test "a tab that has missed a new customer neither wastes an offer on them nor s
 
 test "the wall shows another tab's search, even if it has as many refusals and the same lights" {
   set_time_limit(2m)
-  tab = open_known_search()
+  tab = open_kept(kept_visit())
   tab.click("Dim the pairs that are ruled out")
-  shape = mesh_on(5050).outline(5151)
-  beside_digit = shape.middle().toward(shape.top_right, 0.6) + point.at(0.006, 0.0)
-  for refused in ["7", "5151"] {
-    tab.store(:local, "search", kept_visit(refused: refused, id: refused))
+  for place in [7, 5151] {
+    tab.store(:local, "search", kept_visit(refused: [place], id: "{place}"))
     settle()
-    expect (color_at(tab, beside_digit) == "#9c2338") == (refused == "5151")
+    expect has_number(tab, mesh_on(5050), 5151) == (place == 5151)
   }
 }
-
-const warning = "Can’t save the game. A reload would lose progress."
 
 test "when nothing can be stored, the counter says so and the game plays on" {
   set_time_limit(2m)
@@ -246,46 +240,46 @@ test "when nothing can be stored, the counter says so and the game plays on" {
   tab.visit("/")
   tab.set_frame_rate(2)
   tab.press("enter")
-  expect refusals(tab).size == 1 and tab.is_visible(warning)
+  expect refusals(tab).size == 1 and is_warning(tab)
 
   tab.reload()
   expect is_fresh(tab)
   offers = make_sale(tab).size
-  expect takings(tab) == "1 sold, the quickest in {offers} offers" and tab.is_visible(warning)
+  expect book(tab) == "1 sold, the quickest in {offers} offers" and is_warning(tab)
   tab.click("Next customer")
   expect is_fresh(tab) and speech(tab).contains("Show me any pair")
 }
 
 test "the warning lasts until there's room, and then the day, the book and the best day are saved" {
   set_time_limit(2m)
-  tab = open_day()
+  tab = open_kept(kept_day())
   tab.press("enter")
-  expect not tab.is_visible(warning)
+  expect not is_warning(tab)
 
   tab.set_storage_full(true)
   offer_each(tab, [at(85, 89)])
   for label in ["Close early", "Close now", "Start another day"] { tab.click(label) }
   tab.press("l")
   wait(5s)
-  expect tab.is_visible(warning)
+  expect is_warning(tab)
 
   tab.set_storage_full(false)
   wait(2s)
-  expect not tab.is_visible(warning)
+  expect not is_warning(tab)
   tab.reload()
-  expect points(tab) == 14 and takings(tab) == "1 sold, the quickest in 2 offers"
+  expect points(tab) == 14 and book(tab) == "1 sold, the quickest in 2 offers"
   expect tab.stored(:local, "best_day") == "75"
 }
 
 test "a book that couldn't be saved never erases another tab's, and the warning stays" {
   set_time_limit(2m)
-  tab = open_known_search()
+  tab = open_kept(kept_visit())
   tab.set_storage_full(true)
   offer_each(tab, [at(85, 89)])
   tab.set_storage_full(false)
   tab.store(:local, "ledger", `{"sold":5,"fewest_offers":6,"latest":[]}`)
   wait(2s)
-  expect tab.is_visible(warning)
+  expect is_warning(tab)
   tab.reload()
-  expect takings(tab) == "5 sold, the quickest in 6 offers" and not tab.is_visible(warning)
+  expect book(tab) == "5 sold, the quickest in 6 offers" and not is_warning(tab)
 }

@@ -1,6 +1,6 @@
 import test_tabs { BrowserTab, css }
 import ./dyes
-import ./helpers { color_at, go_to, make_sale, open_shop, settle }
+import ./helpers { canvas, color_at, go_to, make_sale, open_shop, settle }
 import ./wall { Wall }
 
 with test_tabs

@@ -1,7 +1,8 @@
 import test_tabs { BrowserTab, css, wait }
 import ./dyes
 import ./helpers {
-  backdrop, canvas, color_at, mesh_on, open_shop, pixel, place_in_hand, point_mouse, settle, within,
+  backdrop, canvas, color_at, has_number, mesh_on, open_shop, pixel, place_in_hand, point_mouse,
+  settle, within,
 }
 import ./kind
 import ./wall { Wall }
@@ -66,9 +67,7 @@ test "on a screen of high density, the canvas has its pixels and everything is i
   tab.pointer_down()
   tab.pointer_up()
   settle()
-  shape = mesh.outline(5149)
-  beside_digit = shape.middle().toward(shape.top_right, 0.6) + point.at(0.006, 0.0)
-  expect place_in_hand(tab) == "Shelf 52, place 50" and color_at(tab, beside_digit) == "#9c2338"
+  expect place_in_hand(tab) == "Shelf 52, place 50" and has_number(tab, mesh, 5149)
 }
 
 test "for someone who has asked for less motion, the glass arrives in one frame" {
@@ -91,9 +90,7 @@ test "a refused pair's number stays on that pair as the glass moves away" {
   tab.press("left")
   tab.press("up")
   settle()
-  shape = mesh_on(4949).outline(5050)
-  beside_digit = shape.middle().toward(shape.top_right, 0.6) + point.at(0.006, 0.0)
-  expect color_at(tab, beside_digit) == "#9c2338"
+  expect has_number(tab, mesh_on(4949), 5050)
 }
 
 test "near the middle of the glass, the mouse picks among pairs that hold still" {

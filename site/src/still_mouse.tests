@@ -2,8 +2,8 @@
 import random
 import test_tabs { BrowserTab, css }
 import ./helpers {
-  at, canvas, kept_day, kept_visit, open_known_search, remarks, go_to, mesh_on, open_day, pixel,
-  point_mouse, points, settle, slot_in_hand,
+  at, canvas, go_to, kept_day, kept_visit, mesh_on, open_kept, pixel, point_mouse, points, remarks,
+  settle, slot_in_hand,
 }
 import ./point { Point }
 import ./slot { Slot }
@@ -34,7 +34,7 @@ fn click_offers(tab: BrowserTab, place: Slot) -> Bool {
 
 test "after a scroll, the counter shows the pair that's now under the mouse, and a click offers it" {
   set_time_limit(3m)
-  tab = open_day(width: 960, height: 1000)
+  tab = open_kept(kept_day(), width: 960, height: 1000)
   go_to(tab, at(85, 89))
   settle()
   mesh = mesh_on(at(85, 89))
@@ -50,7 +50,7 @@ test "after a scroll, the counter shows the pair that's now under the mouse, and
 
 test "so it does after a resize" {
   set_time_limit(2m)
-  tab = open_day(width: 1366, height: 650)
+  tab = open_kept(kept_day(), width: 1366, height: 650)
   _ = rest_mouse(tab, mesh_on(at(51, 51)).outline(at(51, 51)).middle())
   tab.resize(1366, 768)
   settle()
@@ -82,7 +82,7 @@ test "however the wall shifts, the counter asks for a click just on the pair und
   set_time_limit(4m)
   var rng = random.new(each(1, 2))
   var size = (600, 700), times_off = 0, times_back = 0, was_off = false
-  (tab, mesh) = (open_known_search(width: size.0, height: size.1), mesh_on(5050, power: 14.0))
+  (tab, mesh) = (open_kept(kept_visit(), width: size.0, height: size.1), mesh_on(5050, power: 14.0))
   mouse = rest_mouse(tab, point.at(0.42 + 0.16 * rng.float(), 0.42 + 0.16 * rng.float()))
   for _ in 0..3 {
     var shifts: List<Shift> = Shift.all
@@ -103,7 +103,7 @@ test "however the wall shifts, the counter asks for a click just on the pair und
 
 test "a click that comes before the counter has caught up offers the pair that it still shows" {
   set_time_limit(2m)
-  tab = open_day(width: 960, height: 1000)
+  tab = open_kept(kept_day(), width: 960, height: 1000)
   _ = rest_mouse(tab, mesh_on(5050).outline(5050).middle())
   if each(false, true) { tab.press("pagedown") } else { tab.resize(900, 1200) }
   expect asks_for_click(tab) and click_offers(tab, slot_in_hand(tab))
@@ -111,7 +111,7 @@ test "a click that comes before the counter has caught up offers the pair that i
 
 test "when the browser zooms, the mouse is still at the same point of the screen" {
   set_time_limit(2m)
-  tab = open_known_search(width: 1280, height: 800)
+  tab = open_kept(kept_visit(), width: 1280, height: 800)
   mouse = rest_mouse(tab, mesh_on(5050).outline(5151).middle())
   tab.resize(1024, 640, pixel_ratio: 1.25)
   settle()
@@ -121,7 +121,7 @@ test "when the browser zooms, the mouse is still at the same point of the screen
 
 test "a shift takes no pair from the keys, and none through a dialog" {
   set_time_limit(2m)
-  tab = open_known_search(width: 960, height: 1000)
+  tab = open_kept(kept_visit(), width: 960, height: 1000)
   _ = rest_mouse(tab, point.at(0.5, 0.5))
   tab.press("shift+right")
   chosen = slot_in_hand(tab)
@@ -138,7 +138,7 @@ test "a shift takes no pair from the keys, and none through a dialog" {
 
 test "the counter doesn't ask for a click once the wall has gone from under a button that's down" {
   set_time_limit(2m)
-  tab = open_day(width: 960, height: 1000)
+  tab = open_kept(kept_day(), width: 960, height: 1000)
   _ = rest_mouse(tab, point.at(0.5, 0.97))
   tab.pointer_down()
   expect asks_for_click(tab)

@@ -1,14 +1,14 @@
 import test_tabs { css, open_blank_tab, role }
 import ./helpers {
-  at, first_places, kept_day, kept_turn, open_day, open_shop, points, quick_sales, settle, tally,
-  text_of, totals,
+  at, book, first_places, kept_day, kept_turn, open_kept, open_shop, points, quick_sales, settle,
+  tally, totals,
 }
 
 with test_tabs
 
 test "closing early has to be confirmed, and then shows the summary in every tab" {
   set_time_limit(2m)
-  tabs = [open_day(quick_sales(2) + [kept_turn(at(70, 15))]), open_shop()]
+  tabs = [open_kept(kept_day(quick_sales(2) + [kept_turn(at(70, 15))])), open_shop()]
   tabs[0].click("Close early")
   tabs[0].click("Stay open")
   tabs[0].press("enter")
@@ -29,7 +29,7 @@ test "closing early has to be confirmed, and then shows the summary in every tab
 
 test "a yes to closing one day doesn't close the next, which another tab has started" {
   set_time_limit(2m)
-  tab = open_day()
+  tab = open_kept(kept_day())
   tab.click("Close early")
   tab.store(:local, "search", kept_day(id: "tomorrow"), is_heard: false)
   tab.click("Close now")
@@ -38,7 +38,7 @@ test "a yes to closing one day doesn't close the next, which another tab has sta
 
 test "a last customer who leaves also leads to the summary, and a better day becomes the best" {
   set_time_limit(2m)
-  tab = open_day(quick_sales(5) + [kept_turn(at(5, 5), refused: first_places(10))])
+  tab = open_kept(kept_day(quick_sales(5) + [kept_turn(at(5, 5), refused: first_places(10))]))
   tab.store(:local, "best_day", "349")
   settle()
   tab.click(role(:button, "Close the shop"))
@@ -48,7 +48,7 @@ test "a last customer who leaves also leads to the summary, and a better day bec
 
 test "if what's kept can't be a day, an ordinary customer comes in, and the book and best day stay" {
   set_time_limit(3m)
-  book = `{"sold":1,"fewest_offers":6,"latest":[]}`
+  ledger = `{"sold":1,"fewest_offers":6,"latest":[]}`
   damaged = [
     kept_day(quick_sales(6), is_closed: true).first_bytes(300),
     kept_day(
@@ -60,12 +60,12 @@ test "if what's kept can't be a day, an ordinary customer comes in, and the book
 
   for text in damaged {
     tab = open_blank_tab()
-    for (key, value) in [("ledger", book), ("best_day", "40")] { tab.store(:local, key, value) }
+    for (key, value) in [("ledger", ledger), ("best_day", "40")] { tab.store(:local, key, value) }
     tab.store(:local, "search", text)
     tab.visit("/")
     expect tab.is_enabled("Start a day") and tally(tab) == "10,000 pairs fit so far"
-    expect text_of(tab, ".takings") == "1 sold, the quickest in 6 offers"
-    expect tab.stored(:local, "ledger") == book and tab.stored(:local, "best_day") == "40"
+    expect book(tab) == "1 sold, the quickest in 6 offers"
+    expect tab.stored(:local, "ledger") == ledger and tab.stored(:local, "best_day") == "40"
     tab.close()
   }
 }

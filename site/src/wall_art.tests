@@ -3,8 +3,8 @@
 import test_tabs { TestColor, wait }
 import ./dyes
 import ./helpers {
-  at, bare_wood, go_to, kept_turn, offer_each, open_day, open_known_search, open_shop, quick_sales,
-  settle, wishes,
+  at, bare_wood, go_to, kept_day, kept_turn, kept_visit, offer_each, open_kept, open_shop,
+  quick_sales, settle, wishes,
 }
 import ./ladder { Ladder }
 import ./picture { Picture }
@@ -132,7 +132,7 @@ fn Picture.samples(self, place: Slot) -> List<TestColor> {
 
 test "only the sold places are bare, near the glass or far off, whatever the lamp and the map do" {
   set_time_limit(3m)
-  tab = open_day(quick_sales(3) + [kept_turn(wishes[3])])
+  tab = open_kept(kept_day(quick_sales(3) + [kept_turn(wishes[3])]))
   go_to(tab, wishes[0])
   wait(2s)
   shelves = Wall(wall.shop_seed)
@@ -151,7 +151,7 @@ test "only the sold places are bare, near the glass or far off, whatever the lam
 
 test "a gap that's small enough to be copied is bare too, until the shop closes" {
   set_time_limit(3m)
-  tab = open_day(quick_sales(1) + [kept_turn(wishes[1])], width: 2400, height: 1800)
+  tab = open_kept(kept_day(quick_sales(1) + [kept_turn(wishes[1])]), width: 2400, height: 1800)
   tab.set_frame_rate(1)
   for _ in 0..6 { tab.press("-") }
   wait(2s)
@@ -173,7 +173,7 @@ fn brightness(red: Int, green: Int, blue: Int) -> Int { (3 * red + 6 * green + b
 
 test "under the glass, dimmed boots have their true leather, on a wall that's duller than any lit one" {
   set_time_limit(3m)
-  tab = open_known_search()
+  tab = open_kept(kept_visit())
   shelves = Wall(wall.shop_seed)
 
   // After these, the customer wants nothing tall.
