@@ -74,6 +74,11 @@ class Tab:
         for _ in range(3):
             self.value_of("new Promise(requestAnimationFrame)")
 
+    def wait_for_wall(self):
+        """The wall gets its width as it's first painted. A page that's being left says `isStale`."""
+        self.wait_for("!window.isStale && document.activeElement?.id == 'wall' && wall.hasAttribute('width')")
+        self.pass_frames()
+
 
 @contextlib.contextmanager
 def open_shop(first_script=""):
@@ -99,8 +104,7 @@ def open_shop(first_script=""):
             tab.call("Emulation.setEmulatedMedia",
                      features=[{"name": "prefers-reduced-motion", "value": "reduce"}])
             tab.call("Page.navigate", url=f"http://127.0.0.1:{server.server_port}/")
-            tab.wait_for("document.activeElement?.id == 'wall'")
-            tab.pass_frames()
+            tab.wait_for_wall()
             yield tab
         finally:
             browser.terminate()

@@ -4,7 +4,8 @@ import random
 from itertools import combinations
 
 from chromium import open_shop
-from marks import FIVE_OFFERS, NOTE_MARKS, go_to, open_search, overlap, signs_in
+from marks import NOTE_MARKS, marks_at, overlap, remarks_in, signs_in
+from shop import FIVE_OFFERS, kept_visit, open_kept
 
 # This keeps a second picture, of just the wall and its rings. The wall is finished by the first line
 # that's drawn with a level pen.
@@ -48,7 +49,7 @@ def hidden_marks(tab, marks):
               if overlap(a["plate"], b["plate"]) and (a in signs_in(marks) or b in signs_in(marks))]
 
     # Only the remark, and the frame round the pair in hand, may meet a ring.
-    remarks = [grown(word["plate"], 1) for word in marks["words"] if word["text"].startswith("“")]
+    remarks = [grown(word["plate"], 1) for word in remarks_in(marks)]
     spoiled = tab.value_of(f"spoiledRings({remarks + [grown(marks['held'], 4)]}).length")
     return hidden + ([f"{spoiled} rings"] if spoiled else [])
 
@@ -60,19 +61,19 @@ SEARCHES = [
 ]
 
 with open_shop(NOTE_MARKS + PAINT_BARE_WALL) as tab:
-    open_search(tab, 390, 800, FIVE_OFFERS)
-    marks = go_to(tab, 23, 23)
+    open_kept(tab, kept_visit(FIVE_OFFERS), 390, 800)
+    marks = marks_at(tab, 23, 23)
     assert len(marks["rings"]) == 21 and len(signs_in(marks)) == 11
     faults = {"the phone at 23, 23": hidden_marks(tab, marks)}
 
     draw = random.Random(1)
     for width, height, density in [(390, 800, 2), (640, 360, 1), (1440, 900, 1)]:
         for offers, wanted in SEARCHES:
-            open_search(tab, width, height, offers, wanted, density)
+            open_kept(tab, kept_visit(offers, wanted), width, height, density)
             places = [(draw.randint(1, 100), draw.randint(1, 100)) for _ in range(20)] + offers
             for place in draw.sample(places, len(places)):
                 tab.press(draw.choice("-+-"))
-                marks = go_to(tab, *place)
+                marks = marks_at(tab, *place)
                 numbers = [int(word["text"]) for word in marks["words"] if word["text"].isdigit()]
                 assert numbers == list(range(1, len(offers) + 1)) and len(signs_in(marks)) >= 5
                 faults[width, wanted, place] = hidden_marks(tab, marks)

@@ -1,7 +1,8 @@
 #!/usr/bin/env -S python3 -B
 """With the dimming switched off, no frame after a reload has a ring or a dimmed pair."""
 from chromium import open_shop
-from marks import FIVE_OFFERS, NOTE_MARKS, open_search
+from marks import NOTE_MARKS
+from shop import FIVE_OFFERS, kept_visit, open_kept
 
 # A frame has been painted by the time that the page asks for the next one.
 NOTE_FRAMES = """;
@@ -15,13 +16,13 @@ NOTE_FRAMES = """;
 """
 
 with open_shop(NOTE_MARKS + NOTE_FRAMES) as tab:
-    open_search(tab, 1280, 800, FIVE_OFFERS)
+    open_kept(tab, kept_visit(FIVE_OFFERS))
     assert tab.value_of("frames_seen[0].rings") > 0
     tab.value_of("document.querySelector('[role=switch]').click()")
     tab.pass_frames()
     undimmed = tab.value_of("frames_seen.at(-1)")
     assert undimmed["rings"] == 0
 
-    open_search(tab, 1280, 800, FIVE_OFFERS)
+    open_kept(tab, kept_visit(FIVE_OFFERS))
     frames = tab.value_of("frames_seen")
     assert frames and all(frame == undimmed for frame in frames)

@@ -4,7 +4,7 @@ import json
 import random
 import re
 from chromium import open_shop
-from marks import NOTE_MARKS, WISHES, go_to, new_day, open_kept, open_search
+from shop import WISHES, go_to, kept_day, kept_turn, kept_visit, offer_each, open_kept
 
 # For each step of each gauge, this gives the colors of the gap before it, of its left edge, of its
 # inside and of its middle, where a dot would be.
@@ -53,12 +53,8 @@ def force_colors(tab, scheme):
 
 
 def open_pikes_turn(tab, width, height):
-    day = {**new_day(), "serving": 1}
-    day["turns"][0]["hunt"]["is_sold"] = True
-    open_kept(tab, width, height, day)
-    for place in [(70, 30), (32, 82)]:
-        go_to(tab, *place)
-        tab.press("Enter")
+    open_kept(tab, kept_day([kept_turn(WISHES[0], is_sold=True), kept_turn(WISHES[1])]), width, height)
+    offer_each(tab, [(70, 30), (32, 82)])
     tab.pass_frames()
 
 
@@ -79,7 +75,7 @@ def check_drawn_searches(tab, rng):
     places = [(shelf, place) for shelf in range(1, 101) for place in range(1, 101)]
     for width, height in [(1366, 650), (390, 1000), (rng.randint(700, 1600), rng.randint(850, 1000))]:
         wanted, *offers = rng.sample(places, rng.randint(2, 9))
-        open_search(tab, width, height, offers, wanted)
+        open_kept(tab, kept_visit(offers, wanted), width, height)
         for place in [wanted, *rng.sample(places, 2)]:
             go_to(tab, *place)
             tab.value_of("document.querySelector('.gauges').scrollIntoView({ block: 'nearest' })")
@@ -89,7 +85,7 @@ def check_drawn_searches(tab, rng):
             tab.value_of(f"document.querySelectorAll('.gauge button')[{rng.randrange(6)}].click()")
 
 
-with open_shop(NOTE_MARKS) as tab:
+with open_shop() as tab:
     for scheme in ["dark", "light"]:
         force_colors(tab, scheme)
         for width, height in [(1366, 650), (390, 800)]:

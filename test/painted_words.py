@@ -3,7 +3,8 @@
 import random
 
 from chromium import open_shop
-from marks import FIVE_OFFERS, NOTE_MARKS, go_to, open_search, signs_in
+from marks import NOTE_MARKS, marks_at, remarks_in, signs_in
+from shop import FIVE_OFFERS, hold_pair_under, kept_visit, offer_each, open_kept, text_of
 
 LOOK_CLOSELY = """
   // The share of a word's box that's close to its color, in the finished picture.
@@ -12,14 +13,6 @@ LOOK_CLOSELY = """
     const levels = wall.getContext('2d').getImageData(left, top, right - left, bottom - top).data
     const greens = levels.filter((_, i) => i % 4 == 1), due = parseInt(color.slice(3, 5), 16)
     return greens.filter(green => Math.abs(green - due) < 90).length / greens.length
-  }
-
-  // A press that's canceled takes hold of a pair, and neither offers it nor moves the glass.
-  window.holdPairUnder = ([left, top, right, bottom]) => {
-    const { x, y } = wall.getBoundingClientRect()
-    const spot = { clientX: x + (left + right) / 2, clientY: y + (top + bottom) / 2 }
-    for (const type of ['pointerdown', 'pointercancel'])
-      wall.dispatchEvent(new PointerEvent(type, { ...spot, pointerId: 1, pointerType: 'mouse', bubbles: true }))
   };
 """
 
@@ -46,7 +39,7 @@ def holds(outer, inner):
 def check_plates(tab, marks):
     """Each sign's and remark's words show whole on their plate, and a remark is by the pair in hand."""
     canvas = tab.value_of("[0, 0, wall.clientWidth, wall.clientHeight]")
-    remarks = [word for word in marks["words"] if word["text"].startswith("“")]
+    remarks = remarks_in(marks)
     for word in signs_in(marks) + remarks:
         assert holds(canvas, word["plate"]) and holds(word["plate"], word["ink"]), (word, canvas)
         left, top, right, bottom = word["ink"]
@@ -62,16 +55,14 @@ def check_plates(tab, marks):
 
 def check_regions(tab, marks):
     for sign in signs_in(marks):
-        tab.value_of(f"holdPairUnder({sign['plate']})")
-        tab.pass_frames()
-        pair = tab.value_of("document.querySelector('.ticket h2').innerText")
+        hold_pair_under(tab, sign["plate"])
+        pair = text_of(tab, ".ticket h2")
         assert pair.upper().endswith(sign["text"].removeprefix("ODD ")), (sign, pair)
 
 
 def offer(tab, shelf, place):
-    go_to(tab, shelf, place)
-    tab.press("Enter")
-    return go_to(tab, shelf, place)
+    offer_each(tab, [(shelf, place)])
+    return marks_at(tab, shelf, place)
 
 
 with open_shop(NOTE_MARKS + LOOK_CLOSELY) as tab:
@@ -87,7 +78,7 @@ with open_shop(NOTE_MARKS + LOOK_CLOSELY) as tab:
     tab.value_of("document.querySelectorAll('.refusals button')[1].click()")
     check_words(tab, ["1", "2", remark_in_row(tab, 1)], faded=["PUMPS"])
 
-    open_search(tab, 1440, 900, [])
+    open_kept(tab, kept_visit(), 1440, 900)
     marks = offer(tab, 51, 21)
     assert check_plates(tab, marks) == ["“a much lower heel”"]
     assert "WORK BOOTS" in [sign["text"] for sign in signs_in(marks) if sign["opacity"] == 1]
@@ -98,11 +89,11 @@ with open_shop(NOTE_MARKS + LOOK_CLOSELY) as tab:
     draw = random.Random(1)
     offers = FIVE_OFFERS + [(1, 1), (1, 100), (100, 100), (100, 1)]
     for width, height, density in [(195, 400, 2), (390, 800, 2), (1440, 900, 1)]:
-        open_search(tab, width, height, offers, density=density)
+        open_kept(tab, kept_visit(offers), width, height, density)
         for place in draw.sample(offers, len(offers)) * 2:
-            assert len(check_plates(tab, go_to(tab, *place))) == 1
+            assert len(check_plates(tab, marks_at(tab, *place))) == 1
             tab.press("-")
 
     # This window has the narrowest wall that's beside the counter.
-    open_search(tab, 601, 400, [(4, 31)], wanted=(4, 32))
-    assert check_plates(tab, go_to(tab, 4, 31)) == ["“slightly shorter on the leg”"]
+    open_kept(tab, kept_visit([(4, 31)], wanted=(4, 32)), 601, 400)
+    assert check_plates(tab, marks_at(tab, 4, 31)) == ["“slightly shorter on the leg”"]

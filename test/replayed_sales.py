@@ -3,7 +3,7 @@
 import json
 import time
 from chromium import open_shop
-from marks import NOTE_MARKS, WISHES, go_to, new_day, open_kept
+from shop import WISHES, book, kept_day, offer_each, open_kept, text_of
 
 # The script itself stores a game by assigning to it, which this lets through.
 REFUSE_THE_GAME = """
@@ -18,42 +18,36 @@ PAIR = {"height": 1, "openness": 2, "heel": 3, "color": 4, "sole": 5, "toe": 6}
 BOOK = {"sold": 6, "fewest_offers": 5, "latest": [PAIR] * 6, "latest_visit": "yesterday/5"}
 
 
-def text_of(tab, selector):
-    return tab.value_of(f"document.querySelector('{selector}').innerText")
-
-
 def standing(tab):
-    return int(text_of(tab, ".coins strong")), int(text_of(tab, ".takings").split()[0])
+    return int(text_of(tab, ".coins strong")), int(book(tab).split()[0])
 
 
 def serve(tab, *offers):
     """Makes these offers, of which the last is the sale, and calls the next customer in."""
-    for place in offers:
-        go_to(tab, *place)
-        tab.press("Enter")
+    offer_each(tab, offers)
     tab.wait_for("document.querySelector('.ticket button').innerText == 'Next customer'")
     tab.value_of("document.querySelector('.ticket button').click()")
     time.sleep(0.5)
 
 
 def reload(tab):
-    open_kept(tab, 1280, 800, json.loads(tab.value_of("localStorage.search")))
+    open_kept(tab, json.loads(tab.value_of("localStorage.search")))
 
 
-with open_shop(NOTE_MARKS + ";" + REFUSE_THE_GAME) as tab:
+with open_shop(REFUSE_THE_GAME) as tab:
     tab.value_of(f"localStorage.ledger = {json.dumps(json.dumps(BOOK))}")
-    open_kept(tab, 1280, 800, new_day())
+    open_kept(tab, kept_day())
     serve(tab, (1, 50), (2, 50), WISHES[0])
     serve(tab, WISHES[1])
     assert standing(tab) == (145, 8)
 
-    book = tab.value_of("localStorage.ledger")
+    ledger = tab.value_of("localStorage.ledger")
     reload(tab)
     assert text_of(tab, ".patience strong") == "15" and standing(tab) == (0, 8)
     for wish in WISHES[:2]:
         serve(tab, wish)
     assert standing(tab) == (155, 8), standing(tab)
-    assert tab.value_of("localStorage.ledger") == book
+    assert tab.value_of("localStorage.ledger") == ledger
 
     serve(tab, WISHES[2])
     assert standing(tab) == (225, 9)

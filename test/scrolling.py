@@ -1,7 +1,7 @@
 #!/usr/bin/env -S python3 -B
 """The wall can scroll right past a still mouse before the browser says that the mouse is on it."""
 from chromium import open_shop
-from marks import NOTE_MARKS, open_search
+from shop import kept_visit, open_kept
 
 IN_HAND = "document.querySelector('.place').innerText"
 
@@ -18,8 +18,8 @@ SCROLL_PAST = """new Promise(finish => {
   }
 })""".replace("IN_HAND", IN_HAND)
 
-with open_shop(NOTE_MARKS) as tab:
-    open_search(tab, 500, 400, [(20, 20)])
+with open_shop() as tab:
+    open_kept(tab, kept_visit([(20, 20)]), 500, 400)
     tab.value_of("scrollTo(0, 0)")
     tab.call("Input.dispatchMouseEvent", type="mouseMoved", x=250, y=150)
     assert tab.value_of(SCROLL_PAST) != "Shelf 20, place 20"

@@ -1,6 +1,7 @@
 #!/usr/bin/env -S python3 -B
 """When its GPU is reset, a browser blanks its canvases and sends each a `contextrestored`."""
 from chromium import open_shop
+from shop import book
 
 # This finds the canvases that are off the screen too.
 NOTE_PENS = """
@@ -42,7 +43,7 @@ with open_shop(NOTE_PENS) as tab:
         tab.press("n")
         tab.press("Enter")
         tab.pass_frames()
-        if tab.value_of("document.querySelector('.takings').innerText.startsWith('1 sold')"):
+        if book(tab).startswith("1 sold"):
             break
     tab.wait_for("document.querySelector('.receipt canvas') != null")
     check_wipe(tab)
