@@ -60,7 +60,7 @@ test "at 390 by 800, each customer's words, the day, the wall and six gauges are
   check_phone(tab)
 }
 
-test "at 390 by 800, they stay in view with the longest memory, the longest name and a warning" {
+test "at 390 by 800, a day stays in view with the longest memory, the longest name and a warning" {
   set_time_limit(3m)
   tab = open_kept(kept_day(), width: 390, height: 800)
   longest = Wall(wall.shop_seed).pairs

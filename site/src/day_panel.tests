@@ -1,8 +1,8 @@
 import test_tabs { BrowserTab, css, wait }
 import ./dyes
 import ./helpers {
-  at, book, coins, first_places, is_lamp_lit, kept_day, kept_turn, kept_visit, mesh_on, offer_each,
-  open_kept, open_shop, points, remarks, settle, slot_in_hand,
+  at, book, coins, dimming_switch, first_places, is_lamp_lit, kept_day, kept_turn, kept_visit,
+  mesh_on, offer_each, open_kept, open_shop, points, remarks, settle, slot_in_hand,
 }
 import ./lens { Lens }
 import ./picture { Picture }
@@ -29,7 +29,7 @@ fn bright_and_dim(tab: BrowserTab, refused: [Slot]) -> (Int, Int) {
 test "the wall is only dimmed while the lamp is lit, and clears in the first frame after a refusal" {
   set_time_limit(3m)
   tab = open_kept(kept_visit())
-  if each(false, true) { tab.click("Dim the pairs that are ruled out") }
+  if each(false, true) { tab.click(dimming_switch) }
   tab.store(:local, "search", kept_day())
   settle()
   expect bright_and_dim(tab, []).1 == 0

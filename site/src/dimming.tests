@@ -2,41 +2,39 @@
 import random
 import test_tabs { BrowserTab, css, wait }
 import ./helpers {
-  at, five_offers, is_warning, kept_day, kept_turn, kept_visit, lights, offer_each, open_kept,
+  at, dimming_switch, five_offers, kept_day, kept_turn, kept_visit, lights, offer_each, open_kept,
   open_shop, points, settle, tally,
 }
 
 with test_tabs
 
-const switch = "Dim the pairs that are ruled out"
-
 test "the switch stays off after a reload and in a second tab, which can turn it on for both" {
   set_time_limit(3m)
   tab = open_kept(kept_visit())
-  tab.click(switch)
+  tab.click(dimming_switch)
   offer_each(tab, five_offers)
   wait(2s)
   undimmed = lights(tab, at(88, 43))
 
   tab.reload()
-  expect not tab.is_checked(switch) and lights(tab, at(88, 43)) == undimmed
+  expect not tab.is_checked(dimming_switch) and lights(tab, at(88, 43)) == undimmed
   tabs = [tab, open_shop()]
   tabs[1].set_frame_rate(2)
   for it in tabs {
-    expect not it.is_checked(switch) and tally(it) == "21 pairs fit so far"
+    expect not it.is_checked(dimming_switch) and tally(it) == "21 pairs fit so far"
     expect lights(it, at(88, 43)) == undimmed
   }
 
-  tabs[1].click(switch)
+  tabs[1].click(dimming_switch)
   wait(2s)
-  expect tabs.all(it => it.is_checked(switch) and lights(it, at(88, 43)) != undimmed)
+  expect tabs.all(it => it.is_checked(dimming_switch) and lights(it, at(88, 43)) != undimmed)
   expect lights(tabs[0], at(88, 43)) == lights(tabs[1], at(88, 43))
 }
 
 test "the lamp takes the switch's place in a day, and the switch is still off afterwards" {
   set_time_limit(2m)
   tab = open_kept(kept_visit())
-  for label in [switch, "Start a day"] { tab.click(label) }
+  for label in [dimming_switch, "Start a day"] { tab.click(label) }
   tab.reload()
   undimmed = lights(tab, 5050)
   tab.click("Light the lamp")
@@ -44,7 +42,7 @@ test "the lamp takes the switch's place in a day, and the switch is still off af
   expect lights(tab, 5050) != undimmed and points(tab) == 14
 
   for label in ["Close early", "Close now", "Back to ordinary play"] { tab.click(label) }
-  expect not tab.is_checked(switch)
+  expect not tab.is_checked(dimming_switch)
 }
 
 type Step = flip | flip_in_other_tab | reload | lit_day
@@ -60,7 +58,7 @@ test "whatever came before, the wall's next frame is undimmed if the switch was 
   tab.store(:local, "search", search)
   settle()
   dimmed = lights(tab, 5050)
-  tab.click(switch)
+  tab.click(dimming_switch)
   settle()
   undimmed = lights(tab, 5050)
   expect undimmed != dimmed
@@ -69,8 +67,8 @@ test "whatever came before, the wall's next frame is undimmed if the switch was 
   rng.shuffle(edit steps)
   for step in steps {
     match step {
-      :flip => tab.click(switch)
-      :flip_in_other_tab => other.click(switch)
+      :flip => tab.click(dimming_switch)
+      :flip_in_other_tab => other.click(dimming_switch)
       :reload => tab.reload()
       :lit_day => {
         tab.store(:local, "search", day)
@@ -81,7 +79,7 @@ test "whatever came before, the wall's next frame is undimmed if the switch was 
     }
 
     if step is :flip | :flip_in_other_tab { is_on = not is_on }
-    expect tab.is_checked(switch) == is_on and other.is_checked(switch) == is_on
+    expect tab.is_checked(dimming_switch) == is_on and other.is_checked(dimming_switch) == is_on
     if not is_on {
       wait(100ms)
       expect (step, lights(tab, 5050) == undimmed) == (step, true)
@@ -98,26 +96,10 @@ test "the switch is on if what's kept can't be read, and can then be turned off 
   for text in ["", "?", "0", "null", `"false"`] {
     tab.store(:local, "dimming", text)
     tab.reload()
-    expect tab.is_checked(switch)
+    expect tab.is_checked(dimming_switch)
   }
 
-  tab.click(switch)
+  tab.click(dimming_switch)
   tab.reload()
-  expect not tab.is_checked(switch)
-}
-
-test "a switch that can't be saved works under the warning, and is shared once there's room" {
-  set_time_limit(2m)
-  tabs = [open_kept(kept_visit()), open_shop()]
-  tabs[1].set_frame_rate(1)
-  tabs[0].set_storage_full(true)
-  tabs[0].click(switch)
-  wait(3s)
-  expect not tabs[0].is_checked(switch) and is_warning(tabs[0])
-
-  tabs[0].set_storage_full(false)
-  wait(2s)
-  expect tabs.all(tab => not tab.is_checked(switch) and not is_warning(tab))
-  tabs[1].click(switch)
-  expect tabs.all(tab => tab.is_checked(switch))
+  expect not tab.is_checked(dimming_switch)
 }

@@ -27,7 +27,7 @@ test "no place is folded over its neighbors, wherever the lens is" {
   }
 }
 
-test "nor is one at any strength, anywhere in between" (x: u16, y: u16, power: u8) {
+test "no place is folded over its neighbors, through any lens" (x: u16, y: u16, power: u8) {
   set_time_limit(2m)
   strength = lens.weakest + (lens.strongest - lens.weakest) * F64(power) / 255.0
   mesh = mesh_at(0.5 + F64(x % 991) / 10.0, 0.5 + F64(y % 991) / 10.0, strength)

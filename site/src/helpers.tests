@@ -7,6 +7,7 @@ import ./slot { Slot }
 import ./wall { Wall }
 
 pub const canvas = css("#wall")
+pub const dimming_switch = "Dim the pairs that are ruled out"
 
 // Without a GPU each frame is slow, so the tests have few of them.
 pub fn open_shop() -> BrowserTab {
@@ -114,6 +115,15 @@ pub fn is_lamp_lit(tab: BrowserTab) -> Bool { tab.is_visible("The lamp is lit") 
 // These leave Captain Pike's ordinary search with 21 pairs that fit.
 pub const five_offers: List<Slot> = [at(51, 21), at(58, 18), at(90, 25), at(87, 41), at(88, 43)]
 
+// How the counter lists them.
+pub const five_refusals: List<Text> = [
+  "5 a thinner sole",
+  "4 a much lower heel",
+  "3 much more closed in",
+  "2 much shorter on the leg",
+  "1 a much lower heel",
+]
+
 // Long enough for the glass to come to rest.
 pub fn settle() { wait(1s) }
 
@@ -202,6 +212,14 @@ pub fn speech(tab: BrowserTab) -> Text { text_of(tab, ".bubble p") }
 
 pub fn tally(tab: BrowserTab) -> Text { text_of(tab, ".tally p") }
 
+// The rows of the counter's list, newest first.
+pub fn refusals(tab: BrowserTab) -> List<Text> { tab.texts(css(".refusals li")) }
+
+// Whether there's an ordinary customer who has yet to be offered anything.
+pub fn is_fresh(tab: BrowserTab) -> Bool {
+  refusals(tab).is_empty() and tally(tab) == "10,000 pairs fit so far"
+}
+
 // What was said of each refused pair, oldest first.
 pub fn remarks(tab: BrowserTab) -> List<Text> { tab.texts(css(".refusals .words")).reversed() }
 
@@ -241,4 +259,16 @@ pub fn make_sale(tab: BrowserTab) -> List<Int> {
   }
 
   offered
+}
+
+// Sells this pair, and returns what the receipt says of the pay.
+pub fn sell(tab: BrowserTab, place: Slot) -> Text {
+  offer_each(tab, [place])
+  settle()
+  text_of(tab, ".pay")
+}
+
+pub fn serve_next(tab: BrowserTab) {
+  tab.click("Serve the next")
+  wait(500ms)
 }

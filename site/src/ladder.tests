@@ -6,7 +6,7 @@ test "a pointer near the middle leaves the glass where it is" {
   expect not steps.is_moving()
 }
 
-test "a pointer further off tows the glass behind it" {
+test "a pointer far from the middle tows the glass behind it" {
   var steps = Ladder(5050, 10.0)
   steps.tow(point.at(0.9, steps.glass.center().y))
   steps.arrive()
@@ -28,7 +28,7 @@ test "steps stop at the edge of the wall, and don't wrap to the next shelf" {
   expect steps.held == 99
 }
 
-test "a slide stops at the edge of the wall too" {
+test "a slide stops at the edge of the wall" {
   var steps = Ladder(5050, 10.0)
   steps.slide(point.at(-3.0, 3.0))
   expect steps.held == 9900

@@ -2,7 +2,8 @@ import test_tabs { BrowserTab, css }
 import ./dyes
 import ./fisheye { Mesh }
 import ./helpers {
-  agrees, backdrop, color_at, make_sale, mesh_on, open_shop, remarks, settle, slot_in_hand, tally,
+  agrees, backdrop, color_at, dimming_switch, make_sale, mesh_on, open_shop, remarks, settle,
+  slot_in_hand, tally,
 }
 import ./shoe { Trait }
 import ./wall { Wall }
@@ -37,7 +38,7 @@ test "the count and the lights go by the remarks, unless the dimming is turned o
   expect nearby.map(place => is_lit(tab, shelves, focus, place)) == nearby.map(place => fits[place])
   expect fits[focus] and nearby.any(place => not fits[place])
 
-  tab.click("Dim the pairs that are ruled out")
+  tab.click(dimming_switch)
   settle()
   expect nearby.all(place => is_lit(tab, shelves, focus, place))
 }

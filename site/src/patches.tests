@@ -42,7 +42,7 @@ test "through any glass, each pair is copied once, into its own place" (x: u16, 
   expect misplaced(glass).is_empty()
 }
 
-test "that holds where the wall curves most, with the strongest glass near an edge" {
+test "each pair is copied once, into its own place, with the strongest glass near an edge" {
   set_time_limit(2m)
   for x in [0.5, 2.0, 3.5, 6.0, 50.5, 94.0, 96.5, 98.0, 99.5] {
     for y in [0.5, 2.0, 3.5, 6.0, 50.5, 94.0, 96.5, 98.0, 99.5] {

@@ -87,7 +87,7 @@ test "however a pair was chosen, any path of the mouse to any part of the counte
   }
 }
 
-test "the glass goes back too, at its new strength, to the pair that the page opened on" {
+test "reaching the counter takes the glass, at its new strength, to the pair that the page opened on" {
   set_time_limit(2m)
   tab = open_kept(kept_visit())
   offer_each(tab, [at(51, 21)])

@@ -68,26 +68,13 @@ test "a double click neither skips the receipt nor wastes the next customer's fi
   expect remarks(tab).is_empty() and speech(tab).contains("Show me any pair")
 }
 
-test "a second Enter on the receipt doesn't waste it either" {
+test "a second Enter on the receipt doesn't waste the next customer's first offer" {
   set_time_limit(2m)
   tab = open_shop()
   _ = make_sale(tab)
   settle()
   for _ in 0..2 { tab.press("enter") }
   expect remarks(tab).is_empty() and speech(tab).contains("Show me any pair")
-}
-
-test "two tabs that are open together both get their sales into the book" {
-  set_time_limit(3m)
-  tabs = [open_shop(), open_shop()]
-  for tab in tabs { tab.set_frame_rate(1) }
-  first = make_sale(tabs[0])
-  tabs[1].click("Next customer")
-  fewest = min(first.size, make_sale(tabs[1]).size)
-  settle()
-  for tab in tabs {
-    expect book(tab) == "2 sold, the quickest in {fewest} offers"
-  }
 }
 
 test "a damaged sales book is started afresh" {

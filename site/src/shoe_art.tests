@@ -140,8 +140,8 @@ fn first_belied(pairs: [Shoe], which: Trait, seen: fn(Measures) -> F64) -> (Shoe
 
 fn Measures.on_counter(self, length: F64) -> F64 { length * scale_for(@height, counter) }
 
-// An offered pair usually differs from the wanted one in several traits. README.md has the
-// comparisons that this leaves out, among its questions.
+// An offered pair usually differs from the wanted one in several traits. README.md's known limits
+// have the comparisons that this leaves out.
 test "for any two pairs on the wall, the pictures bear out what the customer says" {
   set_time_limit(3m)
 

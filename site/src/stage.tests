@@ -130,7 +130,7 @@ test "the minus key weakens the glass" {
   expect place_in_hand(tab) == "Shelf 51, place 55"
 }
 
-test "the plus key strengthens it, whether or not it's typed with Shift" {
+test "the plus key strengthens the glass, whether or not it's typed with Shift" {
   set_time_limit(2m)
   tab = open_shop()
   has_shift = each(true, false)
@@ -148,7 +148,7 @@ test "the plus key strengthens it, whether or not it's typed with Shift" {
   expect place_in_hand(tab) == "Shelf 51, place 52"
 }
 
-test "the wheel and a pinch weaken it too" {
+test "the wheel and a pinch each weaken the glass" {
   set_time_limit(2m)
   tab = open_shop()
   if each(true, false) {

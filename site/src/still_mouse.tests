@@ -48,7 +48,7 @@ test "after a scroll, the counter shows the pair that's now under the mouse, and
   expect asks_for_click(tab) and points(tab) == 15 and click_offers(tab, under)
 }
 
-test "so it does after a resize" {
+test "after a resize, the counter shows the pair that's now under the mouse, and a click offers it" {
   set_time_limit(2m)
   tab = open_kept(kept_day(), width: 1366, height: 650)
   _ = rest_mouse(tab, mesh_on(at(51, 51)).outline(at(51, 51)).middle())
@@ -119,7 +119,7 @@ test "when the browser zooms, the mouse is still at the same point of the screen
   expect mesh_on(5050).place_under(spot_under(tab, mouse / 1.25)) == slot_in_hand(tab)
 }
 
-test "a shift takes no pair from the keys, and none through a dialog" {
+test "a resize under a still mouse takes no pair from the keys, and none through a dialog" {
   set_time_limit(2m)
   tab = open_kept(kept_visit(), width: 960, height: 1000)
   _ = rest_mouse(tab, point.at(0.5, 0.5))

@@ -36,7 +36,7 @@ test "a yes to closing one day doesn't close the next, which another tab has sta
   expect totals(tab).is_empty() and tab.stored(:local, "search") == kept_day(id: "tomorrow")
 }
 
-test "a last customer who leaves also leads to the summary, and a better day becomes the best" {
+test "a last customer who leaves leads to the summary, and a better day becomes the best" {
   set_time_limit(2m)
   tab = open_kept(kept_day(quick_sales(5) + [kept_turn(at(5, 5), refused: first_places(10))]))
   tab.store(:local, "best_day", "349")

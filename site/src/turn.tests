@@ -34,7 +34,7 @@ fn Turn.make(edit self, move: Move) {
   }
 }
 
-// The ticket's rules, without the code that plays them.
+// The rules of patience, the lamp and the pay, without the code that plays them.
 data Model { points: Int, shown: List<Int> = [], is_lit: Bool = false, pay: Int = 0 }
 
 fn Model.make(edit self, move: Move) {

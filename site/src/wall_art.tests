@@ -149,7 +149,7 @@ test "only the sold places are bare, near the glass or far off, whatever the lam
   }
 }
 
-test "a gap that's small enough to be copied is bare too, until the shop closes" {
+test "a gap that's small enough to be copied is bare until the shop closes" {
   set_time_limit(3m)
   tab = open_kept(kept_day(quick_sales(1) + [kept_turn(wishes[1])]), width: 2400, height: 1800)
   tab.set_frame_rate(1)

@@ -1,12 +1,122 @@
-// What happens when the browser has room for some of what's kept, and not for a day.
+// What happens when the browser won't save the game, the book, the best day or the dimming switch.
 import random
-import test_tabs { BrowserTab, css, role, wait }
+import test_tabs { BrowserTab, css, open_blank_tab, wait }
 import ./helpers {
-  at, book, canvas, customer_name, is_warning, kept_day, kept_visit, make_sale, offer_each,
-  open_kept, open_shop, points, remarks, speech,
+  at, book, canvas, customer_name, dimming_switch, five_refusals, is_fresh, is_warning, kept_day,
+  kept_visit, make_sale, offer_each, open_kept, open_shop, points, refusals, remarks, speech,
 }
 
 with test_tabs
+
+test "when nothing can be stored, the counter says so and the game plays on" {
+  set_time_limit(2m)
+  tab = open_blank_tab()
+  tab.set_storage_full(true)
+  tab.visit("/")
+  tab.set_frame_rate(2)
+  tab.press("enter")
+  expect refusals(tab).size == 1 and is_warning(tab)
+
+  tab.reload()
+  expect is_fresh(tab)
+  offers = make_sale(tab).size
+  expect book(tab) == "1 sold, the quickest in {offers} offers" and is_warning(tab)
+  tab.click("Next customer")
+  expect is_fresh(tab) and speech(tab).contains("Show me any pair")
+}
+
+test "the warning lasts until there's room, and then the day, the book and the best day are saved" {
+  set_time_limit(2m)
+  tab = open_kept(kept_day())
+  tab.press("enter")
+  expect not is_warning(tab)
+
+  tab.set_storage_full(true)
+  offer_each(tab, [at(85, 89)])
+  for label in ["Close early", "Close now", "Start another day"] { tab.click(label) }
+  tab.press("l")
+  wait(5s)
+  expect is_warning(tab)
+
+  tab.set_storage_full(false)
+  wait(2s)
+  expect not is_warning(tab)
+  tab.reload()
+  expect points(tab) == 14 and book(tab) == "1 sold, the quickest in 2 offers"
+  expect tab.stored(:local, "best_day") == "75"
+}
+
+test "an offer that there was no room to keep reaches the other tabs once there is" {
+  set_time_limit(2m)
+  tabs = [open_kept(kept_visit()), open_shop()]
+  tabs[0].set_storage_full(true)
+  offer_each(tabs[0], [at(58, 18)])
+  expect refusals(tabs[0]).size == 1 and is_fresh(tabs[1])
+
+  tabs[0].set_storage_full(false)
+  offer_each(tabs[1], [at(51, 21)])
+  expect tabs.all(tab => refusals(tab) == five_refusals[3..])
+}
+
+test "a switch that can't be saved works under the warning, and is shared once there's room" {
+  set_time_limit(2m)
+  tabs = [open_kept(kept_visit()), open_shop()]
+  tabs[1].set_frame_rate(1)
+  tabs[0].set_storage_full(true)
+  tabs[0].click(dimming_switch)
+  wait(3s)
+  expect not tabs[0].is_checked(dimming_switch) and is_warning(tabs[0])
+
+  tabs[0].set_storage_full(false)
+  wait(2s)
+  expect tabs.all(tab => not tab.is_checked(dimming_switch) and not is_warning(tab))
+  tabs[1].click(dimming_switch)
+  expect tabs.all(tab => tab.is_checked(dimming_switch))
+}
+
+test "a book that couldn't be saved never erases another tab's, and the warning stays" {
+  set_time_limit(2m)
+  tab = open_kept(kept_visit())
+  tab.set_storage_full(true)
+  offer_each(tab, [at(85, 89)])
+  tab.set_storage_full(false)
+  tab.store(:local, "ledger", `{"sold":5,"fewest_offers":6,"latest":[]}`)
+  wait(2s)
+  expect is_warning(tab)
+  tab.reload()
+  expect book(tab) == "5 sold, the quickest in 6 offers" and not is_warning(tab)
+}
+
+test "a sale counts once, even if another tab saves over it or a reload finds it unsaved" {
+  set_time_limit(2m)
+  tab = open_kept(kept_visit())
+  offer_each(tab, [at(85, 89)])
+  tab.store(:local, "search", kept_visit(refused: [5020]))
+  tab.reload()
+  expect tab.is_visible("Next customer") and refusals(tab).is_empty()
+
+  tab.store(:local, "search", kept_visit(), is_heard: false)
+  tab.reload()
+  expect is_fresh(tab)
+  offer_each(tab, [at(85, 89)])
+  expect tab.is_visible("Next customer") and book(tab) == "1 sold, the quickest in 1 offer"
+}
+
+test "a reload that goes back past a later day's sale doesn't add an ordinary one to the book again" {
+  set_time_limit(2m)
+  tab = open_kept(kept_visit())
+  offer_each(tab, [at(85, 89)])
+  tab.store(:local, "search", kept_day())
+  tab.press("enter")
+  expect book(tab).starts_with("2 sold")
+
+  tab.store(:local, "search", kept_visit(), is_heard: false)
+  tab.reload()
+  offer_each(tab, [at(85, 89)])
+  expect tab.is_visible("Next customer") and book(tab).starts_with("2 sold")
+}
+
+// In the rest of these, there's room for some of what's kept, and not for a day.
 
 // Chromium keeps this many characters for a site, counting the keys.
 const quota = 5 * 1024 * 1024
@@ -125,20 +235,6 @@ test "of two days that have yet to be saved, the one that's saved first wins" {
   expect [a, b].all(tab => points(tab) == 14 and remarks(tab).is_empty() and not is_warning(tab))
 }
 
-test "a reload that goes back past a later day's sale doesn't add an ordinary one to the book again" {
-  set_time_limit(2m)
-  tab = open_kept(kept_visit())
-  offer_each(tab, [at(85, 89)])
-  tab.store(:local, "search", kept_day())
-  tab.press("enter")
-  expect book(tab).starts_with("2 sold")
-
-  tab.store(:local, "search", kept_visit(), is_heard: false)
-  tab.reload()
-  offer_each(tab, [at(85, 89)])
-  expect tab.is_visible("Next customer") and book(tab).starts_with("2 sold")
-}
-
 test "leaving a day that was never saved doesn't drop a search that another tab has under way" {
   set_time_limit(2m)
   (a, b) = open_two_tabs()
@@ -150,7 +246,7 @@ test "leaving a day that was never saved doesn't drop a search that another tab 
   expect not is_warning(a)
 }
 
-test "nor does it bring back a customer whose sale couldn't be saved" {
+test "leaving a day that was never saved doesn't bring back a customer whose sale wasn't saved" {
   set_time_limit(2m)
   tab = open_kept(kept_visit())
   offer_each(tab, [at(51, 52)])
