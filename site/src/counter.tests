@@ -1,13 +1,40 @@
 import test_tabs { BrowserTab, css }
 import ./helpers {
-  canvas, five_offers, go_to, is_warning, kept_day, kept_turn, kept_visit, offer_each, open_kept,
-  quick_sales, wishes,
+  at, canvas, five_offers, go_to, is_warning, kept_day, kept_turn, kept_visit, offer_each,
+  open_kept, quick_sales, speech, wishes,
 }
 import ./kind
 import ./shoe { Trait }
 import ./wall { Wall }
 
 with test_tabs
+
+fn is_looking(tab: BrowserTab, mood: Str) -> Bool {
+  tab.attribute(css(".portrait"), "aria-label") == "Captain Pike, looking {mood}"
+}
+
+test "the customer's words and face follow each offer, and a reload goes back to the last refusal" {
+  set_time_limit(2m)
+  tab = open_kept(kept_visit())
+  reactions = [
+    ("Oh, heavens, no.", "appalled"),
+    ("Goodness, no.", "appalled"),
+    ("Nothing like them.", "appalled"),
+    ("Oh, heavens, no.", "appalled"),
+    ("No, but keep going.", "doubtful"),
+  ]
+
+  for i, (opening, mood) in reactions {
+    offer_each(tab, [five_offers[i]])
+    expect speech(tab).starts_with(opening) and is_looking(tab, mood)
+  }
+
+  offer_each(tab, [at(51, 21)])
+  expect speech(tab) == "You’ve shown me those. Mine had a much lower heel."
+  tab.reload()
+  expect speech(tab) == "No, but keep going. Mine had a thinner sole."
+  expect is_looking(tab, "doubtful")
+}
 
 fn is_in_view(tab: BrowserTab, target: Str, width: Int, height: Int) -> Bool {
   box = tab.bounding_box(target)

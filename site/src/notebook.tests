@@ -1,9 +1,9 @@
-import test_tabs { BrowserTab, css }
+import test_tabs { BrowserTab, css, wait }
 import ./dyes
 import ./fisheye { Mesh }
 import ./helpers {
-  agrees, backdrop, color_at, dimming_switch, make_sale, mesh_on, open_shop, remarks, settle,
-  slot_in_hand, tally,
+  agrees, at, backdrop, canvas, color_at, dimming_switch, kept_visit, make_sale, mesh_on,
+  offer_each, open_kept, open_shop, points, remarks, settle, slot_in_hand, tally,
 }
 import ./shoe { Trait }
 import ./wall { Wall }
@@ -118,4 +118,28 @@ test "pressing a trait maps it on the wall, and pressing it again puts the color
   tab.click("Heel")
   settle()
   expect is_lit(tab, shelves, 5050, 5050)
+}
+
+fn pressed_traits(tab: BrowserTab) -> List<Text> { tab.texts(css(".gauge [aria-pressed=true]")) }
+
+test "a pressed trait outlasts a sale and a new day, but not a reload, and stays in its own tab" {
+  set_time_limit(2m)
+  tabs = [open_kept(kept_visit()), open_shop()]
+  tabs[1].set_frame_rate(1)
+  tabs[0].click("Heel")
+  expect pressed_traits(tabs[0]) == ["Heel"] and pressed_traits(tabs[1]).is_empty()
+
+  tabs[0].focus(canvas)
+  offer_each(tabs[0], [at(85, 89)])
+  settle()
+  for button in ["Serve the next", "Start a day"] {
+    expect pressed_traits(tabs[0]) == ["Heel"] and pressed_traits(tabs[1]).is_empty()
+    tabs[0].click(button)
+    wait(500ms)
+  }
+
+  expect tabs.all(tab => points(tab) == 15)
+  expect pressed_traits(tabs[0]) == ["Heel"] and pressed_traits(tabs[1]).is_empty()
+  tabs[0].reload()
+  expect tabs.all(tab => pressed_traits(tab).is_empty())
 }

@@ -1,8 +1,8 @@
 // What an ordinary search comes back as after a reload, and what happens if its save is damaged.
 import test_tabs { css, open_blank_tab, wait }
 import ./helpers {
-  at, book, customer_name, five_offers, five_refusals, is_fresh, kept_visit, lights, make_sale,
-  offer_each, open_kept, open_shop, place_in_hand, refusals, remarks, settle, tally,
+  at, book, customer_name, dimming_switch, five_offers, five_refusals, is_fresh, kept_visit, lights,
+  make_sale, offer_each, open_kept, open_shop, place_in_hand, refusals, remarks, settle, tally,
 }
 
 with test_tabs
@@ -85,4 +85,28 @@ test "a new customer comes in if the kept search is damaged while the page is op
   tab.press("enter")
   tab.store(:local, "search", "?")
   expect is_fresh(tab) and make_sale(tab).last() != at(85, 89)
+}
+
+// Players have texts like these, so their keys and field names must never change.
+test "a kept search, book and switch all carry on, and are written back in the same words" {
+  set_time_limit(2m)
+  search =
+    `{"id":"first","visitor":"lulu","notes":{"wanted":8488,"refused":[5020,5717],"is_sold":false}}`
+  ledger = `{"sold":2,"fewest_offers":4,"latest":[],"visits":["first"],"latest_visit":"today/1"}`
+  kept = [("search", search), ("ledger", ledger), ("dimming", "false")]
+  tab = open_blank_tab()
+  for (key, text) in kept { tab.store(:local, key, text) }
+  tab.visit("/")
+  tab.set_frame_rate(2)
+  expect customer_name(tab) == "Lulu Marchetti" and place_in_hand(tab) == "Shelf 58, place 18"
+  expect tally(tab) == "1,515 pairs fit so far" and not tab.is_checked(dimming_switch)
+
+  // The book already has this visit's sale.
+  offer_each(tab, [at(85, 89)])
+  settle()
+  expect tab.has_text(css(".rating"), "found in 3 offers")
+  expect book(tab) == "2 sold, the quickest in 4 offers"
+  for (key, text) in kept {
+    expect tab.stored(:local, key) == text.replace(`"is_sold":false`, `"is_sold":true`)
+  }
 }

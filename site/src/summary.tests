@@ -1,7 +1,7 @@
 import test_tabs { css, open_blank_tab, role }
 import ./helpers {
-  at, book, first_places, kept_day, kept_turn, open_kept, open_shop, points, quick_sales, settle,
-  tally, totals,
+  at, book, customer_name, first_places, kept_day, kept_turn, offer_each, open_kept, open_shop,
+  points, quick_sales, settle, tally, totals, wishes,
 }
 
 with test_tabs
@@ -68,4 +68,30 @@ test "if what's kept can't be a day, an ordinary customer comes in, and the book
     expect tab.stored(:local, "ledger") == ledger and tab.stored(:local, "best_day") == "40"
     tab.close()
   }
+}
+
+test "a best day that can't be read, or is below zero, counts as none, and any sale beats it" {
+  set_time_limit(2m)
+  (damaged, has_sale) = (each("?", "-5"), each(false, true))
+  tab = open_blank_tab()
+  tab.store(:local, "best_day", damaged)
+  tab.store(:local, "search", kept_day())
+  tab.visit("/")
+  tab.set_frame_rate(2)
+  if has_sale { offer_each(tab, [at(85, 89)]) }
+  for label in ["Close early", "Close now"] { tab.click(label) }
+  if has_sale {
+    expect totals(tab) == ["80 coins", "80 coins"] and tab.stored(:local, "best_day") == "80"
+  } else {
+    expect totals(tab) == ["0 coins", "0 coins"]
+  }
+}
+
+test "ordinary play goes on with the customer after the one who was in the shop at closing time" {
+  set_time_limit(2m)
+  (served, last, next) = each((2, "Lulu Marchetti", "Professor Sato"), (5, "Rafael", "Mrs. Okafor"))
+  tab = open_kept(kept_day(quick_sales(served) + [kept_turn(wishes[served])]))
+  expect customer_name(tab).starts_with(last)
+  for label in ["Close early", "Close now", "Back to ordinary play"] { tab.click(label) }
+  expect customer_name(tab) == next and tally(tab) == "10,000 pairs fit so far"
 }
