@@ -28,7 +28,7 @@
   .shop { display: flex; flex-direction: column; gap: 0.6rem; height: auto; padding-block: 0.5rem }
   .counter { display: contents }
   .counter > :global(*) { order: 2; width: min(100% - 1.5rem, 36rem); margin-inline: auto }
-  .counter > :global(:is(.masthead, .visitor, .day-panel)) { order: 0 }
+  .counter > :global(:is(.masthead, .customer-panel, .day-panel)) { order: 0 }
   .cabinet { order: 1; height: min(105vw, 56svh); padding: 5px }
   .shop:has(:global(.day-panel)) .cabinet { height: min(105vw, 46svh) }
 }

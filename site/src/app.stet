@@ -1,6 +1,6 @@
 import widgets/dialog
 import ./clerk
-import ./counter { Masthead, Refusals, Visitor }
+import ./counter { CustomerPanel, Masthead, Refusals }
 import ./day
 import ./day_panel { DayPanel }
 import ./gauges { Gauges }
@@ -50,7 +50,7 @@ view Page() {
     <div class="cabinet"><Stage/></div>
     <div class="counter" on.pointerover={clerk.reach_counter(event)}>
       <Masthead/>
-      <Visitor/>
+      <CustomerPanel/>
       if shop.today is some(today) { <DayPanel today={today}/> }
       <InHand/>
       <Gauges/>
@@ -59,7 +59,7 @@ view Page() {
     </div>
     if shop.today is some(today) and today.is_closed {
       <Summary today={today}/>
-    } else if shop.hunt.sold is some(place) {
+    } else if shop.search.sold is some(place) {
       <Receipt place={place}/>
     } else if shop.missed_pair is some(place) {
       <Parting wanted={place}/>

@@ -13,7 +13,7 @@ import ./slot { Slot }
 const middle_place = 5050
 
 fn first_place() -> Slot {
-  shop.missed_pair else shop.hunt.latest_offer().map(((place, _)) => place) else middle_place
+  shop.missed_pair else shop.search.latest_offer().map(((place, _)) => place) else middle_place
 }
 
 // A phone's wall is small, so it starts with the strongest lens.

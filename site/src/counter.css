@@ -5,7 +5,7 @@ h1 { color: var(--brass); font-size: 1.4rem }
 .masthead > :global(.icon) { grid-area: 1 / 3 / 3 }
 
 /* The height allows for the longest speech, so that nothing below it jumps. */
-.visitor {
+.customer-panel {
   display: grid;
   grid-template-columns: 5.25rem 1fr;
   gap: 0.8rem;
@@ -56,7 +56,7 @@ h1 { color: var(--brass); font-size: 1.4rem }
 
 @media (max-height: 820px) and (orientation: landscape) {
   h1 { font-size: 1.3rem }
-  .visitor { grid-template-columns: 3.8rem 1fr; min-height: 6.1rem }
+  .customer-panel { grid-template-columns: 3.8rem 1fr; min-height: 6.1rem }
   .bubble { padding: 0.4rem 0.7rem }
   .bubble p { margin-top: 0.1rem; font-size: 0.92rem; line-height: 1.18 }
   .refusals button { padding-block: 1px }
@@ -64,11 +64,11 @@ h1 { color: var(--brass); font-size: 1.4rem }
 
 @media (max-aspect-ratio: 1 / 1), (max-width: 600px) {
   h1 { font-size: 1.3rem }
-  .visitor { grid-template-columns: 4rem 1fr; min-height: 6.6rem }
+  .customer-panel { grid-template-columns: 4rem 1fr; min-height: 6.6rem }
   .bubble { padding: 0.5rem 0.7rem }
   .bubble p { font-size: 0.95rem; line-height: 1.2 }
 }
 
 @media (max-width: 600px) {
-  .visitor:has(+ :global(.day-panel)) { min-height: 5.5rem }
+  .customer-panel:has(+ :global(.day-panel)) { min-height: 5.5rem }
 }

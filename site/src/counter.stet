@@ -26,20 +26,20 @@ pub view Masthead() {
   </header>
 }
 
-pub view Visitor() {
+pub view CustomerPanel() {
   live speech = if shop.today is not none and shop.answer is none {
-    shop.visitor.recollection(shop.hunt.memories())
+    shop.customer.recollection(shop.search.memories())
   } else if shop.missed_pair is not none and shop.answer is some(:refused(said)) {
     customer.parting(said)
   } else {
-    shop.visitor.speech(shop.answer, shop.hunt.refusals.size)
+    shop.customer.speech(shop.answer, shop.search.refusals.size)
   }
 
-  <section class="visitor" aria-label="The customer">
-    <Portrait who={shop.visitor} mood={customer.mood_after(shop.answer)}/>
+  <section class="customer-panel" aria-label="The customer">
+    <Portrait who={shop.customer} mood={customer.mood_after(shop.answer)}/>
     <div class="bubble">
       <h2 class="caption">
-        {shop.visitor.title}
+        {shop.customer.title}
         if shop.today is some(today) { <small>"{today.serving + 1} of {day.turn_count}"</small> }
       </h2>
       <p role="status">{@speech.lead}<strong>{@speech.point}</strong></p>
@@ -50,11 +50,11 @@ pub view Visitor() {
 // The pairs that have been refused, newest first. Each leads back to its place on the wall.
 pub view Refusals() {
   <section class="refusals" aria-label="Refused pairs">
-    if shop.hunt.refusals.is_empty() {
+    if shop.search.refusals.is_empty() {
       <p class="aside">"Refused pairs will be listed here."</p>
     }
     <ol>
-      for i, refusal in reverse shop.hunt.refusals key refusal.place {
+      for i, refusal in reverse shop.search.refusals key refusal.place {
         <li>
           <button class="plain" on.click={keys.obey(:go_to(refusal.place))}>
             <span class="number">"{i + 1}"</span>

@@ -20,7 +20,7 @@ Customer is Json
 pub fn Customer.next(self) -> Customer { Customer.all[(Int(self) + 1) % Customer.all.size] }
 
 // What each remembers of the wanted pair, during a day.
-pub table remembers(who: Customer) -> List<Trait> {
+pub table Customer.remembers(self) -> List<Trait> {
   :okafor => [:openness, :heel, :color]
   :pike   => [:height, :sole]
   :lulu   => [:heel, :toe]
@@ -30,7 +30,7 @@ pub table remembers(who: Customer) -> List<Trait> {
 }
 
 // The points that each comes in with, during a day.
-pub table patience(who: Customer) -> Int {
+pub table Customer.patience(self) -> Int {
   :okafor => 15
   :pike   => 14
   :lulu   => 13

@@ -25,7 +25,7 @@ pub type Day {
 // Each customer comes once, and not before the one ahead has bought or left.
 fn is_in_order(turns: [Turn], serving: Position) -> Bool {
   turns.size == turn_count and every i in 0..turn_count {
-    turns[i].visitor == Customer.all[i]
+    turns[i].customer == Customer.all[i]
       and (i >= serving or turns[i].is_over())
       and (i <= serving or turns[i].spent() == 0)
   }
@@ -36,27 +36,27 @@ fn is_in_order(turns: [Turn], serving: Position) -> Bool {
 spec fn only_goes_on(before: Day, after: Day) -> Bool {
   (not before.is_closed or identical(after, before)) and every i in 0..turn_count {
     after.turns[i].spent() >= before.turns[i].spent()
-      and after.turns[i].hunt.has_same_wish(before.turns[i].hunt)
+      and after.turns[i].search.has_same_wish(before.turns[i].search)
       and (not before.turns[i].is_over() or identical(after.turns[i], before.turns[i]))
   }
 }
 
 pub spec fn Day.has_distinct_wishes(self) -> Bool {
   every i in 0..turn_count {
-    every earlier in 0..i { not @turns[earlier].hunt.has_same_wish(@turns[i].hunt) }
+    every earlier in 0..i { not @turns[earlier].search.has_same_wish(@turns[i].search) }
   }
 }
 
 // A pair can only be sold once in a day, so no two customers of a new day want the same one.
-pub fn Day.new(id: Str, hunts: [Search]) -> Day {
-  require hunts.size == turn_count and hunts.all(hunt => hunt.offer_count() == 0)
+pub fn Day.new(id: Str, searches: [Search]) -> Day {
+  require searches.size == turn_count and searches.all(search => search.offer_count() == 0)
   proved require every i in 0..turn_count {
-    every earlier in 0..i { not hunts[earlier].has_same_wish(hunts[i]) }
+    every earlier in 0..i { not searches[earlier].has_same_wish(searches[i]) }
   }
 
   claim result.has_distinct_wishes()
 
-  turns = List.filled_by(turn_count, i => Turn(Customer.all[i], hunts[i]))
+  turns = List.filled_by(turn_count, i => Turn(Customer.all[i], searches[i]))
   Day { id, turns, serving: 0, is_closed: false }
 }
 
@@ -65,14 +65,14 @@ pub fn Day.current(self) -> read Turn { @turns[@serving] }
 pub fn Day.is_on_last_turn(self) -> Bool { @serving == turn_count - 1 }
 
 pub spec fn Day.was_sold_earlier(self, place: Slot) -> Bool {
-  not @is_closed and any i in 0..@serving { @turns[i].hunt.sold == place }
+  not @is_closed and any i in 0..@serving { @turns[i].search.sold == place }
 }
 
 // The places whose pairs have gone home with earlier customers. A day that was drawn before there
 // were gaps may have one wish twice. The wanted pair is always in stock, so its twin stands in.
 pub fn Day.gaps(self) -> List<Slot> {
   claim every place: Slot {
-    result.has(place) == (@was_sold_earlier(place) and place != @current().hunt.wish())
+    result.has(place) == (@was_sold_earlier(place) and place != @current().search.wish())
   }
 
   claim if @has_distinct_wishes() {
@@ -80,23 +80,25 @@ pub fn Day.gaps(self) -> List<Slot> {
   }
 
   // Nobody is sent looking for a pair that isn't there.
-  claim not result.has(@current().hunt.wish())
+  claim not result.has(@current().search.wish())
 
   if @is_closed { return [] }
   @turns[..@serving]
-    .filter(earlier => not earlier.hunt.has_same_wish(@current().hunt))
-    .filter_map(earlier => earlier.hunt.sold)
+    .filter(earlier => not earlier.search.has_same_wish(@current().search))
+    .filter_map(earlier => earlier.search.sold)
 }
 
 // Returns none unless the place is empty.
 pub fn Day.buyer_of(self, place: Slot) -> Customer? {
   claim (result is not none) == @gaps().has(place)
   claim if result is some(buyer) {
-    any i in 0..@serving { @turns[i].visitor == buyer and @turns[i].hunt.sold == place }
+    any i in 0..@serving {
+      @turns[i].customer == buyer and @turns[i].search.sold == place
+    }
   }
 
   if not @gaps().has(place) { return none }
-  @turns[..@serving].last_where(earlier => earlier.hunt.sold == place)?.visitor
+  @turns[..@serving].last_where(earlier => earlier.search.sold == place)?.customer
 }
 
 // Returns none if the place is empty, the customer has left or the shop has closed.
@@ -114,7 +116,7 @@ pub fn Day.offer(edit self, place: Slot) -> Answer? {
   // While the customer is there, any other place gets an answer, and the wanted pair is bought.
   claim if not old @is_closed and not old @current().is_over() {
     (result is none) == old @gaps().has(place)
-      and (result is some(:bought)) == (place == old @current().hunt.wish())
+      and (result is some(:bought)) == (place == old @current().search.wish())
   }
 
   if @is_closed or @gaps().has(place) { return none }
@@ -146,22 +148,22 @@ pub fn Day.takings(self) -> Int { @turns.sum(served => served.pay()) }
 
 pub type Outcome = sold | left | unfinished
 
-pub data Line { visitor: Customer, wanted: Slot, outcome: Outcome, spent: Int, pay: Int }
+pub data Line { customer: Customer, wanted: Slot, outcome: Outcome, spent: Int, pay: Int }
 pub Line is fields.Fields
 
 // This gives the wanted pairs away, so it's empty until the shop has closed.
 pub fn Day.summary(self) -> List<Line> {
   claim if not @is_closed { result.is_empty() }
   claim if @is_closed {
-    result.map(line => line.visitor) == Customer.all and result.sum(line => line.pay) == @takings()
+    result.map(line => line.customer) == Customer.all and result.sum(line => line.pay) == @takings()
   }
 
   claim every line in result { (line.pay > 0) == (line.outcome == :sold) }
 
   if not @is_closed { return [] }
   @turns.map(served => Line {
-    visitor: served.visitor,
-    wanted: served.hunt.wish(),
+    customer: served.customer,
+    wanted: served.search.wish(),
     outcome: if served.is_sold() { :sold } else if served.has_left() { :left } else { :unfinished },
     spent: served.spent(),
     pay: served.pay(),
@@ -169,7 +171,8 @@ pub fn Day.summary(self) -> List<Line> {
 }
 
 fn Day.is_same_as(self, other: Day) -> Bool {
-  @id == other.id and every i in 0..turn_count { @turns[i].hunt.has_same_wish(other.turns[i].hunt) }
+  @id == other.id
+    and every i in 0..turn_count { @turns[i].search.has_same_wish(other.turns[i].search) }
 }
 
 // This day, once it has heard how another tab left it. A different day takes its place.
@@ -221,7 +224,7 @@ pub fn Day.from_text(shelves: Frozen<Wall>, text: Str) -> Day? {
 
 // Any day comes back from its text as it was.
 pub proof fn reads_back(shelves: Frozen<Wall>, written: Day) {
-  require every served in written.turns { identical(served.hunt.wall, shelves) }
+  require every served in written.turns { identical(served.search.wall, shelves) }
   claim Day.from_text(shelves, written.to_text()) == written
 
   prove json.try_decode<Kept>(written.to_text()) == written.kept()

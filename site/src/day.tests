@@ -14,7 +14,7 @@ fn Day.refuse(edit self, count: Int) {
 test "a day goes through its six customers, and then closes with the sum of their pay" {
   var today = new_day()
   for i, refusals in [0, 3, 13, 11, 1, 2] {
-    expect today.current().visitor == Customer.all[i] and today.summary().is_empty()
+    expect today.current().customer == Customer.all[i] and today.summary().is_empty()
     today.serve_next()
     expect today.serving == i and not today.is_closed
 
@@ -142,7 +142,7 @@ test "any two copies of a day merge into one that both accept and that comes bac
   merged = first.merged_with(second)
   expect second.merged_with(merged) == merged
     and merged.is_closed == (first.is_closed or second.is_closed)
-  expect Day.from_text(merged.current().hunt.wall, merged.to_text()) == merged
+  expect Day.from_text(merged.current().search.wall, merged.to_text()) == merged
 }
 
 test "text that no day could have left is refused, though the nearest real day isn't" {

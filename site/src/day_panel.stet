@@ -1,14 +1,13 @@
 // What the counter shows during a day.
 import icons { Icon }
 import widgets/dialog
-import ./customer
 import ./day { Day }
 import ./keys
 import ./shop
 
 pub view DayPanel(today: Day) {
   live served = today.current()
-  live memories = @served.hunt.memories()
+  live memories = @served.search.memories()
 
   <section class="day-panel" aria-label="The day">
     <div class="memory">
@@ -22,7 +21,7 @@ pub view DayPanel(today: Day) {
       "Patience "
       <span>
         <strong>"{@served.points_left()}"</strong>
-        " of {customer.patience(@served.visitor)}"
+        " of {@served.customer.patience()}"
       </span>
     </p>
     <p class="coins">"Takings " <span><strong>"{today.takings()}"</strong> " coins"</span></p>

@@ -8,17 +8,17 @@ import ./wall { Wall }
 
 pub type Game = ordinary(Visit) | day(Day)
 
-pub fn Game.visitor(self) -> Customer {
+pub fn Game.customer(self) -> Customer {
   match self {
-    :ordinary(visit) => visit.visitor
-    :day(today) => today.current().visitor
+    :ordinary(visit) => visit.customer
+    :day(today) => today.current().customer
   }
 }
 
-pub fn Game.hunt(self) -> read Search {
+pub fn Game.search(self) -> read Search {
   match self {
-    :ordinary(visit) => visit.hunt
-    :day(today) => today.current().hunt
+    :ordinary(visit) => visit.search
+    :day(today) => today.current().search
   }
 }
 
@@ -33,7 +33,7 @@ pub fn Game.visit_id(self) -> Text {
 // Returns none if nothing can be offered.
 pub fn Game.offer(edit self, place: Slot) -> Answer? {
   match edit self {
-    :ordinary(visit) => visit.hunt.offer(place)
+    :ordinary(visit) => visit.search.offer(place)
     :day(today) => today.offer(place)
   }
 }
@@ -41,14 +41,14 @@ pub fn Game.offer(edit self, place: Slot) -> Answer? {
 // Starting a day never drops a search that's under way.
 pub fn Game.can_start_day(self) -> Bool {
   match self {
-    :ordinary(visit) => visit.hunt.refusals.is_empty() or visit.hunt.sold is not none
+    :ordinary(visit) => visit.search.refusals.is_empty() or visit.search.sold is not none
     :day(today) => today.is_closed
   }
 }
 
 // Whether the dimming, the rings and "Go to the nearest" may give away which pairs fit.
 pub fn Game.shows_fits(self) -> Bool {
-  claim if self is :day(today) and today.current().hunt.sold is none {
+  claim if self is :day(today) and today.current().search.sold is none {
     result == today.current().is_lamp_lit
   }
 
@@ -71,7 +71,7 @@ pub fn Game.merged_with(self, kept: Game, earlier_text: Str) -> Game {
   if self is :day(own) and kept is :day(other) { return :day(own.merged_with(other)) }
   if self is :day(own) and not own.is_named_in(earlier_text) { return self }
   if self is :ordinary(own) and kept is :ordinary(other) and own.id == other.id {
-    return :ordinary(Visit { ..other, hunt: own.hunt.merged_with(other.hunt) })
+    return :ordinary(Visit { ..other, search: own.search.merged_with(other.search) })
   }
 
   kept

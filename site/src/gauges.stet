@@ -15,7 +15,7 @@ pub view Gauges() {
 
 // `level` is none at an empty place.
 view Gauge(which: Trait, level: Level?) {
-  live possible = levels.filter(step => shop.hunt.allows(which, step))
+  live possible = levels.filter(step => shop.search.allows(which, step))
   live is_mapped = shop.trend == which
 
   <div class="gauge gauge-{which.name}" class.mapped={@is_mapped}>

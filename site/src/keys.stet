@@ -50,7 +50,7 @@ pub fn obey(order: Order) {
     :zoom(factor) => clerk.zoom(factor)
     :go_to(place) => clerk.roll_to(place)
     :find_fit => if shop.shows_fits {
-      clerk.roll_to(shop.hunt.nearest_candidate(clerk.held, shop.gaps))
+      clerk.roll_to(shop.search.nearest_candidate(clerk.held, shop.gaps))
     }
     :light_lamp => shop.light_lamp()
   }

@@ -16,20 +16,20 @@ pub view Receipt(place: Slot) {
     <Showcase pair={@pair} width={560}/>
     <h2>{kind.describe(@pair)}</h2>
     <div class="thanks">
-      <Portrait who={shop.visitor} mood={:delighted}/>
-      <p>"“{shop.visitor.speech(shop.answer, 0).lead}”"</p>
+      <Portrait who={shop.customer} mood={:delighted}/>
+      <p>"“{shop.customer.speech(shop.answer, 0).lead}”"</p>
     </div>
-    <Rating offers={shop.hunt.offer_count()} served={shop.today.map(today => today.current())}/>
+    <Rating offers={shop.search.offer_count()} served={shop.today.map(today => today.current())}/>
     <EarlierSales/>
   </Slip>
 }
 
 // What's shown instead when a customer has run out of patience.
 pub view Parting(wanted: Slot) {
-  latest = shop.hunt.refusals.last() else return
+  latest = shop.search.refusals.last() else return
 
   <Slip label="No sale">
-    <h2 tabindex="-1" autofocus>"{shop.visitor.title} has left"</h2>
+    <h2 tabindex="-1" autofocus>"{shop.customer.title} has left"</h2>
     <div class="compared">
       <Exhibit caption="Last offered" place={latest.place}/>
       <Exhibit caption="Wanted" place={wanted}/>
@@ -84,7 +84,7 @@ view Rating(offers: Int, served: Turn?) {
     if served is some(paying) {
       <p class="pay">
         "{paying.spent().with_noun("point", "points")} spent. "
-        <strong>"{paying.visitor.title} pays {paying.pay()} coins."</strong>
+        <strong>"{paying.customer.title} pays {paying.pay()} coins."</strong>
       </p>
     }
   </div>

@@ -252,9 +252,9 @@ pub fn Search.resume(take shelves: Frozen<Wall>, notes: Notes) -> Search? {
 }
 
 // Any search comes back from its notes with the same wish, refusals, remarks and sale.
-pub proof fn resumes_as_it_was(hunt: Search) {
-  claim Search.resume(hunt.wall, hunt.notes()) is some(resumed)
-    and resumed.wanted == hunt.wanted
-    and resumed.refusals == hunt.refusals
-    and resumed.sold == hunt.sold
+pub proof fn resumes_as_it_was(search: Search) {
+  claim Search.resume(search.wall, search.notes()) is some(resumed)
+    and resumed.wanted == search.wanted
+    and resumed.refusals == search.refusals
+    and resumed.sold == search.sold
 }

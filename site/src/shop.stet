@@ -24,14 +24,14 @@ var known_text = kept_text()
 var current = game_in(@known_text)
 live other_tabs = storage.watch(game_key, on.outside_change: catch_up())
 
-pub live visitor = @current.visitor()
-pub live hunt = @current.hunt()
+pub live customer = @current.customer()
+pub live search = @current.search()
 pub live today: Day? = if @current is :day(working) { working } else { none }
 pub live is_closed = @today is some(working) and working.is_closed
 pub live is_last_customer = @today is some(working) and working.is_on_last_turn()
 pub live can_start_day = @current.can_start_day()
 
-// The visitor's answer to the latest offer.
+// The customer's answer to the latest offer.
 pub var answer: Answer? = latest_answer()
 
 // During a day, the lamp takes the place of this switch.
@@ -60,11 +60,11 @@ pub live missed_pair: Slot? = if @today is some(working) {
   none
 }
 
-pub live is_over = @hunt.sold is not none or @missed_pair is not none
+pub live is_over = @search.sold is not none or @missed_pair is not none
 
 pub live gaps: List<Slot> = if @today is some(working) { working.gaps() } else { [] }
 
-live fits = @hunt.candidates(@gaps)
+live fits = @search.candidates(@gaps)
 pub live candidates = places_that_fit(@fits)
 pub live looks = List.filled_by(slot_count, place => look_of(place))
 
@@ -128,7 +128,7 @@ pub fn offer(place: Slot) -> Bool {
 }
 
 fn record_sale(place: Slot) {
-  (id, pair, offers) = (@current.visit_id(), @shelves.at(place), @hunt.offer_count())
+  (id, pair, offers) = (@current.visit_id(), @shelves.at(place), @search.offer_count())
   @saved_book.change(it => it.record_once(id, pair, offers))
 }
 
@@ -151,20 +151,20 @@ pub fn start_search(take stocked: Frozen<Wall>) -> Search {
 }
 
 fn welcome(who: Customer) -> Game {
-  :ordinary(Visit { visitor: who, hunt: start_search(@shelves), id: page.uuid() })
+  :ordinary(Visit { customer: who, search: start_search(@shelves), id: page.uuid() })
 }
 
 // A wish that an earlier customer has is drawn again, since that pair may have been sold by then.
 pub fn draw_day(id: Str, stocked: Frozen<Wall>) -> Day {
   claim result.has_distinct_wishes()
 
-  var hunts = List<Search>()
-  while hunts.size < turn_count {
+  var searches = List<Search>()
+  while searches.size < turn_count {
     drawn = start_search(stocked)
-    if not hunts.any(earlier => earlier.has_same_wish(drawn)) { hunts.push(drawn) }
+    if not searches.any(earlier => earlier.has_same_wish(drawn)) { searches.push(drawn) }
   }
 
-  Day(id, hunts)
+  Day(id, searches)
 }
 
 pub fn serve_next() {
@@ -173,7 +173,7 @@ pub fn serve_next() {
     if edit @current is :day(working) {
       working.serve_next()
     } else {
-      @current = welcome(@visitor.next())
+      @current = welcome(@customer.next())
     }
   }
 
@@ -197,7 +197,7 @@ pub fn close_early(id: Str) {
 pub fn leave_summary() {
   catch_up()
   if not @is_closed { return }
-  @current = search_elsewhere() else welcome(@visitor.next())
+  @current = search_elsewhere() else welcome(@customer.next())
   show_in()
 }
 
@@ -229,7 +229,7 @@ fn game_in(text: Str) -> Game {
   Game.from_text(@shelves, text) else welcome(Customer.all[Random.below(Customer.all.size)])
 }
 
-fn latest_answer() -> Answer? { @hunt.latest_offer().map(((_, said)) => said) }
+fn latest_answer() -> Answer? { @search.latest_offer().map(((_, said)) => said) }
 
 // Takes in what other tabs have done, and returns whether it's still the same visit. A tab can miss
 // their news, so it also calls this before each change of its own.

@@ -83,7 +83,7 @@ fn look_at(canvas: HTMLCanvasElement) -> Sight {
     glass: clerk.glass,
     held: clerk.held,
     is_moving: clerk.is_moving,
-    refusals: shop.hunt.refusals,
+    refusals: shop.search.refusals,
   }
 }
 
@@ -126,7 +126,7 @@ fn in_page_pixels(pen: Pen, draw: fn()) {
 
 // The pen is only for measuring words.
 fn lay_out(pen: Pen, size: Point) -> Layout {
-  (mesh, refusals) = (clerk.mesh, shop.hunt.refusals)
+  (mesh, refusals) = (clerk.mesh, shop.search.refusals)
   rings = mark_art.rings_for(shop.marked_places(), mesh, size)
 
   // A pair may have been refused before its place was known to be empty.

@@ -9,12 +9,12 @@ import ./slot
 
 pub view Summary(today: Day) {
   live columns = [
-    data_table.column("visitor", "Customer and pair", sortable: false, cell_class: "wrap"),
+    data_table.column("customer", "Customer and pair", sortable: false, cell_class: "wrap"),
     data_table.column("spent", "Points", sortable: false),
     data_table.column("pay", "Pay", sortable: false),
   ]
 
-  live table = data_table.table(today.summary(), line => line.visitor.name, @columns)
+  live table = data_table.table(today.summary(), line => line.customer.name, @columns)
 
   // There's no shop to go back to, so only its buttons close this. The heading has the focus, or a
   // second Enter on the last receipt would skip it.
@@ -23,7 +23,7 @@ pub view Summary(today: Day) {
     <data_table.Table table={@table} label="The day’s customers" cards={false}>
       view cell(line, field) {
         match field {
-          "visitor" => <Served line={line}/>
+          "customer" => <Served line={line}/>
           else => "{@table.cell_text(line, field)}"
         }
       }
@@ -45,7 +45,7 @@ view Served(line: Line) {
   <div class="served">
     <Showcase pair={@pair} width={96}/>
     <div>
-      <strong>{line.visitor.title}</strong>
+      <strong>{line.customer.title}</strong>
       if line.outcome != :sold { <em>" {line.outcome.name}"</em> }
       <small>"{kind.describe(@pair)}. {slot.address(line.wanted)}"</small>
     </div>

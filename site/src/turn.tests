@@ -7,7 +7,7 @@ test "each customer comes with their own patience, and their memory narrows the 
   shelves = Frozen.of(Wall(wall.shop_seed))
   turns = List.filled_by(6, i => Turn(Customer.all[i], Search(shelves, wishes[i])))
   expect turns.map(it => it.points_left()) == [15, 14, 13, 12, 11, 10]
-  expect turns.map(it => it.hunt.candidates([]).count(fits => fits))
+  expect turns.map(it => it.search.candidates([]).count(fits => fits))
     == [921, 1462, 964, 5005, 5876, 10_000]
 }
 
@@ -114,5 +114,5 @@ test "two tabs that have drifted apart agree once each has heard the other" (
   merged = first.merged_with(second)
   expect second.merged_with(merged) == merged
   expect merged.points_left() <= min(first.points_left(), second.points_left())
-  expect Turn.resume(start.hunt.wall, :okafor, merged.notes()) == merged
+  expect Turn.resume(start.search.wall, :okafor, merged.notes()) == merged
 }

@@ -5,7 +5,7 @@ import ./shoe { Shoe }
 import ./slot { Slot, slot_count }
 import ./stock
 
-// Every visitor gets the same wall, so that its geography can be learned. Shelving sometimes splits
+// Every player gets the same wall, so that its geography can be learned. Shelving sometimes splits
 // a kind between two corners, and of the first seventy seeds this one keeps the kinds most compact.
 pub const shop_seed = 25
 
