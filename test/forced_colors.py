@@ -6,7 +6,7 @@ import re
 from chromium import open_shop
 from shop import WISHES, go_to, kept_day, kept_turn, kept_visit, offer_each, open_kept
 
-# For each step of each gauge, this gives the colors of the gap before it, of its left edge, of its
+# For each step of each gauge, this gives the colors of the space before it, of its left edge, of its
 # inside and of its middle, where a dot would be.
 READ_STEPS = """async png => {
   const bytes = Uint8Array.from(atob(png), letter => letter.charCodeAt())
@@ -39,8 +39,8 @@ def seen_gauges(tab):
     png = tab.call("Page.captureScreenshot")["data"]
     gauges = []
     for steps in tab.value_of(f"({READ_STEPS})({json.dumps(png)})"):
-        assert len(steps) == 10 and all(stands_out(edge, gap) for gap, edge, _, _ in steps), steps
-        filled = [i for i, (gap, _, inside, _) in enumerate(steps, 1) if stands_out(inside, gap)]
+        assert len(steps) == 10 and all(stands_out(edge, space) for space, edge, _, _ in steps), steps
+        filled = [i for i, (space, _, inside, _) in enumerate(steps, 1) if stands_out(inside, space)]
         dots = [i for i, (_, _, inside, middle) in enumerate(steps, 1) if stands_out(middle, inside)]
         gauges.append((filled, dots))
     return gauges

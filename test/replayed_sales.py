@@ -19,7 +19,7 @@ BOOK = {"sold": 6, "fewest_offers": 5, "latest": [PAIR] * 6, "latest_visit": "ye
 
 
 def standing(tab):
-    return int(text_of(tab, ".coins strong")), int(book(tab).split()[0])
+    return int(text_of(tab, ".takings strong")), int(book(tab).split()[0])
 
 
 def serve(tab, *offers):

@@ -52,7 +52,7 @@ def text_of(tab, selector):
 
 def book(tab):
     """The sales book's line, under the shop's name."""
-    return text_of(tab, ".takings")
+    return text_of(tab, ".sales-book")
 
 
 def refusal_count(tab):

@@ -6,12 +6,12 @@ import ./day_panel { DayPanel }
 import ./gauges { Gauges }
 import ./in_hand { InHand }
 import ./keys
-import ./notebook { Tally }
 import ./receipt { Parting, Receipt }
 import ./search
 import ./shop
 import ./stage { Stage }
 import ./summary { Summary }
+import ./tally { Tally }
 import ./turn
 import ./visit
 

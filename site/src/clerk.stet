@@ -17,7 +17,7 @@ fn first_place() -> Slot {
 }
 
 // A phone's wall is small, so it starts with the strongest lens.
-var steps = Ladder(first_place(), if Window.size().0 < 700 { lens.strongest } else { 11.0 })
+var ladder = Ladder(first_place(), if Window.size().0 < 700 { lens.strongest } else { 11.0 })
 var presses = gestures.Pointers.new()
 
 // Where the mouse is in the picture, for as long as it's on the wall and steering.
@@ -39,11 +39,11 @@ var pressed_on: Slot? = none
 // Whether the glass is on its way to a pair that was missed, and pays the mouse no heed.
 var is_revealing = false
 
-pub live glass = @steps.glass
-pub live held = @steps.held
+pub live glass = @ladder.glass
+pub live held = @ladder.held
 pub live is_at_gap = shop.gaps.has(@held)
 pub live pair_in_hand: Shoe? = if @is_at_gap { none } else { shop.shelves.at(@held) }
-pub live is_moving = @steps.is_moving()
+pub live is_moving = @ladder.is_moving()
 pub live mesh = Mesh(@glass)
 pub live is_using_mouse = @mouse is not none
 
@@ -57,11 +57,11 @@ fn ignore_resting_mouse() {
 
 pub fn roll_to(place: Slot) {
   ignore_resting_mouse()
-  @steps.roll_to(place)
+  @ladder.roll_to(place)
 }
 
 pub fn offer(place: Slot) {
-  if shop.offer(place) { @steps.choose(place) }
+  if shop.offer(place) { @ladder.choose(place) }
 }
 
 // A hand is never quite still after a click, and would tow the glass straight back.
@@ -77,7 +77,7 @@ task reveal_missed_pair {
 pub fn advance(seconds: F64) {
   follow_wall()
   if not @is_moving { return }
-  @steps.glide(seconds)
+  @ladder.glide(seconds)
   hold_pair_under_mouse()
 }
 
@@ -102,7 +102,7 @@ fn spot_under_mouse(box: page.Rect) -> Point? {
 
 fn hold_pair_under_mouse() {
   spot = @mouse else return
-  if @mesh.place_under(spot) is some(place) { @steps.hold(place) } else { @mouse = none }
+  if @mesh.place_under(spot) is some(place) { @ladder.hold(place) } else { @mouse = none }
 }
 
 fn spot_of(event: PointerEvent) -> Point { point.at(event.x / event.width, event.y / event.height) }
@@ -147,12 +147,12 @@ pub fn move(event: PointerEvent) {
   if is_mouse(event) {
     if @is_revealing { return }
     @mouse = spot_of(event)
-    @steps.tow(spot_of(event))
+    @ladder.tow(spot_of(event))
     hold_pair_under_mouse()
   } else if motion is some(drag) {
-    @steps.zoom(drag.scale)
+    @ladder.zoom(drag.scale)
     if drag.pointer_count == 1 {
-      @steps.slide(point.at(drag.dx / event.width, drag.dy / event.height))
+      @ladder.slide(point.at(drag.dx / event.width, drag.dy / event.height))
     }
   }
 }
@@ -177,17 +177,17 @@ pub fn leave(event: PointerEvent) {
 pub fn reach_counter(event: PointerEvent) {
   if not is_mouse(event) or not @has_mouse_strayed { return }
   @has_mouse_strayed = false
-  @steps.roll_back()
+  @ladder.roll_back()
 }
 
 pub fn turn_wheel(event: PointerEvent) {
   event.prevent_default()
-  @steps.zoom(gestures.wheel(event, always_zooms: true).scale)
+  @ladder.zoom(gestures.wheel(event, always_zooms: true).scale)
 }
 
 pub fn step(across: Int, down: Int) {
   ignore_resting_mouse()
-  @steps.step(across, down)
+  @ladder.step(across, down)
 }
 
-pub fn zoom(factor: F64) { @steps.zoom(factor) }
+pub fn zoom(factor: F64) { @ladder.zoom(factor) }

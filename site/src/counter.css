@@ -1,7 +1,7 @@
 .masthead { display: grid; grid-template-columns: 1fr auto auto; gap: 0 0.2rem; align-items: center; margin: 0 }
 h1 { color: var(--brass); font-size: 1.4rem }
 .unsaved { grid-column: 1 / -1; margin: 0; color: #ff9a8d; font-size: 0.8rem; font-weight: 600 }
-.takings { grid-column: 1 / 3 }
+.sales-book { grid-column: 1 / 3 }
 .masthead > :global(.icon) { grid-area: 1 / 3 / 3 }
 
 /* The height allows for the longest speech, so that nothing below it jumps. */

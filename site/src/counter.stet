@@ -13,7 +13,7 @@ pub view Masthead() {
     <h1>"Ten Thousand Shoes"</h1>
     <DayButton/>
     <Help/>
-    <p class="takings aside">
+    <p class="sales-book aside">
       if shop.book.fewest_offers is some(fewest) {
         "{shop.book.sold} sold, the quickest in {fewest.with_noun("offer", "offers")}"
       } else {

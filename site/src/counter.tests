@@ -52,7 +52,7 @@ const latest_refusals: List<Text> = [
   css(".refusals li:nth-child(2)"),
 ]
 
-const day_parts: List<Text> = [css(".memory"), css(".patience"), css(".coins"), css(".lamp")]
+const day_parts: List<Text> = [css(".memory"), css(".patience"), css(".takings"), css(".lamp")]
 
 // Full storage adds a line to the counter, so these try with that.
 test "at 1366 by 650, the latest two refusals show without scrolling, and so do a day's parts" {

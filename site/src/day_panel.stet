@@ -24,7 +24,7 @@ pub view DayPanel(today: Day) {
         " of {@served.customer.patience()}"
       </span>
     </p>
-    <p class="coins">"Takings " <span><strong>"{today.takings()}"</strong> " coins"</span></p>
+    <p class="takings">"Takings " <span><strong>"{today.takings()}"</strong> " coins"</span></p>
     <button
       class="lamp"
       class.lit={@served.is_lamp_lit}

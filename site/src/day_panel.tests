@@ -1,8 +1,8 @@
 import test_tabs { BrowserTab, css, wait }
 import ./dyes
 import ./helpers {
-  at, book, coins, dimming_switch, first_places, is_lamp_lit, kept_day, kept_turn, kept_visit,
-  mesh_on, offer_each, open_kept, open_shop, points, remarks, settle, slot_in_hand,
+  at, book, dimming_switch, first_places, is_lamp_lit, kept_day, kept_turn, kept_visit, mesh_on,
+  offer_each, open_kept, open_shop, points, remarks, settle, slot_in_hand, takings,
 }
 import ./lens { Lens }
 import ./picture { Picture }
@@ -106,7 +106,7 @@ test "a save from a tab that's behind gives back no patience, and pays for no sa
   offer_each(tabs[1], [at(85, 89)])
   tabs[0].store(:local, "search", kept_day())
   offer_each(tabs[0], [at(85, 89)])
-  expect tabs.all(tab => coins(tab) == 70 and book(tab).starts_with("1 sold"))
+  expect tabs.all(tab => takings(tab) == 70 and book(tab).starts_with("1 sold"))
 }
 
 test "nothing breaks under random clicks and keys during a day" {

@@ -36,8 +36,8 @@ view Gauge(which: Trait, level: Level?) {
   </div>
 }
 
-// People count the steps from 1. Each remark allows a run of levels, so those that are left have no
-// gaps.
+// People count the steps from 1. Each remark allows a run of levels, so those that are left are a
+// run too.
 fn describe(which: Trait, level: Level?, possible: [Level]) -> Text {
   (lowest, highest) = (possible[0] + 1, possible[possible.size - 1] + 1)
   range = "from {lowest} to {highest}"

@@ -95,7 +95,7 @@ pub fn quick_sales(count: Int) -> List<Text> {
 pub fn text_of(tab: BrowserTab, selector: Str) -> Text { tab.texts(css(selector)).join("") }
 
 // The sales book's line, under the shop's name.
-pub fn book(tab: BrowserTab) -> Text { text_of(tab, ".takings") }
+pub fn book(tab: BrowserTab) -> Text { text_of(tab, ".sales-book") }
 
 pub fn is_warning(tab: BrowserTab) -> Bool {
   tab.is_visible("Can’t save the game. A reload would lose progress.")
@@ -105,7 +105,7 @@ pub fn is_warning(tab: BrowserTab) -> Bool {
 pub fn customer_name(tab: BrowserTab) -> Text { text_of(tab, ".bubble h2") }
 
 pub fn points(tab: BrowserTab) -> Int? { text_of(tab, ".patience strong").to_int() }
-pub fn coins(tab: BrowserTab) -> Int? { text_of(tab, ".coins strong").to_int() }
+pub fn takings(tab: BrowserTab) -> Int? { text_of(tab, ".takings strong").to_int() }
 
 // The summary's figures for the day and for the best day.
 pub fn totals(tab: BrowserTab) -> List<Text> { tab.texts(css(".totals dd")) }
@@ -223,7 +223,7 @@ pub fn is_fresh(tab: BrowserTab) -> Bool {
 // What was said of each refused pair, oldest first.
 pub fn remarks(tab: BrowserTab) -> List<Text> { tab.texts(css(".refusals .words")).reversed() }
 
-// Reads a remark as a player would, without the code that keeps the notebook.
+// Reads a remark as a player would, without the code that works out which pairs fit.
 pub fn agrees(words: Str, refused: Shoe, pair: Shoe) -> Bool {
   meanings = [
     ("taller", "shorter", pair.height - refused.height),

@@ -3,7 +3,7 @@ import math { tau }
 import ./point { Point }
 
 // Marks are kept this far apart, which leaves room for their outlines.
-const gap = 2.0
+const clearance = 2.0
 
 // A mark that looks for room tries this many directions, and goes a stride further each time round.
 const way_count = 16
@@ -37,16 +37,16 @@ pub fn Rect.is_inside(self, canvas: Point) -> Bool {
 fn Rect.is_clear_of(self, other: Rect) -> Bool {
   claim if result { not @touches(other) }
 
-  leaves_gap(@right, other.left)
-    or leaves_gap(other.right, @left)
-    or leaves_gap(@bottom, other.top)
-    or leaves_gap(other.bottom, @top)
+  leaves_clearance(@right, other.left)
+    or leaves_clearance(other.right, @left)
+    or leaves_clearance(@bottom, other.top)
+    or leaves_clearance(other.bottom, @top)
 }
 
-fn leaves_gap(end: F64, start: F64) -> Bool {
+fn leaves_clearance(end: F64, start: F64) -> Bool {
   claim if result { end < start }
 
-  start - end >= gap
+  start - end >= clearance
 }
 
 // Shifts it by as little as will clear all that's taken. Returns none if that's more than `reach`.

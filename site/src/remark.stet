@@ -1,9 +1,9 @@
 // What a customer says about a pair that isn't the one.
-import ./shoe { Level, Shoe, Trait, gap }
+import ./shoe { Level, Shoe, Trait, steps_apart }
 
 pub type Direction = less | more
 
-// How strongly a remark is put, and the gaps that each way of putting it stands for.
+// How strongly a remark is put, and the differences that each way of putting it stands for.
 pub table Degree | fewest_steps: Int | most_steps: Int {
   slightly       | 1                 | 1
   plainly        | 2                 | 3
@@ -22,34 +22,35 @@ spec fn means(degree: Degree, steps: Int) -> Bool {
 // `from` is the level that the offered pair had in that trait.
 pub data Remark { about: Trait, from: Level, direction: Direction, degree: Degree }
 
-// Returns none if the offered pair is the wanted one. Of equal gaps, the earliest trait is named.
+// Returns none if the offered pair is the wanted one. A tie goes to the earliest trait.
 pub fn remark_on(offered: Shoe, wanted: Shoe) -> Remark? {
   claim (result is none) == (offered == wanted)
   claim if result is some(said) {
     every other: Trait {
-      gap(offered, wanted, other) <= gap(offered, wanted, said.about)
+      steps_apart(offered, wanted, other) <= steps_apart(offered, wanted, said.about)
     }
   }
 
   claim if result is some(said) {
     every other: Trait {
       if Int(other) < Int(said.about) {
-        gap(offered, wanted, other) < gap(offered, wanted, said.about)
+        steps_apart(offered, wanted, other) < steps_apart(offered, wanted, said.about)
       }
     }
   }
 
   claim if result is some(said) {
+    apart = steps_apart(offered, wanted, said.about)
     said.from == offered.level(said.about)
       and (said.direction == :more) == (wanted.level(said.about) > said.from)
-      and said.degree.fewest_steps <= gap(offered, wanted, said.about) <= said.degree.most_steps
-      and means(said.degree, gap(offered, wanted, said.about))
+      and said.degree.fewest_steps <= apart <= said.degree.most_steps
+      and means(said.degree, apart)
   }
 
   // A remark never sends the clerk away from the wanted pair, or back to the refused one.
   claim if result is some(said) { said.fits(wanted) and not said.fits(offered) }
 
-  about = widest_gap(offered, wanted)
+  about = most_different_trait(offered, wanted)
   from = offered.level(about)
   steps = wanted.level(about) - from
   if steps == 0 { return none }
@@ -61,8 +62,8 @@ pub fn remark_on(offered: Shoe, wanted: Shoe) -> Remark? {
   }
 }
 
-fn widest_gap(a: Shoe, b: Shoe) -> Trait {
-  Trait.all.max_by(which => gap(a, b, which)) else panic("there are six traits")
+fn most_different_trait(a: Shoe, b: Shoe) -> Trait {
+  Trait.all.max_by(which => steps_apart(a, b, which)) else panic("there are six traits")
 }
 
 table degree_of(steps: Int) -> Degree {

@@ -17,7 +17,7 @@ test "each trait has its own words, in both directions" {
   expect said_of(Shoe { ..middling, toe: 6 }) == "a pointier toe"
 }
 
-test "a wider gap is put more strongly" {
+test "a bigger difference is put more strongly" {
   expect said_of(middling) == "the one"
   expect said_of(Shoe { ..middling, heel: 5 }) == "a slightly higher heel"
   expect said_of(Shoe { ..middling, heel: 7 }) == "a higher heel"
@@ -25,11 +25,11 @@ test "a wider gap is put more strongly" {
   expect said_of(Shoe { ..middling, heel: 0 }) == "a much lower heel"
 }
 
-test "the widest gap is named, whichever way it goes" {
+test "the biggest difference is named, whichever way it goes" {
   expect said_of(Shoe { ..middling, height: 6, color: 6, toe: 1 }) == "a rounder toe"
 }
 
-test "of two equal gaps, the earlier trait is named" {
+test "of two equal differences, the earlier trait is named" {
   expect said_of(Shoe { ..middling, heel: 6, toe: 2 }) == "a higher heel"
 }
 

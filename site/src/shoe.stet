@@ -39,7 +39,7 @@ pub proof fn lists_traits_in_order(pair: Shoe) {
 }
 
 // How many steps apart two pairs are in one trait.
-pub fn gap(a: Shoe, b: Shoe, which: Trait) -> Int {
+pub fn steps_apart(a: Shoe, b: Shoe, which: Trait) -> Int {
   claim result == max(a.level(which), b.level(which)) - min(a.level(which), b.level(which))
 
   (a.level(which) - b.level(which)).abs()

@@ -44,25 +44,25 @@ data Sight { size: Point, glass: Lens, held: Slot, is_moving: Bool, refusals: Li
 fn animate(canvas: HTMLCanvasElement) {
   pen = canvas.get_context("2d", alpha: false) else return
   canvas.on_contextrestored(_ => @is_wiped = true)
-  var lamps = Lighting(shop.looks)
-  var picture = Mural(shop.shelves, lamps.looks, fit(canvas))
+  var lighting = Lighting(shop.looks)
+  var picture = Mural(shop.shelves, lighting.looks, fit(canvas))
   var painted: Sight? = none, last_frame: F64? = none, seconds = 0.0
   loop {
     clerk.advance(seconds)
 
     // With the lamp out or the switch off, not even the last of the dimming may linger.
-    var relit = if shop.is_dimming { List<Slot>() } else { lamps.undim() }
-    relit += lamps.spread(shop.looks, clerk.glass.focus, seconds)
-    picture.repaint(shop.shelves, lamps.looks, relit)
+    var relit = if shop.is_dimming { List<Slot>() } else { lighting.undim() }
+    relit += lighting.spread(shop.looks, clerk.glass.focus, seconds)
+    picture.repaint(shop.shelves, lighting.looks, relit)
 
     sight = look_at(canvas)
     if @is_wiped or not picture.suits(sight.size) {
-      picture = Mural(shop.shelves, lamps.looks, sight.size)
+      picture = Mural(shop.shelves, lighting.looks, sight.size)
       painted = none
       @is_wiped = false
     }
 
-    if painted != sight or not relit.is_empty() { paint(pen, sight, picture, lamps.looks) }
+    if painted != sight or not relit.is_empty() { paint(pen, sight, picture, lighting.looks) }
     painted = sight
 
     now = await Window.next_frame()

@@ -80,7 +80,7 @@ test "two tabs that are open together both get their sales into the book" {
 
 // All that the counter says of the search and of the sales book.
 fn standing(tab: BrowserTab) -> List<Text> {
-  tab.texts(css(".takings, .bubble, .tally p, .refusals li, .ticket button"))
+  tab.texts(css(".sales-book, .bubble, .tally p, .refusals li, .ticket button"))
 }
 
 test "wherever the reloads fall and whichever tab is used, each search goes on to one sale" {

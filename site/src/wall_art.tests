@@ -102,13 +102,13 @@ test "while the glass is moving, the enlarged pairs are still in their own place
   // The page's clock stops while the test looks, so this catches the glass a frame into its glide.
   tab.press("shift+right")
   wait(100ms)
-  var steps = Ladder(1545, 11.0)
-  steps.step(10, 0)
-  steps.glide(0.1)
-  expect steps.is_moving()
+  var ladder = Ladder(1545, 11.0)
+  ladder.step(10, 0)
+  ladder.glide(0.1)
+  expect ladder.is_moving()
 
   shelves = Wall(wall.shop_seed)
-  seen = Picture(tab, shelves, steps.glass)
+  seen = Picture(tab, shelves, ladder.glass)
   enlarged =
     seen.clear_places().filter(place => narrowest(seen.mesh.outline(place)) >= smallest_painted)
   expect first_wrong(enlarged, place => {

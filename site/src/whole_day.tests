@@ -4,9 +4,9 @@ import test_tabs { BrowserTab, css, wait }
 import ./customer { Customer }
 import ./dyes
 import ./helpers {
-  at, backdrop, book, coins, color_at, customer_name, first_places, is_lamp_lit, kept_day,
-  kept_turn, kept_visit, mesh_on, offer_each, open_kept, open_shop, place_in_hand, points, remarks,
-  sell, serve_next, settle, speech, tally, text_of, totals, wishes,
+  at, backdrop, book, color_at, customer_name, first_places, is_lamp_lit, kept_day, kept_turn,
+  kept_visit, mesh_on, offer_each, open_kept, open_shop, place_in_hand, points, remarks, sell,
+  serve_next, settle, speech, takings, tally, text_of, totals, wishes,
 }
 import ./slot
 import ./wall { Wall }
@@ -26,7 +26,7 @@ fn open_steps(tab: BrowserTab, gauge: Str) -> List<Int> {
 fn serve_okafor(tab: BrowserTab) {
   expect speech(tab)
     == "I remember the cut on the open side, the heel on the flat side and the color on the dark side."
-  expect points(tab) == 15 and coins(tab) == 0 and tally(tab) == "921 pairs fit so far"
+  expect points(tab) == 15 and takings(tab) == 0 and tally(tab) == "921 pairs fit so far"
   expect ["openness", "color"].all(gauge => open_steps(tab, gauge) == [6, 7, 8, 9, 10])
   expect open_steps(tab, "heel") == [1, 2, 3, 4, 5] and open_steps(tab, "toe").size == 10
   tab.press("n")
@@ -54,7 +54,7 @@ fn serve_pike(tab: BrowserTab) {
   expect sell(tab, at(12, 70)) == "1 point spent. Captain Pike pays 75 coins."
   for _ in 0..2 { tab.reload() }
   settle()
-  expect coins(tab) == 140 and book(tab).starts_with("2 sold")
+  expect takings(tab) == 140 and book(tab).starts_with("2 sold")
 }
 
 fn serve_lulu(tab: BrowserTab) {
@@ -87,7 +87,7 @@ fn serve_sato(tab: BrowserTab) {
 
     expect text_of(tab, ".receipt h2") == "Professor Sato has left"
     expect tab.texts(css(".compared small")) == ["Shelf 1, place 12", "Shelf 30, place 30"]
-    expect points(tab) == 0 and coins(tab) == 170 and book(tab).starts_with("3 sold")
+    expect points(tab) == 0 and takings(tab) == 170 and book(tab).starts_with("3 sold")
   }
 }
 
@@ -106,7 +106,7 @@ fn serve_birdie(tab: BrowserTab) {
   settle()
   for it in tabs {
     expect text_of(it, ".pay") == "11 points spent. Aunt Birdie pays 10 coins."
-    expect stars(it) == "★★☆" and coins(it) == 180 and book(it).starts_with("4 sold")
+    expect stars(it) == "★★☆" and takings(it) == 180 and book(it).starts_with("4 sold")
   }
 
   tabs[1].close()
@@ -134,7 +134,7 @@ fn serve_rafael(tab: BrowserTab) {
 
 fn work_a_short_day(tab: BrowserTab) {
   tab.click("Start another day")
-  expect points(tab) == 15 and coins(tab) == 0
+  expect points(tab) == 15 and takings(tab) == 0
   tab.store(:local, "search", kept_day([kept_turn(at(51, 51))], id: "tomorrow"))
   wait(500ms)
   expect sell(tab, at(51, 51)) == "1 point spent. Mrs. Okafor pays 80 coins."

@@ -1,4 +1,4 @@
-// What the clerk has worked out from the remarks so far.
+// How many pairs still fit, and the controls that show where they are.
 import ./keys
 import ./shop
 
