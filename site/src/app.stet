@@ -1,4 +1,5 @@
 import widgets/dialog
+import ./arrivals
 import ./clerk
 import ./counter { CustomerPanel, Masthead, Refusals }
 import ./day
@@ -18,13 +19,13 @@ import ./visit
 // No handler can choose what a customer wants. It's drawn, or read back from a visit's or a day's
 // text.
 claim never uses search.Search.new except [
-  shop.start_search,
+  arrivals.start_search,
   visit.Visit.from_text,
   day.Day.from_text,
 ]
 
 // Every new day's customers want different pairs.
-claim never uses day.Day.new except [shop.draw_day]
+claim never uses day.Day.new except [arrivals.draw_day]
 
 // A wanted pair is only told once it can no longer be offered.
 claim never uses search.Search.wish except [day.Day.summary, turn.Turn.missed_pair]

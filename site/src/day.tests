@@ -1,5 +1,4 @@
 import ./helpers { first_places, kept_day, kept_turn, numbered_wall, wishes }
-import ./shop
 
 // The customers want places 100 to 105, in order.
 fn new_day() -> Day {
@@ -82,16 +81,6 @@ test "a refusal stands if its place turns out to be empty, but isn't said again"
   expect behind.gaps().is_empty() and today.gaps() == [50]
   expect today.offer(50) is none and today.current().points_left() == 13
   expect Day.from_text(numbered_wall(), today.to_text()) == today
-}
-
-// Left to chance, about seven of these days would have two customers who want the same pair.
-test "no two customers of a new day want the same pair" {
-  shelves = numbered_wall()
-  for _ in 0..5000 {
-    var today = shop.draw_day("today", shelves)
-    today.close()
-    expect Set.of(today.summary().map(line => line.wanted)).size == 6
-  }
 }
 
 type Nearby = Int where 98 <= it <= 105

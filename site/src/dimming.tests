@@ -63,7 +63,7 @@ test "whatever came before, the wall's next frame is undimmed if the switch was 
   undimmed = lights(tab, 5050)
   expect undimmed != dimmed
 
-  var is_on = false, steps: List<Step> = List.filled_by(12, i => Step.all[i % Step.all.size])
+  var is_left_on = false, steps: List<Step> = List.filled_by(12, i => Step.all[i % Step.all.size])
   rng.shuffle(edit steps)
   for step in steps {
     match step {
@@ -78,15 +78,16 @@ test "whatever came before, the wall's next frame is undimmed if the switch was 
       }
     }
 
-    if step is :flip | :flip_in_other_tab { is_on = not is_on }
-    expect tab.is_checked(dimming_switch) == is_on and other.is_checked(dimming_switch) == is_on
-    if not is_on {
+    if step is :flip | :flip_in_other_tab { is_left_on = not is_left_on }
+    expect tab.is_checked(dimming_switch) == is_left_on
+      and other.is_checked(dimming_switch) == is_left_on
+    if not is_left_on {
       wait(100ms)
       expect (step, lights(tab, 5050) == undimmed) == (step, true)
     }
 
     settle()
-    expect lights(tab, 5050) == (if is_on { dimmed } else { undimmed })
+    expect lights(tab, 5050) == (if is_left_on { dimmed } else { undimmed })
   }
 }
 

@@ -1,6 +1,7 @@
 // A scale for each trait, which shows where the pair in hand is and where the wanted one could be.
 import ./clerk
 import ./dyes
+import ./hints
 import ./shoe { Level, Trait, levels }
 import ./shop
 
@@ -16,10 +17,10 @@ pub view Gauges() {
 // `level` is none at an empty place.
 view Gauge(which: Trait, level: Level?) {
   live possible = levels.filter(step => shop.search.allows(which, step))
-  live is_mapped = shop.trend == which
+  live is_mapped = hints.trend == which
 
   <div class="gauge gauge-{which.name}" class.mapped={@is_mapped}>
-    <button class="small" aria-pressed={@is_mapped} on.click={shop.toggle_trend(which)}>
+    <button class="small" aria-pressed={@is_mapped} on.click={hints.toggle_trend(which)}>
       {which.label}
     </button>
     <span class="low">{which.lowest}</span>

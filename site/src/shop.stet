@@ -1,16 +1,15 @@
 // The state of the shop: its wall, and the customer who's being served.
 import page
 import storage
+import ./arrivals
 import ./customer { Customer }
-import ./day { Day, turn_count }
+import ./day { Day }
+import ./dimming
 import ./game { Game }
 import ./kind
 import ./ledger { Ledger }
-import ./lighting { Look }
-import ./search { Answer, Search }
-import ./shoe { Trait }
-import ./slot { Slot, slot_count }
-import ./visit { Visit }
+import ./search { Answer }
+import ./slot { Slot }
 import ./wall { Wall }
 
 const game_key = "search"
@@ -30,18 +29,10 @@ pub live today: Day? = if @current is :day(working) { working } else { none }
 pub live is_closed = @today is some(working) and working.is_closed
 pub live is_last_customer = @today is some(working) and working.is_on_last_turn()
 pub live can_start_day = @current.can_start_day()
+pub live shows_fits = @current.shows_fits()
 
 // The customer's answer to the latest offer.
 pub var answer: Answer? = latest_answer()
-
-// During a day, the lamp takes the place of this switch.
-live saved_switch = storage.slot("dimming", true, shows_notice: false)
-pub live is_switch_on = @saved_switch.value
-pub live shows_fits = @current.shows_fits()
-pub live is_dimming = @shows_fits and (@is_switch_on or @today is not none)
-
-// The trait that the wall is showing a map of.
-pub var trend: Trait? = none
 
 live saved_book = storage.slot("ledger", Ledger {}, shows_notice: false)
 pub live book = @saved_book.value
@@ -50,7 +41,7 @@ pub live book = @saved_book.value
 pub var best_takings = 0
 
 var has_save_failed = false
-pub live is_unsaved = @has_save_failed or @saved_book.has_failed or @saved_switch.has_failed
+pub live is_unsaved = @has_save_failed or @saved_book.has_failed or dimming.has_save_failed
 
 pub live signs = kind.signs(@shelves)
 
@@ -63,59 +54,6 @@ pub live missed_pair: Slot? = if @today is some(working) {
 pub live is_over = @search.sold is not none or @missed_pair is not none
 
 pub live gaps: List<Slot> = if @today is some(working) { working.gaps() } else { [] }
-
-live fits = @search.candidates(@gaps)
-pub live candidates = places_that_fit(@fits)
-pub live looks = List.filled_by(slot_count, place => look_of(place))
-
-fn places_that_fit(fitting: [Bool]) -> List<Slot> {
-  claim every place in result { fitting[place] }
-
-  var places = List<Slot>()
-  for place in 0..slot_count {
-    if fitting[place] { places.push(place) }
-  }
-
-  places
-}
-
-fn look_of(place: Slot) -> Look {
-  // While a search goes on with the lamp out, no place is dimmed.
-  claim if @today is some(working) and not working.current().is_sold() {
-    working.current().is_lamp_lit or result.is_lit
-  }
-
-  // Nor is one in ordinary play with the switch off.
-  claim result.is_lit or @today is not none or @is_switch_on
-
-  // Just the gaps look empty, and no lamp or map changes how they look.
-  claim result.is_empty == (@today is some(working) and working.gaps().has(place))
-  claim if result.is_empty { result.is_lit and result.trend is none }
-
-  if @gaps.has(place) { return Look { is_empty: true } }
-  Look {
-    is_lit: @fits[place] or not @is_dimming,
-    trend: @trend.map(which => @shelves.at(place).level(which)),
-  }
-}
-
-// The places that may have rings.
-pub fn marked_places() -> List<Slot> {
-  claim if @today is some(working) and not working.current().is_sold() {
-    working.current().is_lamp_lit or result.is_empty()
-  }
-
-  claim if @today is none and not @is_switch_on { result.is_empty() }
-  claim every place in result { not @gaps.has(place) }
-
-  if @is_dimming { @candidates } else { [] }
-}
-
-pub fn toggle_trend(which: Trait) {
-  @trend = if @trend == which { none } else { which }
-}
-
-pub fn set_dimming(is_on: Bool) { @saved_switch.set(is_on) }
 
 // Returns false, and offers nothing, if the place is empty, or the customer has only just come in
 // or has gone.
@@ -138,35 +76,6 @@ pub fn light_lamp() {
   keep_game()
 }
 
-// Each customer's wish is drawn afresh, from every place on the wall. A claim in app.stet keeps any
-// other code from starting a search, except to resume one that was kept.
-pub fn start_search(take stocked: Frozen<Wall>) -> Search {
-  claim before Search.new(searched, wanted) {
-    identical(searched, stocked) and last Random.below(slot_count) returned wanted
-  }
-
-  claim last Search.new returned made and identical(made, result)
-
-  Search(stocked, Random.below(slot_count))
-}
-
-fn welcome(who: Customer) -> Game {
-  :ordinary(Visit { customer: who, search: start_search(@shelves), id: page.uuid() })
-}
-
-// A wish that an earlier customer has is drawn again, since that pair may have been sold by then.
-pub fn draw_day(id: Str, stocked: Frozen<Wall>) -> Day {
-  claim result.has_distinct_wishes()
-
-  var searches = List<Search>()
-  while searches.size < turn_count {
-    drawn = start_search(stocked)
-    if not searches.any(earlier => earlier.has_same_wish(drawn)) { searches.push(drawn) }
-  }
-
-  Day(id, searches)
-}
-
 pub fn serve_next() {
   if not @is_over { return }
   if catch_up() {
@@ -183,7 +92,7 @@ pub fn serve_next() {
 pub fn start_day() {
   catch_up()
   if not @can_start_day { return }
-  @current = :day(draw_day(page.uuid(), @shelves))
+  @current = :day(arrivals.draw_day(page.uuid(), @shelves))
   show_in()
 }
 
@@ -209,6 +118,8 @@ fn search_elsewhere() -> Game? {
   if is_under_way and not @book.has_sale(kept.visit_id()) { kept } else { none }
 }
 
+fn welcome(who: Customer) -> Game { :ordinary(arrivals.draw_visit(who, @shelves)) }
+
 fn show_in() {
   @answer = latest_answer()
   keep_game()
@@ -226,7 +137,7 @@ action greet() {
 fn kept_text() -> Text { Storage.get(:local, game_key) else "" }
 
 fn game_in(text: Str) -> Game {
-  Game.from_text(@shelves, text) else welcome(Customer.all[Random.below(Customer.all.size)])
+  Game.from_text(@shelves, text) else welcome(arrivals.draw_customer())
 }
 
 fn latest_answer() -> Answer? { @search.latest_offer().map(((_, said)) => said) }
@@ -278,6 +189,6 @@ task keep_trying {
       @saved_book.change(_ => {})
     }
 
-    if @saved_switch.has_failed { set_dimming(@is_switch_on) }
+    dimming.retry_save()
   }
 }

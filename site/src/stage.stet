@@ -1,6 +1,7 @@
 // The canvas that shows the wall.
 import browser
 import ./clerk
+import ./hints
 import ./keys
 import ./label_art
 import ./ladder_art
@@ -44,15 +45,15 @@ data Sight { size: Point, glass: Lens, held: Slot, is_moving: Bool, refusals: Li
 fn animate(canvas: HTMLCanvasElement) {
   pen = canvas.get_context("2d", alpha: false) else return
   canvas.on_contextrestored(_ => @is_wiped = true)
-  var lighting = Lighting(shop.looks)
+  var lighting = Lighting(hints.looks)
   var picture = Mural(shop.shelves, lighting.looks, fit(canvas))
   var painted: Sight? = none, last_frame: F64? = none, seconds = 0.0
   loop {
     clerk.advance(seconds)
 
     // With the lamp out or the switch off, not even the last of the dimming may linger.
-    var relit = if shop.is_dimming { List<Slot>() } else { lighting.undim() }
-    relit += lighting.spread(shop.looks, clerk.glass.focus, seconds)
+    var relit = if hints.is_dimming { List<Slot>() } else { lighting.undim() }
+    relit += lighting.spread(hints.looks, clerk.glass.focus, seconds)
     picture.repaint(shop.shelves, lighting.looks, relit)
 
     sight = look_at(canvas)
@@ -127,7 +128,7 @@ fn in_page_pixels(pen: Pen, draw: fn()) {
 // The pen is only for measuring words.
 fn lay_out(pen: Pen, size: Point) -> Layout {
   (mesh, refusals) = (clerk.mesh, shop.search.refusals)
-  rings = mark_art.rings_for(shop.marked_places(), mesh, size)
+  rings = mark_art.rings_for(hints.marked_places(), mesh, size)
 
   // A pair may have been refused before its place was known to be empty.
   refused = if clerk.is_at_gap { none } else { refusals.first_where(it => it.place == clerk.held) }

@@ -1,9 +1,11 @@
 // How many pairs still fit, and the controls that show where they are.
+import ./dimming
+import ./hints
 import ./keys
 import ./shop
 
 pub view Tally() {
-  live count = shop.candidates.size
+  live count = hints.candidates.size
 
   <section class="tally" aria-label="Progress">
     <p>
@@ -18,8 +20,8 @@ pub view Tally() {
         <input
           type="checkbox"
           role="switch"
-          checked={shop.is_switch_on}
-          on.change={shop.set_dimming(checked)}
+          checked={dimming.is_on}
+          on.change={dimming.set(checked)}
         />
         "Dim the pairs that are ruled out"
       </label>

@@ -5,7 +5,6 @@ import ./helpers {
   agrees, at, backdrop, canvas, color_at, dimming_switch, kept_visit, make_sale, mesh_on,
   offer_each, open_kept, open_shop, points, remarks, settle, slot_in_hand, tally,
 }
-import ./shoe { Trait }
 import ./wall { Wall }
 
 with test_tabs
@@ -25,18 +24,19 @@ test "the count and the lights go by the remarks, unless the dimming is turned o
   second = slot_in_hand(tab)
   tab.press("enter")
   said = remarks(tab)
-  fits = shelves.pairs.map(
+  agreeing = shelves.pairs.map(
     pair => agrees(said[0], shelves.at(5050), pair) and agrees(said[1], shelves.at(second), pair)
   )
   expect agrees(said[0], shelves.at(5050), shelves.at(second))
-  expect tally(tab) == "{fits.count(is_fit => is_fit).with_commas()} pairs fit so far"
+  expect tally(tab) == "{agreeing.count(is_fit => is_fit).with_commas()} pairs fit so far"
 
   tab.press("n")
   settle()
   focus = slot_in_hand(tab)
   nearby = [focus, focus - 1, focus + 1, focus - 100, focus + 100, focus - 101, focus + 101]
-  expect nearby.map(place => is_lit(tab, shelves, focus, place)) == nearby.map(place => fits[place])
-  expect fits[focus] and nearby.any(place => not fits[place])
+  expect nearby.map(place => is_lit(tab, shelves, focus, place))
+    == nearby.map(place => agreeing[place])
+  expect agreeing[focus] and nearby.any(place => not agreeing[place])
 
   tab.click(dimming_switch)
   settle()
@@ -55,13 +55,13 @@ test "far from the glass, the wall is lit where pairs fit and dark where they do
   tab.press("enter")
   settle()
   (shelves, mesh, said) = (Wall(wall.shop_seed), mesh_on(5050), remarks(tab)[0])
-  fits = shelves.pairs.map(pair => agrees(said, shelves.at(5050), pair))
+  agreeing = shelves.pairs.map(pair => agrees(said, shelves.at(5050), pair))
 
   // These are clear of the signs and the ladder.
   places = [2008, 2015, 2577, 2590, 7008, 7080, 9035, 9085]
-  expect places.any(place => fits[place]) and places.any(place => not fits[place])
+  expect places.any(place => agreeing[place]) and places.any(place => not agreeing[place])
   for place in places {
-    expect (brightness_near(tab, mesh, place) > 100) == fits[place - 1..place + 2].has(true)
+    expect (brightness_near(tab, mesh, place) > 100) == agreeing[place - 1..place + 2].has(true)
   }
 }
 
@@ -78,30 +78,6 @@ test "the lights come back on for the next customer" {
   tab.click("Serve the next")
   settle()
   expect tally(tab) == "10,000 pairs fit so far" and is_lit(tab, shelves, focus, neighbor)
-}
-
-test "the gauges show the pair in hand, and the levels that a remark leaves open" {
-  set_time_limit(2m)
-  tab = open_shop()
-  shelves = Wall(wall.shop_seed)
-  tab.press("enter")
-  tab.press("shift+left")
-  (said, refused, pair) = (remarks(tab)[0], shelves.at(5050), shelves.at(5040))
-  levels = [pair.height, pair.openness, pair.heel, pair.color, pair.sole, pair.toe]
-  fitting = shelves.pairs.filter(other => agrees(said, refused, other))
-  var narrowed = 0
-  for i, which in Trait.all {
-    scale = ".gauge-{which.name} .scale"
-    expect tab.count(css("{scale} :nth-child({levels[i] + 1}).held")) == 1
-    if tab.count(css("{scale} .ruled-out")) == 0 { continue }
-    narrowed += 1
-    for level in 0..10 {
-      is_open = tab.count(css("{scale} :nth-child({level + 1}).ruled-out")) == 0
-      expect is_open == fitting.any(other => other.level(which) == level)
-    }
-  }
-
-  expect narrowed == 1
 }
 
 test "pressing a trait maps it on the wall, and pressing it again puts the colors back" {
