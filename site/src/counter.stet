@@ -5,6 +5,8 @@ import ./day_panel { DayButton }
 import ./help { Help }
 import ./keys
 import ./portrait { Portrait }
+import ./sales_book
+import ./saving
 import ./shop
 import ./showcase { Showcase }
 
@@ -14,13 +16,13 @@ pub view Masthead() {
     <DayButton/>
     <Help/>
     <p class="sales-book aside">
-      if shop.book.fewest_offers is some(fewest) {
-        "{shop.book.sold} sold, the quickest in {fewest.with_noun("offer", "offers")}"
+      if sales_book.book.fewest_offers is some(fewest) {
+        "{sales_book.book.sold} sold, the quickest in {fewest.with_noun("offer", "offers")}"
       } else {
         "Glide along the wall, and find the one."
       }
     </p>
-    if shop.is_unsaved {
+    if saving.is_unsaved {
       <p class="unsaved" role="alert">"Can’t save the game. A reload would lose progress."</p>
     }
   </header>

@@ -3,6 +3,7 @@ import widgets/dialog
 import ./kind
 import ./ledger
 import ./portrait { Portrait }
+import ./sales_book
 import ./shop
 import ./showcase { Showcase }
 import ./slot { Slot }
@@ -91,10 +92,10 @@ view Rating(offers: Int, served: Turn?) {
 }
 
 view EarlierSales() {
-  if shop.book.latest.size > 1 {
+  if sales_book.book.latest.size > 1 {
     <div class="earlier">
       <h3 class="caption">"Your latest sales"</h3>
-      for i, pair in shop.book.latest key i { <Showcase pair={pair} width={108}/> }
+      for i, pair in sales_book.book.latest key i { <Showcase pair={pair} width={108}/> }
     </div>
   }
 }

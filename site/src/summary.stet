@@ -1,6 +1,7 @@
 // What's shown when the shop has closed for the day.
 import extra/data_table
 import widgets/dialog
+import ./best_day
 import ./day { Day, Line }
 import ./kind
 import ./shop
@@ -30,7 +31,7 @@ pub view Summary(today: Day) {
     </data_table.Table>
     <dl class="totals">
       <div><dt>"Today’s takings"</dt><dd>"{today.takings()} coins"</dd></div>
-      <div><dt>"Best day"</dt><dd>"{shop.best_takings} coins"</dd></div>
+      <div><dt>"Best day"</dt><dd>"{best_day.takings} coins"</dd></div>
     </dl>
     <footer>
       <button on.click={shop.leave_summary()}>"Back to ordinary play"</button>
