@@ -41,7 +41,7 @@ pub fn Game.offer(edit self, place: Slot) -> Answer? {
 // Starting a day never drops a search that's under way.
 pub fn Game.can_start_day(self) -> Bool {
   match self {
-    :ordinary(visit) => visit.search.refusals.is_empty() or visit.search.sold is not none
+    :ordinary(visit) => not visit.search.is_under_way()
     :day(today) => today.is_closed
   }
 }
@@ -58,18 +58,19 @@ pub fn Game.shows_fits(self) -> Bool {
   }
 }
 
-// This game, once it has heard what another tab has kept in place of `earlier_text`.
-pub fn Game.merged_with(self, kept: Game, earlier_text: Str) -> Game {
+// This game, once it has heard what another tab has kept. Other tabs know nothing of a day that has
+// never been saved, so their ordinary play doesn't mean that they've ended it.
+pub fn Game.merged_with(self, kept: Game, is_never_saved_day: Bool) -> Game {
   // Ordinary play changes nothing in a day that has yet to be saved, and follows one that has been.
-  claim if self is :day(own) and kept is :ordinary(_) {
-    if own.is_named_in(earlier_text) { identical(result, kept) } else { identical(result, self) }
+  claim if self is :day(_) and kept is :ordinary(_) {
+    if is_never_saved_day { identical(result, self) } else { identical(result, kept) }
   }
 
   // A tab in ordinary play joins any day.
   claim if self is :ordinary(_) and kept is :day(_) { identical(result, kept) }
 
   if self is :day(own) and kept is :day(other) { return :day(own.merged_with(other)) }
-  if self is :day(own) and not own.is_named_in(earlier_text) { return self }
+  if self is :day(_) and is_never_saved_day { return self }
   if self is :ordinary(own) and kept is :ordinary(other) and own.id == other.id {
     return :ordinary(Visit { ..other, search: own.search.merged_with(other.search) })
   }

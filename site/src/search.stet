@@ -86,6 +86,9 @@ pub fn Search.offer_count(self) -> Int {
   @refusals.size + (if @sold is none { 0 } else { 1 })
 }
 
+// Whether there has been an offer, and no sale yet.
+pub fn Search.is_under_way(self) -> Bool { not @refusals.is_empty() and @sold is none }
+
 // The latest pair that was refused or sold, and what the customer said to it.
 pub fn Search.latest_offer(self) -> (Slot, Answer)? {
   if @sold is some(place) { return (place, :bought) }

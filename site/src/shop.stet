@@ -100,16 +100,8 @@ pub fn close_early(id: Str) {
 pub fn leave_summary() {
   catch_up()
   if not @is_closed { return }
-  @current = search_elsewhere() else next_visit()
+  @current = saved_game.search_to_rejoin(@shelves, sales_book.book) else next_visit()
   show_in()
-}
-
-// If the day was never saved, another tab may have an ordinary search under way. One that's in the
-// book only looks so, because its sale wasn't saved.
-fn search_elsewhere() -> Game? {
-  kept = try saved_game.last_known(@shelves)
-  is_under_way = kept is :ordinary(_) and not kept.can_start_day()
-  if is_under_way and not sales_book.book.has_sale(kept.visit_id()) { kept } else { none }
 }
 
 fn next_visit() -> Game { :ordinary(arrivals.draw_visit(@customer.next(), @shelves)) }
