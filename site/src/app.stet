@@ -7,6 +7,7 @@ import ./day_panel { DayPanel }
 import ./gauges { Gauges }
 import ./in_hand { InHand }
 import ./keys
+import ./pointers
 import ./receipt { Parting, Receipt }
 import ./search
 import ./shop
@@ -43,13 +44,13 @@ view Page() {
     class="shop dark"
     on.keydown={keys.press(event)}
     on.keydown.enter={keys.press_enter(event)}
-    on.pointerenter={clerk.track(event)}
-    on.pointermove={clerk.track(event)}
-    on.pointerleave={clerk.lose_track(event)}
-    on.pointerover={if event.target_is_self { clerk.reach_counter(event) }}
+    on.pointerenter={pointers.move_in_window(event)}
+    on.pointermove={pointers.move_in_window(event)}
+    on.pointerleave={pointers.leave_window(event)}
+    on.pointerover={if event.target_is_self { pointers.reach_counter(event) }}
   >
     <div class="cabinet"><Stage/></div>
-    <div class="counter" on.pointerover={clerk.reach_counter(event)}>
+    <div class="counter" on.pointerover={pointers.reach_counter(event)}>
       <Masthead/>
       <CustomerPanel/>
       if shop.today is some(today) { <DayPanel today={today}/> }

@@ -11,6 +11,7 @@ import ./lighting { Lighting, Look }
 import ./mark_art
 import ./mural { Mural }
 import ./point { Point }
+import ./pointers
 import ./search { Refusal }
 import ./shoe_art { Pen }
 import ./shop
@@ -28,14 +29,14 @@ pub view Stage() {
     autofocus
     aria-label="The wall of shoes"
     on.mount={await animate(element)}
-    on.pointerdown={clerk.press(event)}
-    on.mousedown={clerk.count_click(event)}
-    on.pointermove={clerk.move(event)}
-    on.pointerup={if clerk.release(event) is some(place) { clerk.offer(place) }}
-    on.pointercancel={clerk.cancel(event)}
-    on.pointerleave={clerk.leave(event)}
+    on.pointerdown={pointers.press(event)}
+    on.mousedown={pointers.count_click(event)}
+    on.pointermove={pointers.move(event)}
+    on.pointerup={pointers.release(event)}
+    on.pointercancel={pointers.cancel(event)}
+    on.pointerleave={pointers.leave_wall(event)}
     on.keydown.enter={keys.press_enter(event)}
-    on.wheel={clerk.turn_wheel(event)}
+    on.wheel={pointers.turn_wheel(event)}
   ></canvas>
 }
 
