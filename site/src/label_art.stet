@@ -1,5 +1,6 @@
 // Paints the words that hang on the wall. Sizes here are in the page's pixels.
 import browser
+import ./drawing { Pen, stroke }
 import ./fisheye { Mesh }
 import ./kind { Sign }
 import ./ladder_art
@@ -7,7 +8,6 @@ import ./layout { Label, Layout }
 import ./point { Point }
 import ./quad { Quad }
 import ./rect { Rect }
-import ./shoe_art { Pen, stroke }
 
 // A plate hangs this far in from the edges of the canvas.
 const margin = 2.0
@@ -57,7 +57,7 @@ pub fn paint_signs(pen: Pen, marks: Layout, size: Point) {
 
 pub fn paint_remark(pen: Pen, marks: Layout) {
   pen.font = remark_font
-  if marks.remark is some(said) { paint_plate(pen, said, "#f7efdc", "#9c2338") }
+  if marks.remark is some(said) { paint_plate(pen, said, drawing.cream, drawing.red) }
 }
 
 fn paint_plate(pen: Pen, label: Label, paper: Str, ink: Str) {

@@ -1,9 +1,9 @@
 // Paints the ladder, the rim of the glass that it carries, and the frame round the pair in hand.
 import browser
 import math { tau }
+import ./drawing { Pen, follow, stroke }
 import ./point { Point }
 import ./quad { Quad }
-import ./shoe_art { Pen, follow, stroke }
 
 // The radius of the glass, as a share of the picture.
 pub const rim = 0.225

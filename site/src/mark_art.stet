@@ -1,12 +1,12 @@
 // Paints the marks that a search leaves on the wall. Sizes here are in the page's pixels.
 import browser
 import math { tau }
+import ./drawing { Pen, stroke }
 import ./fisheye { Mesh }
 import ./layout { Label, Layout }
 import ./point { Point }
 import ./rect { Rect }
 import ./search { Refusal }
-import ./shoe_art { Pen, stroke }
 import ./slot { Slot }
 
 // When no more than this many pairs fit, they'd be easy to miss in the dark.
@@ -56,9 +56,9 @@ pub fn paint_numbers(pen: Pen, marks: Layout) {
   for number in marks.numbers {
     spot = number.plate.middle()
     circle(pen, spot, number_radius)
-    pen.fill_style = "#9c2338"
+    pen.fill_style = drawing.red
     pen.fill()
-    stroke(pen, "#f7efdc", 1.25)
+    stroke(pen, drawing.cream, 1.25)
     pen.fill_style = "#ffffff"
     pen.fill_text(number.words, spot.x, spot.y + 0.5)
   }

@@ -1,11 +1,11 @@
 // A flat picture of the whole wall, which is kept off the screen. Ten thousand pairs are too many
 // to paint in each frame, so all but the largest are copied from here.
 import browser
+import ./drawing { Pen }
 import ./lighting { Look }
 import ./niche
 import ./point { Point }
 import ./quad { Quad }
-import ./shoe_art { Pen }
 import ./slot { Slot, side, slot_count }
 import ./wall { Wall }
 

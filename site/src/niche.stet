@@ -1,11 +1,12 @@
 // How one place on the wall is painted.
 import browser
+import ./drawing { Pen, follow }
 import ./dyes
 import ./lighting { Look }
 import ./point { Point }
 import ./quad { Quad }
 import ./shoe { Shoe }
-import ./shoe_art { Detail, Pen }
+import ./shoe_art { Detail }
 
 // How far down a place the top of its plank is.
 pub const floor = 0.91
@@ -50,11 +51,11 @@ pub fn paint_card(pen: Pen, size: Point) {
   pen.scale(unit, unit)
   pen.begin_path()
   pen.round_rect(-50, -56, 100, 56, 4)
-  pen.fill_style = "#f7efdc"
+  pen.fill_style = drawing.cream
   pen.fill()
   pen.font = "700 42px Georgia, 'Liberation Serif', serif"
   pen.text_align = :center
-  pen.fill_style = "#9c2338"
+  pen.fill_style = drawing.red
   pen.text_baseline = :middle
   pen.fill_text("Sold", 0, -26, 90)
   pen.restore()
@@ -84,7 +85,7 @@ fn veil(pen: Pen, shape: Quad, color: Str, opacity: F64) {
 
 // Fills the quad between two shares of its height.
 fn fill_band(pen: Pen, shape: Quad, from: F64, to: F64, color: Str) {
-  shoe_art.follow(pen, [
+  follow(pen, [
     shape.top_left.toward(shape.bottom_left, from),
     shape.top_right.toward(shape.bottom_right, from),
     shape.top_right.toward(shape.bottom_right, to),

@@ -1,12 +1,11 @@
 // Paints a pair of shoes.
 import browser
+import ./drawing { Pen, follow, stroke }
 import ./dyes { Dye }
 import ./last
 import ./pattern { Material, Piece }
 import ./point { Point }
 import ./shoe { Shoe }
-
-pub type Pen = CanvasRenderingContext2D
 
 // A pair that's only a few pixels wide needs no fine curves or outlines.
 pub table Detail | fineness: Int {
@@ -98,16 +97,4 @@ fn color_of(material: Material, dye: Dye) -> Str {
     :cork => "#c8965a"
     :shine => "#ffffff66"
   }
-}
-
-// Starts a new path through these points.
-pub fn follow(pen: Pen, points: [Point]) {
-  pen.begin_path()
-  for spot in points { pen.line_to(spot.x, spot.y) }
-}
-
-pub fn stroke(pen: Pen, color: Str, width: F64) {
-  pen.stroke_style = color
-  pen.line_width = width
-  pen.stroke()
 }

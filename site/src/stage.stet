@@ -1,6 +1,7 @@
 // The canvas that shows the wall.
 import browser
 import ./clerk
+import ./drawing { Pen }
 import ./hints
 import ./keys
 import ./label_art
@@ -13,7 +14,6 @@ import ./mural { Mural }
 import ./point { Point }
 import ./pointers
 import ./search { Refusal }
-import ./shoe_art { Pen }
 import ./shop
 import ./slot { Slot }
 import ./wall_art { Scene }

@@ -1,5 +1,6 @@
 // Paints the wall as it looks through the fisheye.
 import browser
+import ./drawing { Pen }
 import ./fisheye { Mesh }
 import ./lens { Lens }
 import ./lighting { Look }
@@ -8,7 +9,6 @@ import ./niche
 import ./patches { Patch }
 import ./point { Point }
 import ./quad { Quad, Slant }
-import ./shoe_art { Pen }
 import ./slot { Slot }
 import ./wall { Wall }
 
