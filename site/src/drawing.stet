@@ -1,6 +1,7 @@
 // What all the painters share.
 import browser
 import ./point { Point }
+import ./quad { Slant }
 
 pub type Pen = CanvasRenderingContext2D
 
@@ -18,4 +19,10 @@ pub fn stroke(pen: Pen, color: Str, width: F64) {
   pen.stroke_style = color
   pen.line_width = width
   pen.stroke()
+}
+
+// Until its transform is reset, the pen lays a flat picture on this slant.
+pub fn set_slant(pen: Pen, slant: Slant) {
+  Slant { origin, across, down } = slant
+  pen.set_transform(across.x, across.y, down.x, down.y, origin.x, origin.y)
 }

@@ -3,9 +3,8 @@
 import browser
 import ./drawing { Pen }
 import ./lighting { Look }
-import ./niche
+import ./niche { Space }
 import ./point { Point }
-import ./quad { Quad }
 import ./slot { Slot, side, slot_count }
 import ./wall { Wall }
 
@@ -53,18 +52,11 @@ pub fn Mural.repaint(self, shelves: Wall, looks: [Look], places: [Slot]) {
   }
 
   if places.is_empty() { return }
-  shape = Quad.rectangle(@tile)
+  space = Space.flat(@tile)
   for place in places {
     move_to_tile(@near, place, @tile)
-    if looks[place].is_empty {
-      niche.paint_bare(@near, shape)
-      niche.paint_card(@near, @tile)
-      continue
-    }
-
-    niche.paint_back(@near, shelves.at(place), looks[place], shape)
-    @copy_shoes(@near, place, @tile)
-    niche.paint_veils(@near, looks[place], shape, 0.0)
+    shown = niche.pair_at(shelves, looks, place)
+    niche.paint(@near, shown, looks[place], space, _ => @copy_shoes(@near, place, @tile))
   }
 
   @far.draw_image(@near.canvas, 0, 0, @far.canvas.width, @far.canvas.height)

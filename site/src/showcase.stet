@@ -2,9 +2,8 @@
 import browser
 import ./kind
 import ./lighting { Look }
-import ./niche
+import ./niche { Space }
 import ./point
-import ./quad { Quad }
 import ./shoe { Shoe }
 
 // With no pair, it's a picture of an empty place. `width` is in the canvas's own pixels. The style
@@ -30,11 +29,5 @@ fn keep_painted(canvas: HTMLCanvasElement, pair: Shoe?) {
 fn paint(canvas: HTMLCanvasElement, pair: Shoe?) {
   pen = canvas.get_context("2d") else return
   size = point.at(F64(canvas.width), F64(canvas.height))
-  if pair is some(shown) {
-    niche.paint_back(pen, shown, Look {}, Quad.rectangle(size))
-    niche.paint_shoes(pen, shown, size, :fine)
-  } else {
-    niche.paint_bare(pen, Quad.rectangle(size))
-    niche.paint_card(pen, size)
-  }
+  niche.paint(pen, pair, Look {}, Space.flat(size), it => niche.paint_shoes(pen, it, size, :fine))
 }

@@ -5,10 +5,10 @@ import ./fisheye { Mesh }
 import ./lens { Lens }
 import ./lighting { Look }
 import ./mural { Mural }
-import ./niche
+import ./niche { Space }
 import ./patches { Patch }
 import ./point { Point }
-import ./quad { Quad, Slant }
+import ./quad { Quad }
 import ./slot { Slot }
 import ./wall { Wall }
 
@@ -56,7 +56,7 @@ fn copy_patch(pen: Pen, scene: Scene, patch: Patch) {
 
   Patch { corner, size } = patch
   pixels = scene.mesh.outline(corner, size: size).scaled(scene.size)
-  slant_onto(pen, pixels, point.at(F64(size), F64(size)))
+  drawing.set_slant(pen, pixels.slant(point.at(F64(size), F64(size))))
   scene.picture.copy_onto(pen, corner, size, pixels.size() / F64(size))
   pen.reset_transform()
 }
@@ -82,33 +82,17 @@ fn paint_place(pen: Pen, scene: Scene, place: Slot) {
 
   shape = scene.mesh.outline(place)
   pixels = shape.scaled(scene.size)
-  pair = scene.shelves.at(place)
 
   // The smallest of these are squashed as the mural's copies are, so that none jumps as it grows.
   trueness = min(1.0, (narrowest(shape) - smallest_painted) / (smallest_true - smallest_painted))
   room = scene.picture.tile.toward(pixels.size(), trueness)
-  if scene.looks[place].is_empty {
-    niche.paint_bare(pen, pixels)
-    slant_onto(pen, pixels, room)
-    niche.paint_card(pen, room)
-    pen.reset_transform()
-    return
-  }
-
-  niche.paint_back(pen, pair, scene.looks[place], pixels, closeness: trueness)
-  slant_onto(pen, pixels, room)
-  if scene.is_moving and narrowest(shape) < smallest_sharp {
-    scene.picture.copy_shoes(pen, place, room)
-  } else {
-    niche.paint_shoes(pen, pair, room, if trueness < 1.0 { :rough } else { :fine })
-  }
-
-  pen.reset_transform()
-  niche.paint_veils(pen, scene.looks[place], pixels, trueness)
-}
-
-// Sets the pen so that a rectangle from the origin to `size` lands on the shape.
-fn slant_onto(pen: Pen, shape: Quad, size: Point) {
-  Slant { origin, across, down } = shape.slant(size)
-  pen.set_transform(across.x, across.y, down.x, down.y, origin.x, origin.y)
+  space = Space { shape: pixels, room, slant: pixels.slant(room), closeness: trueness }
+  shown = niche.pair_at(scene.shelves, scene.looks, place)
+  niche.paint(pen, shown, scene.looks[place], space, pair => {
+    if scene.is_moving and narrowest(shape) < smallest_sharp {
+      scene.picture.copy_shoes(pen, place, room)
+    } else {
+      niche.paint_shoes(pen, pair, room, if trueness < 1.0 { :rough } else { :fine })
+    }
+  })
 }
