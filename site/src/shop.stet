@@ -49,7 +49,7 @@ pub fn catch_up() -> ignorable Bool {
   @current.visit_id() == id
 }
 
-// Each move ends with this.
+// Each move calls this once it has changed the game.
 pub fn save_progress() {
   best_day.update(@current)
   saved_game.save(@current)
